@@ -1,0 +1,15 @@
+# Notes
+
+## Open questions
+- **Is a product code always an NCM code?** The spec doesn't say. It's taken to be the eight-digit code on Brazilian invoices. An "Ex" suffix or a company's own code is refused.
+- **Is a disagreement a conflict when a higher rule overrides both sides?** It's taken not to be, since the highest-priority rule always wins. The two are listed as overridden.
+- **Do rules disagree about anything but the rate?** A rule has one rate and no other outcome, so they don't. Each tax needs a rule book of its own.
+- **Which customer types are there?** The spec lists none, so the caller numbers them.
+
+## Rules that must always hold
+1. My line gets the highest-priority rule that matches it, whichever tables were skipped.
+2. A rule is never used on an invoice dated before its first day or after its last.
+3. If the highest-priority rules for my line give different rates, I get a conflict and no rate.
+4. If no rule matches my line, I get no rate: not zero, and not a near match's.
+5. I'm shown every rule that the winner overrode, once each, and no others.
+6. Reordering my rules never changes a rate, or hides a conflict.
