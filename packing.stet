@@ -1,0 +1,99 @@
+// Packs lines and rules into numbers, so that a match takes one mask and one comparison.
+//
+//     bits    63..58   57..53   52..48        47..32     31..0
+//             unused   origin   destination   customer   product
+
+import time { Date }
+import ./product { Prefix, Product }
+import ./rule { CustomerType, Line, Rule, State }
+
+const origin_shift = 53
+const destination_shift = 48
+const customer_shift = 32
+
+// The bits that a rule examines, and what it wants them to be.
+pub data Pattern { mask: u64, key: u64 }
+
+// A range of packed dates, which includes both ends.
+pub data Period { first: u32, last: u32 }
+
+pub fn key_of(line: Line) -> u64 {
+  pack(u64(Int(line.origin)), u64(Int(line.destination)), line.customer, line.product.digits)
+}
+
+pub fn pattern_of(rule: Rule) -> Pattern {
+  // The masked key is the rule's exactly when each field that the rule gives is the line's.
+  claim every line: Line {
+    ((key_of(line) & result.mask) == result.key) == has_fields(line, rule)
+  }
+
+  origin = state_pattern(rule.origin)
+  destination = state_pattern(rule.destination)
+  customer = customer_pattern(rule.customer)
+  product = prefix_pattern(rule.product)
+  Pattern {
+    mask: pack(origin.mask, destination.mask, customer.mask, product.mask),
+    key: pack(origin.key, destination.key, customer.key, product.key),
+  }
+}
+
+const open = Pattern { mask: 0, key: 0 }
+
+fn state_pattern(wanted: State?) -> Pattern {
+  Pattern { mask: 0x1f, key: u64(Int(wanted else return open)) }
+}
+
+fn customer_pattern(wanted: CustomerType?) -> Pattern {
+  Pattern { mask: 0xffff, key: wanted else return open }
+}
+
+fn prefix_pattern(wanted: Prefix?) -> Pattern {
+  prefix = wanted else return open
+  mask = u64(0xffff_ffff) ^ (u64(0xffff_ffff) >> (4 * prefix.size))
+  Pattern { mask, key: u64(prefix.digits) & mask }
+}
+
+fn pack(origin: u64, destination: u64, customer: u64, product: u64) -> u64 {
+  (origin << origin_shift)
+    | (destination << destination_shift)
+    | (customer << customer_shift)
+    | product
+}
+
+// A later date gets a larger number. This is cheaper than counting days.
+pub fn day_of(date: Date) -> u32 { u32(date.year * 512 + date.month * 32 + date.day) }
+
+pub fn period_of(rule: Rule) -> Period {
+  claim every date: Date { result.has(day_of(date)) == is_in_force(rule, date) }
+
+  Period {
+    first: rule.first_day.map(date => day_of(date)) else 0,
+    last: rule.last_day.map(date => day_of(date)) else u32.max_value(),
+  }
+}
+
+pub fn Period.has(self, day: u32) -> Bool { (@first <= day) & (day <= @last) }
+
+spec fn has_fields(line: Line, rule: Rule) -> Bool {
+  (rule.origin is none or rule.origin == line.origin)
+    and (rule.destination is none or rule.destination == line.destination)
+    and (rule.customer is none or rule.customer == line.customer)
+    and (if rule.product is some(prefix) { starts_with(line.product, prefix) } else { true })
+}
+
+spec fn starts_with(product: Product, prefix: Prefix) -> Bool {
+  every place in 0..8 {
+    if place < prefix.size { digit(product.digits, place) == digit(prefix.digits, place) }
+  }
+}
+
+spec fn digit(digits: u32, place: Int) -> u32 {
+  require 0 <= place < 8
+
+  (digits >> (28 - 4 * place)) & 15
+}
+
+spec fn is_in_force(rule: Rule, date: Date) -> Bool {
+  (if rule.first_day is some(first) { first <= date } else { true })
+    and (if rule.last_day is some(last) { date <= last } else { true })
+}

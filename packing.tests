@@ -1,0 +1,45 @@
+fn line_for(code: Str) -> Line {
+  product = Product.read(code) else panic("that's a code")
+  Line { origin: :ac, destination: :ex, customer: 65535, product, date: date("2027-01-08") }
+}
+
+fn date(text: Str) -> Date { Date.read(text) else panic("that's a date") }
+
+fn matches(rule: Rule, line: Line) -> Bool {
+  pattern = pattern_of(rule)
+  (key_of(line) & pattern.mask) == pattern.key
+}
+
+const blank = Rule { id: "r", priority: 0, rate: 18 }
+
+fn covers(prefix: Str, code: Str) -> Bool {
+  matches(
+    Rule { ..blank, product: Prefix.read(prefix) else panic("that's a prefix") },
+    line_for(code),
+  )
+}
+
+test covers {
+  "8", "84713012"        => true
+  "8471", "84713012"     => true
+  "8470", "84713012"     => false
+  "4713", "84713012"     => false
+  "84713012", "84713012" => true
+  "84713013", "84713012" => false
+  "0", "01012100"        => true
+  "00", "01012100"       => false
+}
+
+test "a field that packs as zero isn't taken for an open one" {
+  line = line_for("84713012")
+  expect matches(blank, line) and matches(Rule { ..blank, origin: :ac }, line)
+  expect not matches(Rule { ..blank, destination: :ac }, line)
+  expect not matches(Rule { ..blank, customer: 0 }, line)
+}
+
+test "a period has both of its ends, and nothing beyond them" {
+  period = period_of(Rule { ..blank, first_day: date("2026-01-01"), last_day: date("2026-12-31") })
+  expect period.has(day_of(date(each("2026-01-01", "2026-12-31"))))
+  expect not period.has(day_of(date(each("2025-12-31", "2027-01-01"))))
+  expect period_of(blank).has(day_of(date(each("0000-01-01", "9999-12-31"))))
+}
