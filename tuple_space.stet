@@ -1,0 +1,103 @@
+// Tuple space search. Entries that examine the same bits share one flat hash table, so a search
+// takes one probe for each mask, however many entries there are.
+
+import ./packing { Pattern, Period }
+
+// An entry is known by its rank, which is its position in the list that the space was built from.
+pub type Rank = u32
+
+pub data Entry { pattern: Pattern, period: Period, priority: Int }
+
+// Of the matching entries that have the highest priority, the first and the last.
+pub data Leaders { first: Rank, last: Rank }
+
+// The tables are in order of their best priorities, and share the other two lists.
+pub type TupleSpace { tables: List<Table>, slots: List<Slot>, candidates: List<Candidate> }
+
+// A table has 2^bits slots, of which at most a quarter are in use.
+type Table { mask: u64, best_priority: Int, first_slot: Size, bits: Bits }
+type Bits = Int where 1 <= it <= 40
+
+// A key and the range of its candidates, which are in order of rank.
+type Slot { key: u64, start: u32, end: u32 }
+
+type Candidate { period: Period, priority: Int, rank: Rank }
+
+// No key has all of its bits set, so this one is never found.
+const vacant = Slot { key: u64.max_value(), start: 0, end: 0 }
+
+const slots_per_key = 4
+
+// The ranks of a table's entries, by key.
+type Buckets = Map<u64, List<Rank>>
+
+// The entries have to come highest priority first.
+pub fn TupleSpace.new(entries: [Entry]) -> TupleSpace {
+  require every i in 1..entries.size { entries[i - 1].priority >= entries[i].priority }
+
+  // A Map keeps the order of insertion, so the masks come out most promising first.
+  var groups = Map<u64, Buckets>()
+  for rank, entry in entries {
+    edit buckets = groups.get_or_insert(entry.pattern.mask, Buckets())
+    buckets.get_or_insert(entry.pattern.key, []).push(u32(rank))
+  }
+
+  var space = TupleSpace { tables: [], slots: [], candidates: [] }
+  for mask, buckets in groups { space.add_table(mask, buckets, entries) }
+
+  space
+}
+
+fn TupleSpace.add_table(edit self, mask: u64, buckets: Buckets, entries: [Entry]) {
+  bits = (buckets.size * slots_per_key - 1).bit_width()
+  var table = Table { mask, best_priority: Int.min_value(), first_slot: @slots.size, bits }
+  @slots.grow_by(1 << bits, vacant)
+  for key, ranks in buckets {
+    start = u32(@candidates.size)
+    for rank in ranks {
+      entry = entries[rank]
+      @candidates.push(Candidate { period: entry.period, priority: entry.priority, rank })
+      table.best_priority = max(table.best_priority, entry.priority)
+    }
+
+    at = @find_slot(table, key)
+    @slots[at] = Slot { key, start, end: u32(@candidates.size) }
+  }
+
+  @tables.push(table)
+}
+
+// The top bits of this product depend on every bit of the key.
+fn hash(key: u64) -> u64 { key *% 0x9e37_79b9_7f4a_7c15 }
+
+// Returns the position of the key's slot, or of the vacant one where it would go.
+inline fn TupleSpace.find_slot(self, table: Table, key: u64) -> Int {
+  var at = Int(hash(key) >> (64 - table.bits))
+  loop {
+    found = @slots[table.first_slot + at].key
+    if found == key or found == vacant.key { return table.first_slot + at }
+    at = (at + 1) & ((1 << table.bits) - 1)
+  }
+}
+
+inline fn TupleSpace.candidates_for(self, table: Table, key: u64) -> [Candidate] {
+  slot = @slots[@find_slot(table, key & table.mask)]
+  @candidates[slot.start..slot.end]
+}
+
+pub fn TupleSpace.leaders(self, key: u64, day: u32) -> Leaders? {
+  var priority = Int.min_value(), first = u32.max_value(), last: Rank = 0
+  for table in @tables {
+    // A table that can only tie is still searched, since a tie may be a conflict.
+    if table.best_priority < priority { break }
+    for candidate in @candidates_for(table, key) {
+      if candidate.priority < priority { break }
+      if not candidate.period.has(day) { continue }
+      last = if candidate.priority > priority { candidate.rank } else { max(last, candidate.rank) }
+      first = min(first, candidate.rank)
+      priority = candidate.priority
+    }
+  }
+
+  if first <= last { Leaders { first, last } } else { none }
+}

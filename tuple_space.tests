@@ -1,0 +1,43 @@
+const any_day = Period { first: 0, last: u32.max_value() }
+
+fn entry(mask: u64, key: u64, priority: Int) -> Entry {
+  Entry { pattern: Pattern { mask, key }, period: any_day, priority }
+}
+
+test "there's one table for each mask, most promising first" {
+  space =
+    TupleSpace([entry(0xf0, 0x10, 9), entry(0x0f, 1, 5), entry(0xf0, 0x20, 1), entry(0, 0, 0)])
+  expect space.tables.map(table => (table.mask, table.best_priority))
+    == [(0xf0, 9), (0x0f, 5), (0, 0)]
+}
+
+test "a hit in the most promising table doesn't hide a better one in the next" {
+  space = TupleSpace([entry(0xf0, 0x10, 9), entry(0x0f, 1, 5), entry(0xf0, 0x20, 1)])
+  expect space.leaders(0x21, 0) == Leaders { first: 1, last: 1 }
+  expect space.leaders(0x22, 0) == Leaders { first: 2, last: 2 }
+  expect space.leaders(0x32, 0) is none
+}
+
+test "a table that can only tie is searched" {
+  priority = each(Int.min_value(), 0, Int.max_value())
+  space = TupleSpace([entry(0xf0, 0x10, priority), entry(0x0f, 1, priority)])
+  expect space.leaders(0x11, 0) == Leaders { first: 0, last: 1 }
+}
+
+test "a table that can't win isn't read" {
+  var space = TupleSpace([entry(0xf0, 0x10, 9), entry(0x0f, 1, 5)])
+
+  // Reading the second table would now panic.
+  space.tables[1].first_slot = space.slots.size
+  expect space.leaders(0x11, 0) == Leaders { first: 0, last: 0 }
+}
+
+test "keys that collide are all found, even past the table's last slot" {
+  // Four keys get sixteen slots, and these five all start at the last.
+  keys = List.filled_by(200, n => u64(n)).filter(key => hash(key) >> 60 == 15)[..5]
+  space = TupleSpace(keys[..4].map(key => entry(0xff, key, 0)))
+  expect space.slots.size == 16
+  for rank in 0..4 { expect space.leaders(keys[rank], 0)?.first == u32(rank) }
+
+  expect space.leaders(keys[4], 0) is none
+}
