@@ -1,0 +1,83 @@
+import taxrules { Decision, Line, Prefix, Product, Rule, RuleBook }
+import time { Date }
+
+fn date(text: Str) -> Date { Date.read(text) else panic("that's a date") }
+
+fn prefix(text: Str) -> Prefix { Prefix.read(text) else panic("that's a prefix") }
+
+fn laptop_on(day: Str = "2027-01-08") -> Line {
+  product = Product.read("8471.30.12") else panic("that's a code")
+  Line { origin: :sp, destination: :ba, customer: 1, product, date: date(day) }
+}
+
+fn describe(decision: Decision) -> Text {
+  match decision {
+    :winner(rule) => rule.id
+    :conflict(lowest, highest) => "{lowest.id} against {highest.id}"
+    :no_rule => "no rule"
+  }
+}
+
+fn decided(rules: [Rule], line: Line = laptop_on()) -> Text {
+  book = RuleBook(rules)
+  describe(book.decide(line))
+}
+
+const general = Rule { id: "general", priority: 0, rate: 18 }
+const route = Rule { id: "route", priority: 10, rate: 7, origin: :sp, destination: :ba }
+const computers = Rule { id: "computers", priority: 20, rate: 4, product: prefix("8471") }
+
+test "the highest priority wins, however general its rule is" {
+  expect decided([general, computers, route]) == "computers"
+  expect decided([Rule { ..general, priority: 21 }, computers, route]) == "general"
+}
+
+test "a rule applies from its first day to its last" {
+  rules = [route, Rule { ..computers, first_day: date("2028-02-01"), last_day: date("2028-02-29") }]
+  expect decided(rules, laptop_on(each("2028-02-01", "2028-02-29"))) == "computers"
+  expect decided(rules, laptop_on(each("0000-01-01", "2028-01-31", "2028-03-01", "9999-12-31")))
+    == "route"
+}
+
+test "tied rules that disagree are a conflict, and a lower rule doesn't step in" {
+  expect decided([general, Rule { ..route, priority: 20 }, computers]) == "computers against route"
+}
+
+test "the smallest difference is a conflict, even if it's listed between two that agree" {
+  rules = [route, Rule { ..route, id: "typo", rate: 7.0001 }, Rule { ..route, id: "twin" }]
+  expect decided(rules) == "route against typo"
+}
+
+test "of tied rules that agree, the first listed wins" {
+  twin = Rule { ..computers, id: "twin", product: none }
+  expect decided([computers, twin]) == "computers" and decided([twin, computers]) == "twin"
+}
+
+test "a disagreement is no conflict if it's overridden, or one side has expired" {
+  rival = Rule { ..route, id: "rival", rate: 12 }
+  expect decided([route, rival, computers]) == "computers"
+  expect decided([route, Rule { ..rival, last_day: date("2027-01-07") }]) == "route"
+}
+
+test "a near miss gets no rate" {
+  expect decided([]) == "no rule"
+  expect decided([
+    Rule { ..route, origin: :ba, destination: :sp },
+    Rule { ..computers, product: prefix("8471.30.13") },
+    Rule { ..general, customer: 257 },
+    Rule { ..general, id: "not yet", first_day: date("2027-01-09") },
+  ]) == "no rule"
+}
+
+test "an exemption is a winner like any other" {
+  expect decided([general, Rule { ..computers, rate: 0 }]) == "computers"
+}
+
+test "a book refuses a repeated id, and dates that are the wrong way round" {
+  expect RuleBook([route, general, Rule { ..computers, id: "route" }]) fails :duplicate_id("route")
+  one_day = Rule { ..route, first_day: date("2027-01-08"), last_day: date("2027-01-08") }
+  expect decided([one_day]) == "route"
+  expect RuleBook([Rule { ..one_day, last_day: date("2027-01-07") }]) fails :ends_before_it_starts(
+    "route"
+  )
+}
