@@ -1,0 +1,160 @@
+// Compares the package with a plain reading of the spec, which looks at every rule, and compares
+// product codes as text.
+
+import random { Rng }
+import taxrules { Decision, Line, Prefix, Product, Rate, Rule, RuleBook, State }
+import time { Date }
+
+fn applies(rule: Rule, line: Line) -> Bool {
+  if rule.origin is some(origin) and origin != line.origin { return false }
+  if rule.destination is some(destination) and destination != line.destination { return false }
+  if rule.customer is some(customer) and customer != line.customer { return false }
+  if rule.first_day is some(first) and line.date < first { return false }
+  if rule.last_day is some(last) and line.date > last { return false }
+  prefix = rule.product else return true
+  "{line.product}".starts_with("{prefix}")
+}
+
+fn highest(matching: [Rule]) -> List<Rule> {
+  matching.filter(rule => matching.all(other => other.priority <= rule.priority))
+}
+
+fn check_decision(decision: Decision, matching: [Rule]) {
+  top = highest(matching)
+  match decision {
+    :no_rule => expect matching.is_empty()
+    :winner(winner) => expect winner == top[0] and top.all(rule => rule.rate == winner.rate)
+    :conflict(low, high) => {
+      expect top.has(low) and top.has(high) and low.rate != high.rate
+      expect top.all(rule => low.rate <= rule.rate <= high.rate)
+    }
+  }
+}
+
+// The values that rules and lines are drawn from. With few of each, they often overlap.
+data World {
+  states: List<State>,
+  customers: List<u16>,
+  digits: List<Int>,
+  dates: List<Date>,
+  priorities: List<Int>,
+  rates: List<Rate>,
+}
+
+fn pick<T: Copy>(edit rng: Rng, values: [T]) -> T {
+  rng.choice(values) else panic("a world has some of everything")
+}
+
+fn pick_or_open<T: Copy>(edit rng: Rng, values: [T]) -> T? {
+  if rng.chance(0.4) { none } else { pick(edit rng, values) }
+}
+
+fn some_of<T: Copy>(edit rng: Rng, values: [T]) -> List<T> {
+  count = rng.between(1, min(values.size, 4))
+  rng.sample(values, count)
+}
+
+fn draw_world(edit rng: Rng) -> World {
+  days = [
+    "0000-01-01", "1969-12-31", "2026-12-31", "2027-01-01", "2027-01-31", "2027-02-01",
+    "9999-12-31",
+  ]
+  extremes = [Int.min_value(), -1, 0, 1, 1 << 32, Int.max_value()]
+  World {
+    states: some_of(edit rng, State.all),
+    customers: some_of<u16>(edit rng, [0, 1, 64, 256, 32768, 65535]),
+    digits: some_of(edit rng, [0, 1, 2, 4, 7, 8, 9]),
+    dates: some_of(edit rng, days.map(day => Date.read(day) else panic("that's a date"))),
+    priorities: if rng.chance(0.5) {
+      some_of(edit rng, extremes)
+    } else {
+      List.filled_by(50, n => n)
+    },
+    rates: some_of<Rate>(edit rng, [0, 7, 7.0001, 18, 300]),
+  }
+}
+
+fn draw_digits(edit rng: Rng, world: World, count: Int) -> Text {
+  var text = ""
+  for _ in 0..count { text.add_int(pick(edit rng, world.digits)) }
+
+  text
+}
+
+fn draw_rule(edit rng: Rng, world: World, number: Int) -> Rule {
+  var first_day = pick_or_open(edit rng, world.dates)
+  var last_day = pick_or_open(edit rng, world.dates)
+  if first_day is some(first) and last_day is some(last) and last < first {
+    swap(edit first_day, edit last_day)
+  }
+
+  prefix_size = rng.between(0, 8)
+  Rule {
+    id: "r{number}",
+    priority: pick(edit rng, world.priorities),
+    rate: pick(edit rng, world.rates),
+    origin: pick_or_open(edit rng, world.states),
+    destination: pick_or_open(edit rng, world.states),
+    customer: pick_or_open(edit rng, world.customers),
+    product: Prefix.read(draw_digits(edit rng, world, prefix_size)),
+    first_day,
+    last_day,
+  }
+}
+
+// Half of the lines start with some rule's prefix, or the long prefixes would seldom match.
+fn draw_line(edit rng: Rng, world: World, rules: [Rule]) -> Line {
+  var code = ""
+  if rng.chance(0.5) and rng.choice(rules)?.product is some(prefix) {
+    code = "{prefix}".replace(".", "")
+  }
+
+  code.add(draw_digits(edit rng, world, 8 - code.size))
+  Line {
+    origin: pick(edit rng, world.states),
+    destination: pick(edit rng, world.states),
+    customer: pick(edit rng, world.customers),
+    product: Product.read(code) else panic("that's eight digits"),
+    date: pick(edit rng, world.dates),
+  }
+}
+
+fn check_random_book(seed: u64, rule_count: Size) {
+  var rng = random.new(seed)
+  world = draw_world(edit rng)
+  rules = List.filled_by(rule_count, number => draw_rule(edit rng, world, number))
+  book = RuleBook(rules)
+  for _ in 0..40 {
+    line = draw_line(edit rng, world, rules)
+    check_decision(book.decide(line), rules.filter(rule => applies(rule, line)))
+  }
+}
+
+test "a book agrees with a scan of its rules" (seed: u64, rule_count: u8) {
+  check_random_book(seed, rule_count)
+}
+
+test "so does a book with enough rules to use every table" {
+  check_random_book(u64(each(0..12)), 1500)
+}
+
+fn rates_in(decision: Decision) -> List<Rate> {
+  match decision {
+    :winner(rule) => [rule.rate]
+    :conflict(low, high) => [low.rate, high.rate]
+    :no_rule => []
+  }
+}
+
+test "reordering the rules changes no rate and hides no conflict" (seed: u64, rule_count: u8) {
+  var rng = random.new(seed)
+  world = draw_world(edit rng)
+  var rules = List.filled_by(rule_count, number => draw_rule(edit rng, world, number))
+  book = RuleBook(rules)
+  rng.shuffle(edit rules)
+  shuffled = RuleBook(rules)
+  for _ in 0..40 {
+    line = draw_line(edit rng, world, rules)
+    expect rates_in(book.decide(line)) == rates_in(shuffled.decide(line))
+  }
+}
