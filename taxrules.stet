@@ -28,6 +28,11 @@ pub type Decision =
   | conflict(read Rule, read Rule)
   | no_rule
 
+// Every rule that matches a line and is in force on its date. They're in order of priority, highest
+// first, then of rate, lowest first, and then as they were listed.
+pub type Explanation { matches: List<read Rule>, leader_count: Size }
+  where leader_count <= matches.size
+
 // Each case holds the id of the rule at fault.
 pub type InvalidRule = duplicate_id(Text) | ends_before_it_starts(Text)
 
@@ -82,6 +87,32 @@ pub fn RuleBook.decide(self, line: Line) -> Decision {
   leaders = @space.leaders(packing.key_of(line), packing.day_of(line.date)) else return :no_rule
   settle(@rules[leaders.first], @rules[leaders.last])
 }
+
+// Makes the same decision as `decide`, and also finds the rules that were overridden.
+pub fn RuleBook.explain(self, line: Line) -> Explanation {
+  from self
+
+  ranks = @space.matches(packing.key_of(line), packing.day_of(line.date))
+  var matches = List<read Rule>(), leader_count = 0
+  matches.reserve(ranks.size)
+  for rank in ranks {
+    matches.push(@rules[rank])
+    leader_count += Int(@rules[rank].priority == matches[0].priority)
+  }
+
+  Explanation { matches, leader_count }
+}
+
+pub fn Explanation.decision(self) -> Decision {
+  if @leader_count == 0 { :no_rule } else { settle(@matches[0], @matches[@leader_count - 1]) }
+}
+
+// The rules that share the highest priority: the winner and any that agree with it, or every party
+// to a conflict.
+pub fn Explanation.leaders(self) -> [read Rule] { @matches[..@leader_count] }
+
+// The rules that would have applied but for one with a higher priority.
+pub fn Explanation.overridden(self) -> [read Rule] { @matches[@leader_count..] }
 
 fn settle(lowest: Rule, highest: Rule) -> Decision {
   if lowest.rate == highest.rate { :winner(lowest) } else { :conflict(lowest, highest) }

@@ -101,3 +101,16 @@ pub fn TupleSpace.leaders(self, key: u64, day: u32) -> Leaders? {
 
   if first <= last { Leaders { first, last } } else { none }
 }
+
+// Returns every matching entry, in order of rank. No table can be skipped for its priority.
+pub fn TupleSpace.matches(self, key: u64, day: u32) -> List<Rank> {
+  var ranks = List<Rank>()
+  for table in @tables {
+    for candidate in @candidates_for(table, key) {
+      if candidate.period.has(day) { ranks.push(candidate.rank) }
+    }
+  }
+
+  ranks.sort()
+  ranks
+}

@@ -81,3 +81,20 @@ test "a book refuses a repeated id, and dates that are the wrong way round" {
     "route"
   )
 }
+
+test "an explanation lists what the winner overrode, but not what didn't apply" {
+  expired = Rule { ..route, id: "expired", last_day: date("2026-12-31") }
+  elsewhere = Rule { ..route, id: "elsewhere", destination: :rj }
+  book = RuleBook([general, expired, computers, elsewhere, route])
+  explanation = book.explain(laptop_on())
+  expect describe(explanation.decision()) == "computers"
+  expect explanation.overridden().map(rule => rule.id) == ["route", "general"]
+}
+
+test "an explanation lists every party to a conflict" {
+  book = RuleBook([route, Rule { ..general, priority: 10 }, Rule { ..computers, priority: 10 }])
+  explanation = book.explain(laptop_on())
+  expect describe(explanation.decision()) == "computers against general"
+  expect explanation.leaders().map(rule => rule.id) == ["computers", "route", "general"]
+  expect explanation.overridden().is_empty()
+}

@@ -2,7 +2,7 @@
 // product codes as text.
 
 import random { Rng }
-import taxrules { Decision, Line, Prefix, Product, Rate, Rule, RuleBook, State }
+import taxrules { Decision, Explanation, Line, Prefix, Product, Rate, Rule, RuleBook, State }
 import time { Date }
 
 fn applies(rule: Rule, line: Line) -> Bool {
@@ -29,6 +29,14 @@ fn check_decision(decision: Decision, matching: [Rule]) {
       expect top.all(rule => low.rate <= rule.rate <= high.rate)
     }
   }
+}
+
+fn check_explanation(explanation: Explanation, matching: [Rule]) {
+  check_decision(explanation.decision(), matching)
+  in_order = matching.sorted_by(rule => (-i128(rule.priority), rule.rate)).map(rule => rule.id)
+  top_count = highest(matching).size
+  expect explanation.leaders().map(rule => rule.id) == in_order[..top_count]
+  expect explanation.overridden().map(rule => rule.id) == in_order[top_count..]
 }
 
 // The values that rules and lines are drawn from. With few of each, they often overlap.
@@ -126,7 +134,10 @@ fn check_random_book(seed: u64, rule_count: Size) {
   book = RuleBook(rules)
   for _ in 0..40 {
     line = draw_line(edit rng, world, rules)
-    check_decision(book.decide(line), rules.filter(rule => applies(rule, line)))
+    matching = rules.filter(rule => applies(rule, line))
+    check_decision(book.decide(line), matching)
+    check_explanation(book.explain(line), matching)
+    expect book.explain(line).decision() == book.decide(line)
   }
 }
 
