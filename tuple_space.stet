@@ -1,6 +1,8 @@
 // Tuple space search. Entries that examine the same bits share one flat hash table, so a search
 // takes one probe for each mask, however many entries there are.
 
+import masks
+import ./filter { Filter, block_size }
 import ./packing { Pattern, Period }
 
 // An entry is known by its rank, which is its position in the list that the space was built from.
@@ -11,8 +13,13 @@ pub data Entry { pattern: Pattern, period: Period, priority: Int }
 // Of the matching entries that have the highest priority, the first and the last.
 pub data Leaders { first: Rank, last: Rank }
 
-// The tables are in order of their best priorities, and share the other two lists.
-pub type TupleSpace { tables: List<Table>, slots: List<Slot>, candidates: List<Candidate> }
+// The tables are in order of their best priorities, and share the slots and candidates.
+pub type TupleSpace {
+  tables: List<Table>,
+  slots: List<Slot>,
+  candidates: List<Candidate>,
+  filter: Filter,
+}
 
 // A table has 2^bits slots, of which at most a quarter are in use.
 type Table { mask: u64, best_priority: Int, first_slot: Size, bits: Bits }
@@ -42,7 +49,8 @@ pub fn TupleSpace.new(entries: [Entry]) -> TupleSpace {
     buckets.get_or_insert(entry.pattern.key, []).push(u32(rank))
   }
 
-  var space = TupleSpace { tables: [], slots: [], candidates: [] }
+  filter = Filter(groups.keys(), entries.map(entry => entry.pattern))
+  var space = TupleSpace { tables: [], slots: [], candidates: [], filter }
   for mask, buckets in groups { space.add_table(mask, buckets, entries) }
 
   space
@@ -70,7 +78,8 @@ fn TupleSpace.add_table(edit self, mask: u64, buckets: Buckets, entries: [Entry]
 // The top bits of this product depend on every bit of the key.
 fn hash(key: u64) -> u64 { key *% 0x9e37_79b9_7f4a_7c15 }
 
-// Returns the position of the key's slot, or of the vacant one where it would go.
+// Returns the position of the key's slot, or of the vacant one where it would go. Every table has
+// vacant slots, so the loop ends.
 inline fn TupleSpace.find_slot(self, table: Table, key: u64) -> Int {
   var at = Int(hash(key) >> (64 - table.bits))
   loop {
@@ -80,24 +89,38 @@ inline fn TupleSpace.find_slot(self, table: Table, key: u64) -> Int {
   }
 }
 
-inline fn TupleSpace.candidates_for(self, table: Table, key: u64) -> [Candidate] {
-  slot = @slots[@find_slot(table, key & table.mask)]
-  @candidates[slot.start..slot.end]
+// Visits the key's candidates in each table, most promising first. `visit` returns the lowest
+// priority that still matters, and the tables that can't reach it are skipped.
+inline fn TupleSpace.search(self, key: u64, visit: fn([Candidate]) -> Int) {
+  var needed = Int.min_value()
+  for block in 0..@tables.size.ceil_div(block_size) {
+    if @tables[block * block_size].best_priority < needed { return }
+    var hits = @filter.sift(block, key)
+    while hits != 0 {
+      table = @tables[block * block_size + masks.first_set_bit(hits)]
+      hits = masks.clear_first_set_bit(hits)
+
+      // A table that can only tie is still searched, since a tie may be a conflict.
+      if table.best_priority < needed { return }
+      slot = @slots[@find_slot(table, key & table.mask)]
+      needed = visit(@candidates[slot.start..slot.end])
+    }
+  }
 }
 
 pub fn TupleSpace.leaders(self, key: u64, day: u32) -> Leaders? {
   var priority = Int.min_value(), first = u32.max_value(), last: Rank = 0
-  for table in @tables {
-    // A table that can only tie is still searched, since a tie may be a conflict.
-    if table.best_priority < priority { break }
-    for candidate in @candidates_for(table, key) {
+  @search(key, candidates => {
+    for candidate in candidates {
       if candidate.priority < priority { break }
       if not candidate.period.has(day) { continue }
       last = if candidate.priority > priority { candidate.rank } else { max(last, candidate.rank) }
       first = min(first, candidate.rank)
       priority = candidate.priority
     }
-  }
+
+    priority
+  })
 
   if first <= last { Leaders { first, last } } else { none }
 }
@@ -105,11 +128,13 @@ pub fn TupleSpace.leaders(self, key: u64, day: u32) -> Leaders? {
 // Returns every matching entry, in order of rank. No table can be skipped for its priority.
 pub fn TupleSpace.matches(self, key: u64, day: u32) -> List<Rank> {
   var ranks = List<Rank>()
-  for table in @tables {
-    for candidate in @candidates_for(table, key) {
+  @search(key, candidates => {
+    for candidate in candidates {
       if candidate.period.has(day) { ranks.push(candidate.rank) }
     }
-  }
+
+    Int.min_value()
+  })
 
   ranks.sort()
   ranks

@@ -41,3 +41,16 @@ test "keys that collide are all found, even past the table's last slot" {
 
   expect space.leaders(keys[4], 0) is none
 }
+
+test "a key that gets through the filter by chance finds nothing" {
+  space = TupleSpace([entry(0xffff, 0, 0)])
+  lucky = List.filled_by(2000, n => u64(n + 1)).filter(key => space.filter.sift(0, key) != 0)
+  expect not lucky.is_empty()
+  expect lucky.all(key => space.leaders(key, 0) is none and space.matches(key, 0).is_empty())
+}
+
+test "a tie is found in a later block of tables" {
+  entries = List.filled_by(block_size + 1, n => entry(u64(1) << n, 0, 5))
+  space = TupleSpace(entries)
+  expect space.leaders(0, 0) == Leaders { first: 0, last: block_size }
+}
