@@ -1,5 +1,6 @@
 // What a rule and an invoice line are made of.
 
+import csv { Csv }
 import time { Date }
 import ./product { Prefix, Product }
 
@@ -34,6 +35,8 @@ pub type State =
   | to
   | ex
 
+State is Csv { casing = :upper }
+
 // A number of the caller's choosing for each kind of customer, such as 1 for a reseller.
 pub type CustomerType = u16
 
@@ -55,6 +58,9 @@ pub data Rule {
   last_day: Date? = none,
 }
 
+// In a sheet, each field is a column, and an empty cell is an open field.
+pub Rule is Csv
+
 pub data Line {
   origin: State,
   destination: State,
@@ -62,3 +68,5 @@ pub data Line {
   product: Product,
   date: Date,
 }
+
+pub Line is Csv
