@@ -1,4 +1,4 @@
-import taxrules { Decision, Line, Prefix, Product, Rule, RuleBook }
+import taxrules { Decision, InvalidRule, Line, Prefix, Product, Rule, RuleBook }
 import time { Date }
 
 fn date(text: Str) -> Date { Date.read(text) else panic("that's a date") }
@@ -97,4 +97,10 @@ test "an explanation lists every party to a conflict" {
   expect describe(explanation.decision()) == "computers against general"
   expect explanation.leaders().map(rule => rule.id) == ["computers", "route", "general"]
   expect explanation.overridden().is_empty()
+}
+
+test "a refusal names the rule at fault" {
+  expect "{InvalidRule.duplicate_id("a")}" == "more than one rule has the id a"
+  expect "{InvalidRule.ends_before_it_starts("a")}"
+    == "the last day of rule a is before its first day"
 }
