@@ -13,3 +13,12 @@
 4. If no rule matches my line, I get no rate: not zero, and not a near match's.
 5. I'm shown every rule that the winner overrode, once each, and no others.
 6. Reordering my rules never changes a rate, or hides a conflict.
+
+## Other rules
+- Tied rules that agree aren't a conflict. The one listed first wins, and the rest are leaders, not overridden.
+- A conflict names the tied rules with the lowest and the highest rate. `explain` lists all of them.
+- Conflicts are found line by line. A book that holds conflicting rules is accepted.
+- `explain` lists rules by priority, highest first, then by rate, lowest first, and then as they were listed.
+- An open origin or destination matches abroad too.
+- A code may have dots between pairs of digits, as in 84.71 or 8471.30.12, and nowhere else. It's never padded with zeros.
+- A sheet has to have every column. It writes states in capitals, and dates as 2027-01-08.
