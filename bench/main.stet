@@ -1,8 +1,9 @@
 // Times lookups on made-up rule books, and checks a sample of the answers against a plain scan.
 
 import random { Rng }
-import taxrules { Decision, Line, Prefix, Product, Rate, Rule, RuleBook, State }
+import taxrules { Line, Prefix, Product, Rate, Rule, RuleBook, State }
 import time { Date }
+import ./scan { Scanner, digest }
 
 const line_count = 2_000_000
 const sample_size = 2_000
@@ -14,8 +15,6 @@ type Shape =
   | scattered
   // Every rule has the same key, and is in force for one day, so hashing is no help.
   | one_key
-
-data WrongAnswer { line_number: Int }
 
 const start = Date { year: 2017, month: 1, day: 1 }
 
@@ -79,34 +78,6 @@ fn draw_line(edit rng: Rng, catalog: [Text]) -> Line {
   }
 }
 
-// Sums up a decision in one number: the rate, or a negative number if there isn't one.
-fn digest(decision: Decision) -> Int {
-  match decision {
-    :winner(rule) => rule.rate.units
-    :conflict(_, _) => -1
-    :no_rule => -2
-  }
-}
-
-// Returns the decision's digest and the number of rules overridden.
-fn scan(rules: [Rule], prefixes: [Text], line: Line) -> (Int, Int) {
-  code = "{line.product}"
-  var matching = List<read Rule>()
-  for at, rule in rules {
-    if (rule.origin else line.origin) == line.origin
-        and (rule.destination else line.destination) == line.destination
-        and (rule.customer else line.customer) == line.customer
-        and code.starts_with(prefixes[at])
-        and (rule.first_day else line.date) <= line.date <= (rule.last_day else line.date) {
-      matching.push(rule)
-    }
-  }
-
-  best = matching.max_by(rule => rule.priority) else return (-2, 0)
-  agree = matching.all(rule => rule.priority < best.priority or rule.rate == best.rate)
-  (if agree { best.rate.units } else { -1 }, matching.count(rule => rule.priority < best.priority))
-}
-
 // Prints the checksum too, so that the work can't be optimized away.
 fn time_each(name: Str, lines: [Line], look_up: fn(Line) -> Int) {
   began = Clock.monotonic()
@@ -119,21 +90,18 @@ fn run(shape: Shape, rule_count: Size) {
   var rng = random.new(1)
   catalog = draw_catalog(edit rng)
   rules = List.filled_by(rule_count, number => draw_rule(edit rng, shape, catalog, number))
-  prefixes = rules.map(rule => rule.product.map(prefix => "{prefix}") else "")
+  scanner = Scanner(rules)
   lines = List.filled_by(line_count, _ => draw_line(edit rng, catalog))
 
   began = Clock.monotonic()
   book = RuleBook(rules)
   Console.print("{rule_count} {shape.name} rules, indexed in {(Clock.monotonic() - began).ms()} ms")
 
-  for line_number, line in lines[..sample_size] {
-    found = (digest(book.decide(line)), book.explain(line).overridden().size)
-    if found != scan(rules, prefixes, line) { fail WrongAnswer { line_number } }
-  }
+  for line in lines[..sample_size] { scanner.check(book, line) }
 
   time_each("decide", lines, line => digest(book.decide(line)))
   time_each("explain", lines, line => book.explain(line).overridden().size)
-  time_each("scan", lines[..sample_size], line => scan(rules, prefixes, line).0)
+  time_each("scan", lines[..sample_size], line => scanner.scan(line).0)
 }
 
 fn main() {

@@ -3,3 +3,5 @@
 set -e
 stet build bench/main.stet -o tmp/bench
 tmp/bench
+stet build bench/recheck.stet -o tmp/recheck
+tmp/recheck
