@@ -5,6 +5,7 @@ pub module
 import ./packing
 import ./product
 import ./rule as terms
+import ./shortlist { Rank }
 import ./tuple_space { Entry, TupleSpace }
 
 pub type CustomerType = terms.CustomerType
@@ -30,8 +31,13 @@ pub type Decision =
 
 // Every rule that matches a line and is in force on its date. They're in order of priority, highest
 // first, then of rate, lowest first, and then as they were listed.
-pub type Explanation { matches: List<read Rule>, leader_count: Size }
-  where leader_count <= matches.size
+pub type Explanation { matches: Matches, leader_count: Size }
+
+// Most lines match only a few rules, and those are held in place, to save an allocation.
+type Matches = few([read Rule; few_size], FewCount) | many(List<read Rule>)
+type FewCount = Int where 0 <= it <= few_size
+
+const few_size = 16
 
 // Each case holds the id of the rule at fault.
 pub type InvalidRule = duplicate_id(Text) | ends_before_it_starts(Text)
@@ -89,30 +95,61 @@ pub fn RuleBook.decide(self, line: Line) -> Decision {
 }
 
 // Makes the same decision as `decide`, and also finds the rules that were overridden.
-pub fn RuleBook.explain(self, line: Line) -> Explanation {
+pub inline fn RuleBook.explain(self, line: Line) -> Explanation {
   from self
 
-  ranks = @space.matches(packing.key_of(line), packing.day_of(line.date))
-  var matches = List<read Rule>(), leader_count = 0
-  matches.reserve(ranks.size)
-  for rank in ranks {
-    matches.push(@rules[rank])
-    leader_count += Int(@rules[rank].priority == matches[0].priority)
+  key = packing.key_of(line)
+  day = packing.day_of(line.date)
+  var ranks = [Rank(0); few_size]
+  count = @space.first_matches(key, day, edit ranks)
+  if count == 0 { return Explanation { matches: :many([]), leader_count: 0 } }
+  if count > few_size { return @explain_many(key, day) }
+
+  // Filling a fixed number of places costs less than mispredicting where a loop ends.
+  var few: [read Rule; few_size] = [@rules[ranks[0]]; few_size]
+  for k in 1..few_size / 2 { few[k] = @rules[ranks[k]] }
+  if count > few_size / 2 {
+    for k in few_size / 2..few_size { few[k] = @rules[ranks[k]] }
   }
 
-  Explanation { matches, leader_count }
+  Explanation { matches: :few(few, count), leader_count: count_leaders(few[..count]) }
+}
+
+fn RuleBook.explain_many(self, key: u64, day: u32) -> Explanation {
+  ranks = @space.matches(key, day)
+  var many = List<read Rule>()
+  many.reserve(ranks.size)
+  for rank in ranks { many.push(@rules[rank]) }
+
+  Explanation { leader_count: count_leaders(many), matches: :many(many) }
+}
+
+fn count_leaders(matches: [read Rule]) -> Size {
+  require not matches.is_empty()
+
+  var count = 1
+  while count < matches.size and matches[count].priority == matches[0].priority { count += 1 }
+
+  count
+}
+
+fn Explanation.rules(self) -> [read Rule] {
+  match @matches {
+    :few(rules, count) => rules[..count]
+    :many(rules) => rules
+  }
 }
 
 pub fn Explanation.decision(self) -> Decision {
-  if @leader_count == 0 { :no_rule } else { settle(@matches[0], @matches[@leader_count - 1]) }
+  if @leader_count == 0 { :no_rule } else { settle(@rules()[0], @rules()[@leader_count - 1]) }
 }
 
 // The rules that share the highest priority: the winner and any that agree with it, or every party
 // to a conflict.
-pub fn Explanation.leaders(self) -> [read Rule] { @matches[..@leader_count] }
+pub fn Explanation.leaders(self) -> [read Rule] { @rules()[..@leader_count] }
 
 // The rules that would have applied but for one with a higher priority.
-pub fn Explanation.overridden(self) -> [read Rule] { @matches[@leader_count..] }
+pub fn Explanation.overridden(self) -> [read Rule] { @rules()[@leader_count..] }
 
 fn settle(lowest: Rule, highest: Rule) -> Decision {
   if lowest.rate == highest.rate { :winner(lowest) } else { :conflict(lowest, highest) }

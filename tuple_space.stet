@@ -4,9 +4,7 @@
 import masks
 import ./filter { Filter, block_size }
 import ./packing { Pattern, Period }
-
-// An entry is known by its rank, which is its position in the list that the space was built from.
-pub type Rank = u32
+import ./shortlist { Rank, no_rank }
 
 pub data Entry { pattern: Pattern, period: Period, priority: Int }
 
@@ -123,6 +121,26 @@ pub fn TupleSpace.leaders(self, key: u64, day: u32) -> Leaders? {
   })
 
   if first <= last { Leaders { first, last } } else { none }
+}
+
+// Returns how many entries match, and writes the first n of them in order of rank, and then zeros.
+pub simd fn TupleSpace.first_matches<n>(self, key: u64, day: u32, edit ranks: [Rank; n]) -> Size {
+  var lowest = [no_rank; n], count = 0
+  @search(key, candidates => {
+    for candidate in candidates {
+      if not candidate.period.has(day) { continue }
+      shortlist.insert(edit lowest, candidate.rank)
+      count += 1
+    }
+
+    Int.min_value()
+  })
+
+  for k in 0..n {
+    ranks[k] = if lowest[k] == no_rank { 0 } else { lowest[k] }
+  }
+
+  count
 }
 
 // Returns every matching entry, in order of rank. No table can be skipped for its priority.

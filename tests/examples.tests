@@ -104,3 +104,22 @@ test "a refusal names the rule at fault" {
   expect "{InvalidRule.ends_before_it_starts("a")}"
     == "the last day of rule a is before its first day"
 }
+
+test "an explanation lists every match, however many there are" {
+  count = each(1, 2, 8, 9, 16, 17, 64, 65, 200)
+  rules = List.filled_by(count, n => Rule { ..[general, route][n % 2], id: "r{n}", priority: -n })
+  book = RuleBook(rules.reversed())
+  explanation = book.explain(laptop_on())
+  expect explanation.leaders().map(rule => rule.id) == ["r0"]
+  expect explanation.overridden().map(rule => rule.id) == rules[1..].map(rule => rule.id)
+}
+
+fn runner_up(book: RuleBook) -> read Rule {
+  explanation = book.explain(laptop_on())
+  explanation.overridden()[0]
+}
+
+test "an explanation's rules outlive it, since they belong to the book" {
+  book = RuleBook([general, route])
+  expect runner_up(book).id == "general"
+}
