@@ -4,6 +4,7 @@
 import masks
 import ./filter { Filter, block_size }
 import ./packing { Pattern, Period }
+import ./perfect_hash { Item, PerfectHash, Range }
 import ./shortlist { Rank, no_rank }
 
 pub data Entry { pattern: Pattern, period: Period, priority: Int }
@@ -14,14 +15,13 @@ pub data Leaders { first: Rank, last: Rank }
 // The tables are in order of their best priorities, and share the slots and candidates.
 pub type TupleSpace {
   tables: List<Table>,
+  hash: PerfectHash,
   slots: List<Slot>,
   candidates: List<Candidate>,
   filter: Filter,
 }
 
-// A table has 2^bits slots, of which at most a quarter are in use.
-type Table { mask: u64, best_priority: Int, first_slot: Size, bits: Bits }
-type Bits = Int where 1 <= it <= 40
+type Table { mask: u64, best_priority: Int, range: Range }
 
 // A key and the range of its candidates, which are in order of rank.
 type Slot { key: u64, start: u32, end: u32 }
@@ -30,8 +30,6 @@ type Candidate { period: Period, priority: Int, rank: Rank }
 
 // No key has all of its bits set, so this one is never found.
 const vacant = Slot { key: u64.max_value(), start: 0, end: 0 }
-
-const slots_per_key = 4
 
 // The ranks of a table's entries, by key.
 type Buckets = Map<u64, List<Rank>>
@@ -47,44 +45,43 @@ pub fn TupleSpace.new(entries: [Entry]) -> TupleSpace {
     buckets.get_or_insert(entry.pattern.key, []).push(u32(rank))
   }
 
-  filter = Filter(groups.keys(), entries.map(entry => entry.pattern))
-  var space = TupleSpace { tables: [], slots: [], candidates: [], filter }
-  for mask, buckets in groups { space.add_table(mask, buckets, entries) }
+  var tables = List<Table>(), items = List<Item>(), slot_count: u32 = 0
+  for mask, buckets in groups {
+    range = Range { first: slot_count, size: u32(perfect_hash.slots_for(buckets.size)) }
+    slot_count += range.size
+    var best_priority = Int.min_value()
+    for key, ranks in buckets {
+      items.push(Item { key: key | ~mask, range })
+      best_priority = max(best_priority, entries[ranks[0]].priority)
+    }
+
+    tables.push(Table { mask, best_priority, range })
+  }
+
+  var space = TupleSpace {
+    tables,
+    hash: PerfectHash(items, slot_count),
+    slots: List.filled(slot_count, vacant),
+    candidates: [],
+    filter: Filter(groups.keys(), entries.map(entry => entry.pattern)),
+  }
+
+  for number, buckets in groups.values() {
+    for key, ranks in buckets { space.add_key(tables[number], key, ranks, entries) }
+  }
 
   space
 }
 
-fn TupleSpace.add_table(edit self, mask: u64, buckets: Buckets, entries: [Entry]) {
-  bits = (buckets.size * slots_per_key - 1).bit_width()
-  var table = Table { mask, best_priority: Int.min_value(), first_slot: @slots.size, bits }
-  @slots.grow_by(1 << bits, vacant)
-  for key, ranks in buckets {
-    start = u32(@candidates.size)
-    for rank in ranks {
-      entry = entries[rank]
-      @candidates.push(Candidate { period: entry.period, priority: entry.priority, rank })
-      table.best_priority = max(table.best_priority, entry.priority)
-    }
-
-    at = @find_slot(table, key)
-    @slots[at] = Slot { key, start, end: u32(@candidates.size) }
+fn TupleSpace.add_key(edit self, table: Table, key: u64, ranks: [Rank], entries: [Entry]) {
+  start = u32(@candidates.size)
+  for rank in ranks {
+    entry = entries[rank]
+    @candidates.push(Candidate { period: entry.period, priority: entry.priority, rank })
   }
 
-  @tables.push(table)
-}
-
-// The top bits of this product depend on every bit of the key.
-fn hash(key: u64) -> u64 { key *% 0x9e37_79b9_7f4a_7c15 }
-
-// Returns the position of the key's slot, or of the vacant one where it would go. Every table has
-// vacant slots, so the loop ends.
-inline fn TupleSpace.find_slot(self, table: Table, key: u64) -> Int {
-  var at = Int(hash(key) >> (64 - table.bits))
-  loop {
-    found = @slots[table.first_slot + at].key
-    if found == key or found == vacant.key { return table.first_slot + at }
-    at = (at + 1) & ((1 << table.bits) - 1)
-  }
+  at = @hash.slot_of(key | ~table.mask, table.range)
+  @slots[at] = Slot { key, start, end: u32(@candidates.size) }
 }
 
 // Visits the key's candidates in each table, most promising first. `visit` returns the lowest
@@ -100,8 +97,8 @@ inline fn TupleSpace.search(self, key: u64, visit: fn([Candidate]) -> Int) {
 
       // A table that can only tie is still searched, since a tie may be a conflict.
       if table.best_priority < needed { return }
-      slot = @slots[@find_slot(table, key & table.mask)]
-      needed = visit(@candidates[slot.start..slot.end])
+      slot = @slots[@hash.slot_of(key | ~table.mask, table.range)]
+      if slot.key == (key & table.mask) { needed = visit(@candidates[slot.start..slot.end]) }
     }
   }
 }

@@ -28,18 +28,15 @@ test "a table that can't win isn't read" {
   var space = TupleSpace([entry(0xf0, 0x10, 9), entry(0x0f, 1, 5)])
 
   // Reading the second table would now panic.
-  space.tables[1].first_slot = space.slots.size
+  space.tables[1].range.first = u32(space.slots.size)
   expect space.leaders(0x11, 0) == Leaders { first: 0, last: 0 }
 }
 
-test "keys that collide are all found, even past the table's last slot" {
-  // Four keys get sixteen slots, and these five all start at the last.
-  keys = List.filled_by(200, n => u64(n)).filter(key => hash(key) >> 60 == 15)[..5]
-  space = TupleSpace(keys[..4].map(key => entry(0xff, key, 0)))
-  expect space.slots.size == 16
-  for rank in 0..4 { expect space.leaders(keys[rank], 0)?.first == u32(rank) }
-
-  expect space.leaders(keys[4], 0) is none
+test "every key of a crowded table is found, and no other" {
+  space = TupleSpace(List.filled_by(100, n => entry(0xff, u64(n), 0)))
+  expect space.tables[0].range.size == 110
+  for rank in 0..100 { expect space.leaders(u64(rank), 0)?.first == u32(rank) }
+  for key in 100..256 { expect space.leaders(u64(key), 0) is none }
 }
 
 test "a key that gets through the filter by chance finds nothing" {

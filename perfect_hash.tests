@@ -1,0 +1,24 @@
+// Puts the same keys in two tables.
+fn check_keys(keys: [u64], tries: Int = patience) {
+  size = u32(slots_for(keys.size))
+  items = [0, size].flat_map(first => keys.map(key => Item { key, range: Range { first, size } }))
+  hash = PerfectHash(items, 2 * size, tries)
+  slots = items.map(item => hash.slot_of(item.key, item.range))
+  expect Set.of(slots).size == items.size
+  for at, item in items {
+    expect item.range.first <= slots[at] < item.range.first + size
+  }
+}
+
+test "each key gets a slot of its own, in its own table" (keys: List<u64>) {
+  check_keys(Set.of(keys).keys())
+}
+
+test "so do keys that differ in only a few neighboring bits" {
+  shift = each(0, 24, 32, 48)
+  check_keys(List.filled_by(each(1, 2, 3, 1024), n => u64(n) << shift))
+}
+
+test "an attempt that runs out of tries is followed by another" (first: u32) {
+  check_keys(List.filled_by(4, n => u64(first) + u64(n)), tries: 1)
+}
