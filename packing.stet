@@ -74,6 +74,11 @@ pub fn period_of(rule: Rule) -> Period {
 
 pub fn Period.has(self, day: u32) -> Bool { (@first <= day) & (day <= @last) }
 
+// The first number after the period. If it has no last day, that's one that no date reaches.
+pub fn Period.end(self) -> u32 {
+  if @last == u32.max_value() { @last } else { @last + 1 }
+}
+
 spec fn has_fields(line: Line, rule: Rule) -> Bool {
   (rule.origin is none or rule.origin == line.origin)
     and (rule.destination is none or rule.destination == line.destination)

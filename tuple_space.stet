@@ -6,30 +6,41 @@ import ./filter { Filter, block_size }
 import ./packing { Pattern, Period }
 import ./perfect_hash { Item, PerfectHash, Range }
 import ./shortlist { Rank, no_rank }
+import ./timeline { Timeline }
 
 pub data Entry { pattern: Pattern, period: Period, priority: Int }
 
 // Of the matching entries that have the highest priority, the first and the last.
 pub data Leaders { first: Rank, last: Rank }
 
-// The tables are in order of their best priorities, and share the slots and candidates.
+// The tables are in order of their best priorities, and share the slots and spills.
 pub type TupleSpace {
   tables: List<Table>,
   hash: PerfectHash,
   slots: List<Slot>,
-  candidates: List<Candidate>,
+  spills: List<Spill>,
+  strengths: List<Strength>,
   filter: Filter,
 }
 
-type Table { mask: u64, best_priority: Int, range: Range }
+// Stands for a priority. Strengths are in the same order, and are spread evenly over their range.
+type Strength = u32
 
-// A key and the range of its candidates, which are in order of rank.
-type Slot { key: u64, start: u32, end: u32 }
+type Table { mask: u64, best: Strength, range: Range }
 
-type Candidate { period: Period, priority: Int, rank: Rank }
+// A key and its best entries. Any that don't fit in one timeline are in a run of spills.
+type Slot { key: u64, timeline: Timeline = Timeline(), first_spill: u32 = no_spill }
+
+// A key's spills are in order of their best entries.
+type Spill { timeline: Timeline, best: Strength, run_end: u32 = 0 }
+
+const no_spill = u32.max_value()
 
 // No key has all of its bits set, so this one is never found.
-const vacant = Slot { key: u64.max_value(), start: 0, end: 0 }
+const vacant = Slot { key: u64.max_value() }
+
+// An entry is only offered to this many spills, or a key with thousands would be slow to index.
+const spills_tried = 8
 
 // The ranks of a table's entries, by key.
 type Buckets = Map<u64, List<Rank>>
@@ -45,24 +56,26 @@ pub fn TupleSpace.new(entries: [Entry]) -> TupleSpace {
     buckets.get_or_insert(entry.pattern.key, []).push(u32(rank))
   }
 
+  strengths = strengths_of(entries)
   var tables = List<Table>(), items = List<Item>(), slot_count: u32 = 0
   for mask, buckets in groups {
     range = Range { first: slot_count, size: u32(perfect_hash.slots_for(buckets.size)) }
     slot_count += range.size
-    var best_priority = Int.min_value()
+    var best: Strength = 0
     for key, ranks in buckets {
       items.push(Item { key: key | ~mask, range })
-      best_priority = max(best_priority, entries[ranks[0]].priority)
+      best = max(best, strengths[ranks[0]])
     }
 
-    tables.push(Table { mask, best_priority, range })
+    tables.push(Table { mask, best, range })
   }
 
   var space = TupleSpace {
     tables,
     hash: PerfectHash(items, slot_count),
     slots: List.filled(slot_count, vacant),
-    candidates: [],
+    spills: [],
+    strengths,
     filter: Filter(groups.keys(), entries.map(entry => entry.pattern)),
   }
 
@@ -73,64 +86,99 @@ pub fn TupleSpace.new(entries: [Entry]) -> TupleSpace {
   space
 }
 
-fn TupleSpace.add_key(edit self, table: Table, key: u64, ranks: [Rank], entries: [Entry]) {
-  start = u32(@candidates.size)
-  for rank in ranks {
-    entry = entries[rank]
-    @candidates.push(Candidate { period: entry.period, priority: entry.priority, rank })
+fn strengths_of(entries: [Entry]) -> List<Strength> {
+  ties = entries.chunks_by(entry => entry.priority)
+  var strengths = List<Strength>()
+  strengths.reserve_exact(entries.size)
+  for at, tie in ties {
+    strengths.grow_by(tie.size, u32((ties.size - 1 - at) * ((1 << 32) / ties.size)))
   }
 
-  at = @hash.slot_of(key | ~table.mask, table.range)
-  @slots[at] = Slot { key, start, end: u32(@candidates.size) }
+  strengths
 }
 
-// Visits the key's candidates in each table, most promising first. `visit` returns the lowest
-// priority that still matters, and the tables that can't reach it are skipped.
-inline fn TupleSpace.search(self, key: u64, visit: fn([Candidate]) -> Int) {
-  var needed = Int.min_value()
+fn TupleSpace.add_key(edit self, table: Table, key: u64, ranks: [Rank], entries: [Entry]) {
+  var slot = Slot { key }
+  first_spill = @spills.size
+  for rank in ranks {
+    period = entries[rank].period
+    if not slot.timeline.add(period, rank) { @spill(first_spill, period, rank) }
+  }
+
+  run_end = u32(@spills.size)
+  if first_spill < run_end { slot.first_spill = u32(first_spill) }
+  for edit spill in @spills[first_spill..] { spill.run_end = run_end }
+
+  @slots[@hash.slot_of(key | ~table.mask, table.range)] = slot
+}
+
+fn TupleSpace.spill(edit self, first_spill: Size, period: Period, rank: Rank) {
+  for edit spill in @spills[max(first_spill, @spills.size - spills_tried)..] {
+    if spill.timeline.add(period, rank) { return }
+  }
+
+  var timeline = Timeline()
+  if not timeline.add(period, rank) { panic("an empty timeline has room") }
+  @spills.push(Spill { timeline, best: @strengths[rank] })
+}
+
+// Visits the table's entries that match and are in force, and may visit `no_rank` too, which saves
+// a branch. `visit` returns the lowest strength that still matters.
+inline fn TupleSpace.probe(self, table: Table, key: u64, day: u32, visit: fn(Rank) -> Strength) {
+  slot = @slots[@hash.slot_of(key | ~table.mask, table.range)]
+  is_found = slot.key == (key & table.mask)
+  in_force = slot.timeline.rank_on(day)
+  var needed = visit(if is_found { in_force } else { no_rank })
+  if slot.first_spill == no_spill or not is_found { return }
+
+  for spill in @spills[slot.first_spill..@spills[slot.first_spill].run_end] {
+    if spill.best < needed { return }
+    needed = visit(spill.timeline.rank_on(day))
+  }
+}
+
+// Probes each table, most promising first, and skips those that can't reach what `visit` returns.
+inline fn TupleSpace.search(self, key: u64, day: u32, visit: fn(Rank) -> Strength) {
+  var needed: Strength = 0
   for block in 0..@tables.size.ceil_div(block_size) {
-    if @tables[block * block_size].best_priority < needed { return }
+    if @tables[block * block_size].best < needed { return }
     var hits = @filter.sift(block, key)
     while hits != 0 {
       table = @tables[block * block_size + masks.first_set_bit(hits)]
       hits = masks.clear_first_set_bit(hits)
 
       // A table that can only tie is still searched, since a tie may be a conflict.
-      if table.best_priority < needed { return }
-      slot = @slots[@hash.slot_of(key | ~table.mask, table.range)]
-      if slot.key == (key & table.mask) { needed = visit(@candidates[slot.start..slot.end]) }
+      if table.best < needed { return }
+      @probe(table, key, day, rank => {
+        needed = visit(rank)
+        needed
+      })
     }
   }
 }
 
-pub fn TupleSpace.leaders(self, key: u64, day: u32) -> Leaders? {
-  var priority = Int.min_value(), first = u32.max_value(), last: Rank = 0
-  @search(key, candidates => {
-    for candidate in candidates {
-      if candidate.priority < priority { break }
-      if not candidate.period.has(day) { continue }
-      last = if candidate.priority > priority { candidate.rank } else { max(last, candidate.rank) }
-      first = min(first, candidate.rank)
-      priority = candidate.priority
+pub simd fn TupleSpace.leaders(self, key: u64, day: u32) -> Leaders? {
+  var best: Strength = 0, first = no_rank, last: Rank = 0
+  @search(key, day, rank => {
+    if rank != no_rank and @strengths[rank] >= best {
+      last = if @strengths[rank] > best { rank } else { max(last, rank) }
+      first = min(first, rank)
+      best = @strengths[rank]
     }
 
-    priority
+    best
   })
 
-  if first <= last { Leaders { first, last } } else { none }
+  if first == no_rank { none } else { Leaders { first, last } }
 }
 
 // Returns how many entries match, and writes the first n of them in order of rank, and then zeros.
 pub simd fn TupleSpace.first_matches<n>(self, key: u64, day: u32, edit ranks: [Rank; n]) -> Size {
   var lowest = [no_rank; n], count = 0
-  @search(key, candidates => {
-    for candidate in candidates {
-      if not candidate.period.has(day) { continue }
-      shortlist.insert(edit lowest, candidate.rank)
-      count += 1
-    }
-
-    Int.min_value()
+  @search(key, day, rank => {
+    shortlist.insert(edit lowest, rank)
+    count += Int(rank != no_rank)
+    0
   })
 
   for k in 0..n {
@@ -141,14 +189,11 @@ pub simd fn TupleSpace.first_matches<n>(self, key: u64, day: u32, edit ranks: [R
 }
 
 // Returns every matching entry, in order of rank. No table can be skipped for its priority.
-pub fn TupleSpace.matches(self, key: u64, day: u32) -> List<Rank> {
+pub simd fn TupleSpace.matches(self, key: u64, day: u32) -> List<Rank> {
   var ranks = List<Rank>()
-  @search(key, candidates => {
-    for candidate in candidates {
-      if candidate.period.has(day) { ranks.push(candidate.rank) }
-    }
-
-    Int.min_value()
+  @search(key, day, rank => {
+    if rank != no_rank { ranks.push(rank) }
+    0
   })
 
   ranks.sort()

@@ -7,8 +7,8 @@ fn entry(mask: u64, key: u64, priority: Int) -> Entry {
 test "there's one table for each mask, most promising first" {
   space =
     TupleSpace([entry(0xf0, 0x10, 9), entry(0x0f, 1, 5), entry(0xf0, 0x20, 1), entry(0, 0, 0)])
-  expect space.tables.map(table => (table.mask, table.best_priority))
-    == [(0xf0, 9), (0x0f, 5), (0, 0)]
+  expect space.tables.map(table => (table.mask, table.best))
+    == [(0xf0, 0xc000_0000), (0x0f, 0x8000_0000), (0, 0)]
 }
 
 test "a hit in the most promising table doesn't hide a better one in the next" {
@@ -50,4 +50,20 @@ test "a tie is found in a later block of tables" {
   entries = List.filled_by(block_size + 1, n => entry(u64(1) << n, 0, 5))
   space = TupleSpace(entries)
   expect space.leaders(0, 0) == Leaders { first: 0, last: block_size }
+}
+
+test "a key with more versions than a timeline holds has each of them" {
+  space = TupleSpace(List.filled_by(200, n => {
+    day = u32(n * 37 % 200)
+    Entry { ..entry(0xff, 1, 0), period: Period { first: day, last: day } }
+  }))
+
+  for n in 0..200 { expect space.matches(1, u32(n * 37 % 200)) == [u32(n)] }
+
+  expect space.leaders(1, 200) is none
+}
+
+test "a spill that can only tie is read" {
+  space = TupleSpace([9, 9, 9, 5].map(priority => entry(0xff, 1, priority)))
+  expect space.leaders(1, 0) == Leaders { first: 0, last: 2 }
 }
