@@ -1,84 +1,234 @@
-// Says which tables are worth probing for a key, eight tables at a time.
+// Says which tables are worth probing for a line, and how strong an entry each may have for it.
 //
-// Most probes would miss, and a miss in a hash table often costs a mispredicted branch. So each key
-// of each table sets one bit of a shared array, as in a Bloom filter. A clear bit rules the table
-// out, and a set one only means that it may have the key.
+// The eight tables that examine the same bits of the product make a row, and are tested together,
+// one in each lane of a vector. Each entry leaves marks in one cell of its row, as in a Bloom
+// filter. A cell that lacks one of a line's marks rules the table out, and one that has them all
+// only means that it may have a match.
+//
+//     bits    31..24                     23..15   14..7      6..2     1..0
+//             top of the best strength   eras     customer   origin   destination
+//
+// A cell's position depends only on the product, the destination and the lane. So a row takes two
+// plain loads, which have less than half the latency of a gather.
 
-import cpu/simd
-import ./packing { Pattern }
-
-// Rules that keep to the NCM's own levels use at most 40 masks, and so take one call of `sift`.
-pub const block_size = 40
+import masks
+import ./packing { Pattern, Period, customer_in, destination_in, origin_in, product_in }
+import ./product { code_size }
 
 const lanes = 8
-const bits_per_key = 64
+const max_rows = code_size + 1
+pub const max_tables = max_rows * lanes
 
-pub type Filter { blocks: List<Block>, words: List<u32>, shift: Shift }
-  where words.size == 1 << (27 - shift)
+// A table's row times `lanes`, plus its lane.
+pub type TableNumber = Int where 0 <= it < max_tables
 
-// Turns a 32-bit hash into the position of a bit.
-type Shift = Int where 0 <= it <= 27
+// Stands for a priority. The filter keeps only the top bits, so strengths should be spread evenly.
+pub type Strength = u32
 
-// The bits that each of a run of tables ignores, in halves to suit 32-bit lanes. `used` has a bit
-// for each place that holds a table.
-type Block {
-  high: [u32; block_size] = [0; block_size],
-  low: [u32; block_size] = [0; block_size],
-  used: u64 = 0,
+// The bits of a lane's number say which fields its table leaves open.
+const open_origin = 1
+const open_customer = 2
+const open_destination = 4
+
+// An origin or a customer type has one mark for "open", and then these, which its values share. A
+// destination is part of the position, so it only needs a mark for "open" and one for "given".
+const origin_classes = 4
+const customer_classes = 7
+const era_count = 9
+
+const destination_mark: u32 = 2
+const origin_shift = 2
+const customer_shift = origin_shift + 1 + origin_classes
+const era_shift = customer_shift + 1 + customer_classes
+const strength_bits = ~((u32(1) << (era_shift + era_count)) - 1)
+
+// The marks of a line that each lane drops, and those that it puts in their place.
+const dropped_marks = for_open_fields(classes => (u32(2) << classes) - 1)
+const open_marks = for_open_fields(_ => 1)
+
+const cells_per_key = 12
+
+// Rounded up to whole vectors. The spare places hold a day that never comes.
+const era_places = 16
+
+pub type Filter { rows: List<Row>, origin_marks: [u32; 32], era_starts: [u32; era_places] }
+  where rows.size <= max_rows
+
+type Row { product_mask: u32, shift: Shift, cells: List<u32> }
+  where cells.size == (1 << (64 - shift)) + lanes
+
+type Shift = Int where 16 <= it <= 63
+
+// Makes room for these distinct patterns, whose entries then have to be added.
+pub fn Filter.new(patterns: [Pattern], periods: [Period]) -> Filter {
+  var key_counts = Map<u32, Int>()
+  for pattern in patterns { key_counts.increment(product_in(pattern.mask)) }
+
+  rows = key_counts.map((product_mask, count) => {
+    shift = 64 - (count * cells_per_key).bit_width()
+    Row { product_mask, shift, cells: List.filled((1 << (64 - shift)) + lanes, u32(0)) }
+  })
+
+  Filter { rows, origin_marks: deal_origin_marks(patterns), era_starts: cut_into_eras(periods) }
 }
 
-pub fn Filter.new(table_masks: [u64], patterns: [Pattern]) -> Filter {
-  // It has at least one word, and no more bits than a hash can tell apart.
-  shift = 32 - (patterns.size * bits_per_key).bit_width().clamp(5, 32)
-  var words = List.filled(1 << (27 - shift), u32(0))
+// A book usually names only a few origins, which then get a mark each.
+fn deal_origin_marks(patterns: [Pattern]) -> [u32; 32] {
+  var named = List<Int>()
   for pattern in patterns {
-    // Filling the ignored bits with ones keeps the prefix 84 apart from another table's 8400.
-    filled = pattern.key | ~pattern.mask
-    at = hash(u32(filled >> 32), u32.wrap(filled)) >> shift
-    words[at >> 5] |= u32(1) << (at & 31)
+    if origin_in(pattern.mask) != 0 { named.push_unique(origin_in(pattern.key)) }
   }
 
-  Filter { blocks: table_masks.chunks(block_size).map(run => block_of(run)), words, shift }
-}
-
-fn block_of(table_masks: [u64]) -> Block {
-  var block = Block {}
-  for at, mask in table_masks {
-    block.high[at] = u32(~mask >> 32)
-    block.low[at] = u32.wrap(~mask)
-    block.used |= u64(1) << at
+  var marks = [u32(1) << (origin_shift + origin_classes); 32]
+  for at, origin in named {
+    marks[origin] = u32(2 << origin_shift) << (at % origin_classes)
   }
 
-  block
+  marks
 }
 
-// The keys of a table of prefixes all have the same low bits, and one product mixes those badly.
-inline fn hash(high: u32, low: u32) -> u32 {
-  mixed = (high *% 0x85eb_ca6b) +% (low *% 0xc2b2_ae35)
-  (mixed ^ (mixed >> 16)) *% 0x9e37_79b1
+// Spreads the eras over the days on which some entry starts or ends.
+fn cut_into_eras(periods: [Period]) -> [u32; era_places] {
+  var seen = Set<u32>()
+  for period in periods {
+    if period.first != 0 { seen.add(period.first) }
+    if period.end() != u32.max_value() { seen.add(period.end()) }
+  }
+
+  days = seen.keys().sorted()
+  var starts = [u32.max_value(); era_places]
+  if days.is_empty() { return starts }
+  for at in 0..era_count - 1 { starts[at] = days[at * (days.size - 1) / (era_count - 2)] }
+
+  starts
 }
 
-// Returns a word whose bit k is set if table `number * block_size + k` may have the key.
-pub simd fn Filter.sift(self, number: Size, key: u64) -> u64 {
-  simd.enable_gathers()
-  block = @blocks[number]
-  high = u32(key >> 32)
-  low = u32.wrap(key)
-  var hits: u64 = 0
-  for row in 0..block_size / lanes {
-    first = row * lanes
-    var at = [u32(0); lanes], words = [u32(0); lanes], found: u32 = 0
-    for k in 0..lanes {
-      at[k] = hash(high | block.high[first + k], low | block.low[first + k]) >> @shift
+fn for_open_fields(marks_of: fn(Int) -> u32) -> [u32; lanes] {
+  var marks = [u32(0); lanes]
+  for lane in 0..lanes {
+    if (lane & open_destination) != 0 { marks[lane] |= marks_of(1) }
+    if (lane & open_origin) != 0 { marks[lane] |= marks_of(origin_classes) << origin_shift }
+    if (lane & open_customer) != 0 { marks[lane] |= marks_of(customer_classes) << customer_shift }
+  }
+
+  marks
+}
+
+pub fn Filter.table_of(self, mask: u64) -> TableNumber {
+  row = @rows.find_where(row => row.product_mask == product_in(mask))
+    else panic("the filter was made for this mask")
+  row * lanes
+    + open_origin * Int(origin_in(mask) == 0)
+    + open_customer * Int(customer_in(mask) == 0)
+    + open_destination * Int(destination_in(mask) == 0)
+}
+
+pub fn Filter.add(edit self, pattern: Pattern, period: Period, strength: Strength) {
+  table = @table_of(pattern.mask)
+  lane = table % lanes
+
+  // These are the marks of the first era, the last, and all between.
+  eras = 2 * @era_mark(period.end() - 1) - @era_mark(period.first)
+  row = table / lanes
+  marks = @marks(pattern.key, eras)[lane]
+  at = @rows[row].start_for(pattern.key, has_destination: lane < open_destination) + lane
+  cell = @rows[row].cells[at] | marks
+  @rows[row].cells[at] = max(cell, (cell & ~strength_bits) | (strength & strength_bits))
+}
+
+inline fn Filter.era_mark(self, day: u32) -> u32 {
+  begun = masks.bitmask_x16(k => @era_starts[k] <= day)
+  (u32(begun) + 1) << era_shift
+}
+
+inline fn Filter.marks(self, key: u64, eras: u32) -> [u32; lanes] {
+  customer_mark = u32(2 << customer_shift) << (customer_in(key) % customer_classes)
+  all = eras | customer_mark | @origin_marks[origin_in(key)] | destination_mark
+  var marks = [u32(0); lanes]
+  for k in 0..lanes { marks[k] = (all & ~dropped_marks[k]) | open_marks[k] }
+
+  marks
+}
+
+inline fn Row.start_for(self, key: u64, has_destination: Bool) -> Int {
+  product = u64(product_in(key) & @product_mask) *% 0x9e37_79b9_7f4a_7c15
+  destination = u64(destination_in(key)) *% 0xd6e8_feb8_6659_fd93
+  Int((if has_destination { product +% destination } else { product }) >> @shift)
+}
+
+inline fn Row.cells_for(self, key: u64) -> [u32; lanes] {
+  given = @start_for(key, has_destination: true)
+  open = @start_for(key, has_destination: false)
+  given_cells = @cells[given..given + lanes]
+  open_cells = @cells[open..open + lanes]
+  var cells = [u32(0); lanes]
+  for k in 0..lanes {
+    cells[k] = if k < open_destination { given_cells[k] } else { open_cells[k] }
+  }
+
+  cells
+}
+
+// Visits every table that may have a match.
+pub inline fn Filter.each_table(self, key: u64, day: u32, visit: fn(TableNumber)) {
+  marks = @marks(key, @era_mark(day))
+  for first_row in 0..@rows.size by 64 / lanes {
+    var hits: u64 = 0
+    for row in reverse @rows[first_row..].first_items(64 / lanes) {
+      cells = row.cells_for(key)
+      var found: u32 = 0
+      for k in 0..lanes {
+        found |= if (marks[k] & cells[k]) == marks[k] { u32(1) << k } else { 0 }
+      }
+
+      hits = hits.rotate_left(lanes) | found
     }
 
-    for k in 0..lanes { words[k] = @words[at[k] >> 5] }
-    for k in 0..lanes {
-      found |= if ((words[k] >> (at[k] & 31)) & 1) != 0 { u32(1) << k } else { 0 }
+    while hits != 0 {
+      visit(first_row * lanes + masks.first_set_bit(hits))
+      hits = masks.clear_first_set_bit(hits)
     }
+  }
+}
 
-    hits |= u64(found) << first
+// A table's promise for a line is its cell's strength, this bit, and its number. One that's ruled
+// out has zero.
+const possible: u32 = 128
+
+// Visits the tables that may have a match, most promising first. `visit` returns the lowest
+// strength that still matters, and the tables that can't reach it are skipped.
+pub inline fn Filter.best_tables(self, key: u64, day: u32, visit: fn(TableNumber) -> Strength) {
+  marks = @marks(key, @era_mark(day))
+  var promises = [[u32(0); lanes]; max_rows], best = [u32(0); lanes], tags = [u32(0); lanes]
+  for k in 0..lanes { tags[k] = possible | u32(k) }
+  for at, row in @rows {
+    cells = row.cells_for(key)
+    for k in 0..lanes {
+      promise = if (marks[k] & cells[k]) == marks[k] {
+        (cells[k] & strength_bits) | tags[k]
+      } else {
+        0
+      }
+
+      promises[at][k] = promise
+      best[k] = max(best[k], promise)
+      tags[k] +%= lanes
+    }
   }
 
-  hits & block.used
+  var needed = possible
+  loop {
+    var top: u32 = 0
+    for k in 0..lanes { top = max(top, best[k]) }
+
+    // A table that can only tie is still searched, since a tie may be a conflict.
+    if top < needed { return }
+    needed = (visit(top & (possible - 1)) & strength_bits) | possible
+    best = [0; lanes]
+    for at in 0..@rows.size {
+      for k in 0..lanes {
+        best[k] = max(best[k], if promises[at][k] < top { promises[at][k] } else { 0 })
+      }
+    }
+  }
 }

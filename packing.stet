@@ -60,6 +60,12 @@ fn pack(origin: u64, destination: u64, customer: u64, product: u64) -> u64 {
     | product
 }
 
+// Each of these takes one field out of a key or a mask.
+pub fn origin_in(bits: u64) -> Int { Int((bits >> origin_shift) & 0x1f) }
+pub fn destination_in(bits: u64) -> Int { Int((bits >> destination_shift) & 0x1f) }
+pub fn customer_in(bits: u64) -> u16 { u16.wrap(bits >> customer_shift) }
+pub fn product_in(bits: u64) -> u32 { u32.wrap(bits) }
+
 // A later date gets a larger number. This is cheaper than counting days.
 pub fn day_of(date: Date) -> u32 { u32(date.year * 512 + date.month * 32 + date.day) }
 

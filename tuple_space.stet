@@ -1,8 +1,7 @@
 // Tuple space search. Entries that examine the same bits share one flat hash table, so a search
 // takes one probe for each mask, however many entries there are.
 
-import masks
-import ./filter { Filter, block_size }
+import ./filter { Filter, Strength, TableNumber, max_tables }
 import ./packing { Pattern, Period }
 import ./perfect_hash { Item, PerfectHash, Range }
 import ./shortlist { Rank, no_rank }
@@ -13,9 +12,9 @@ pub data Entry { pattern: Pattern, period: Period, priority: Int }
 // Of the matching entries that have the highest priority, the first and the last.
 pub data Leaders { first: Rank, last: Rank }
 
-// The tables are in order of their best priorities, and share the slots and spills.
+// The tables share the slots and spills. Those that no entry uses are empty.
 pub type TupleSpace {
-  tables: List<Table>,
+  tables: [Table; max_tables],
   hash: PerfectHash,
   slots: List<Slot>,
   spills: List<Spill>,
@@ -23,10 +22,8 @@ pub type TupleSpace {
   filter: Filter,
 }
 
-// Stands for a priority. Strengths are in the same order, and are spread evenly over their range.
-type Strength = u32
-
-type Table { mask: u64, best: Strength, range: Range }
+// A key is masked by filling the bits that its table ignores with ones.
+type Table { ignored: u64 = u64.max_value(), range: Range = Range { first: 0, size: 0 } }
 
 // A key and its best entries. Any that don't fit in one timeline are in a run of spills.
 type Slot { key: u64, timeline: Timeline = Timeline(), first_spill: u32 = no_spill }
@@ -36,8 +33,8 @@ type Spill { timeline: Timeline, best: Strength, run_end: u32 = 0 }
 
 const no_spill = u32.max_value()
 
-// No key has all of its bits set, so this one is never found.
-const vacant = Slot { key: u64.max_value() }
+// Every table ignores a key's top bits, so this one is never found.
+const vacant = Slot { key: 0 }
 
 // An entry is only offered to this many spills, or a key with thousands would be slow to index.
 const spills_tried = 8
@@ -49,43 +46,42 @@ type Buckets = Map<u64, List<Rank>>
 pub fn TupleSpace.new(entries: [Entry]) -> TupleSpace {
   require every i in 1..entries.size { entries[i - 1].priority >= entries[i].priority }
 
-  // A Map keeps the order of insertion, so the masks come out most promising first.
   var groups = Map<u64, Buckets>()
   for rank, entry in entries {
     edit buckets = groups.get_or_insert(entry.pattern.mask, Buckets())
     buckets.get_or_insert(entry.pattern.key, []).push(u32(rank))
   }
 
+  var patterns = List<Pattern>()
+  for mask, buckets in groups {
+    for key, _ in buckets { patterns.push(Pattern { mask, key }) }
+  }
+
   strengths = strengths_of(entries)
-  var tables = List<Table>(), items = List<Item>(), slot_count: u32 = 0
+  var filter = Filter(patterns, entries.map(entry => entry.period))
+  for rank, entry in entries { filter.add(entry.pattern, entry.period, strengths[rank]) }
+
+  // A probe of an empty table reads the first slot, so that one stays vacant.
+  var tables = [Table {}; max_tables], items = List<Item>(), slot_count: u32 = 1
   for mask, buckets in groups {
     range = Range { first: slot_count, size: u32(perfect_hash.slots_for(buckets.size)) }
     slot_count += range.size
-    var best: Strength = 0
-    for key, ranks in buckets {
-      items.push(Item { key: key | ~mask, range })
-      best = max(best, strengths[ranks[0]])
-    }
-
-    tables.push(Table { mask, best, range })
+    tables[filter.table_of(mask)] = Table { ignored: ~mask, range }
+    for key, _ in buckets { items.push(Item { key: key | ~mask, range }) }
   }
 
-  var space = TupleSpace {
-    tables,
-    hash: PerfectHash(items, slot_count),
-    slots: List.filled(slot_count, vacant),
-    spills: [],
-    strengths,
-    filter: Filter(groups.keys(), entries.map(entry => entry.pattern)),
-  }
-
-  for number, buckets in groups.values() {
-    for key, ranks in buckets { space.add_key(tables[number], key, ranks, entries) }
+  hash = PerfectHash(items, slot_count)
+  slots = List.filled(slot_count, vacant)
+  var space = TupleSpace { tables, hash, slots, spills: [], strengths, filter }
+  for mask, buckets in groups {
+    table = tables[space.filter.table_of(mask)]
+    for key, ranks in buckets { space.add_key(table, key | ~mask, ranks, entries) }
   }
 
   space
 }
 
+// Spreads the distinct priorities evenly over the range of strengths, in the same order.
 fn strengths_of(entries: [Entry]) -> List<Strength> {
   ties = entries.chunks_by(entry => entry.priority)
   var strengths = List<Strength>()
@@ -109,7 +105,7 @@ fn TupleSpace.add_key(edit self, table: Table, key: u64, ranks: [Rank], entries:
   if first_spill < run_end { slot.first_spill = u32(first_spill) }
   for edit spill in @spills[first_spill..] { spill.run_end = run_end }
 
-  @slots[@hash.slot_of(key | ~table.mask, table.range)] = slot
+  @slots[@hash.slot_of(key, table.range)] = slot
 }
 
 fn TupleSpace.spill(edit self, first_spill: Size, period: Period, rank: Rank) {
@@ -124,9 +120,17 @@ fn TupleSpace.spill(edit self, first_spill: Size, period: Period, rank: Rank) {
 
 // Visits the table's entries that match and are in force, and may visit `no_rank` too, which saves
 // a branch. `visit` returns the lowest strength that still matters.
-inline fn TupleSpace.probe(self, table: Table, key: u64, day: u32, visit: fn(Rank) -> Strength) {
-  slot = @slots[@hash.slot_of(key | ~table.mask, table.range)]
-  is_found = slot.key == (key & table.mask)
+inline fn TupleSpace.probe(
+  self,
+  number: TableNumber,
+  key: u64,
+  day: u32,
+  visit: fn(Rank) -> Strength,
+) {
+  table = @tables[number]
+  masked = key | table.ignored
+  slot = @slots[@hash.slot_of(masked, table.range)]
+  is_found = slot.key == masked
   in_force = slot.timeline.rank_on(day)
   var needed = visit(if is_found { in_force } else { no_rank })
   if slot.first_spill == no_spill or not is_found { return }
@@ -137,34 +141,18 @@ inline fn TupleSpace.probe(self, table: Table, key: u64, day: u32, visit: fn(Ran
   }
 }
 
-// Probes each table, most promising first, and skips those that can't reach what `visit` returns.
-inline fn TupleSpace.search(self, key: u64, day: u32, visit: fn(Rank) -> Strength) {
-  var needed: Strength = 0
-  for block in 0..@tables.size.ceil_div(block_size) {
-    if @tables[block * block_size].best < needed { return }
-    var hits = @filter.sift(block, key)
-    while hits != 0 {
-      table = @tables[block * block_size + masks.first_set_bit(hits)]
-      hits = masks.clear_first_set_bit(hits)
-
-      // A table that can only tie is still searched, since a tie may be a conflict.
-      if table.best < needed { return }
-      @probe(table, key, day, rank => {
-        needed = visit(rank)
-        needed
-      })
-    }
-  }
-}
-
 pub simd fn TupleSpace.leaders(self, key: u64, day: u32) -> Leaders? {
   var best: Strength = 0, first = no_rank, last: Rank = 0
-  @search(key, day, rank => {
-    if rank != no_rank and @strengths[rank] >= best {
-      last = if @strengths[rank] > best { rank } else { max(last, rank) }
-      first = min(first, rank)
-      best = @strengths[rank]
-    }
+  @filter.best_tables(key, day, table => {
+    @probe(table, key, day, rank => {
+      if rank != no_rank and @strengths[rank] >= best {
+        last = if @strengths[rank] > best { rank } else { max(last, rank) }
+        first = min(first, rank)
+        best = @strengths[rank]
+      }
+
+      best
+    })
 
     best
   })
@@ -172,13 +160,20 @@ pub simd fn TupleSpace.leaders(self, key: u64, day: u32) -> Leaders? {
   if first == no_rank { none } else { Leaders { first, last } }
 }
 
+// Visits every matching entry, and perhaps `no_rank`. No table can be skipped for its priority.
+inline fn TupleSpace.each_match(self, key: u64, day: u32, visit: fn(Rank)) {
+  @filter.each_table(key, day, table => @probe(table, key, day, rank => {
+    visit(rank)
+    0
+  }))
+}
+
 // Returns how many entries match, and writes the first n of them in order of rank, and then zeros.
 pub simd fn TupleSpace.first_matches<n>(self, key: u64, day: u32, edit ranks: [Rank; n]) -> Size {
   var lowest = [no_rank; n], count = 0
-  @search(key, day, rank => {
+  @each_match(key, day, rank => {
     shortlist.insert(edit lowest, rank)
     count += Int(rank != no_rank)
-    0
   })
 
   for k in 0..n {
@@ -188,12 +183,11 @@ pub simd fn TupleSpace.first_matches<n>(self, key: u64, day: u32, edit ranks: [R
   count
 }
 
-// Returns every matching entry, in order of rank. No table can be skipped for its priority.
+// Returns every matching entry, in order of rank.
 pub simd fn TupleSpace.matches(self, key: u64, day: u32) -> List<Rank> {
   var ranks = List<Rank>()
-  @search(key, day, rank => {
+  @each_match(key, day, rank => {
     if rank != no_rank { ranks.push(rank) }
-    0
   })
 
   ranks.sort()

@@ -4,11 +4,11 @@ fn entry(mask: u64, key: u64, priority: Int) -> Entry {
   Entry { pattern: Pattern { mask, key }, period: any_day, priority }
 }
 
-test "there's one table for each mask, most promising first" {
+test "there's one table for each mask" {
   space =
     TupleSpace([entry(0xf0, 0x10, 9), entry(0x0f, 1, 5), entry(0xf0, 0x20, 1), entry(0, 0, 0)])
-  expect space.tables.map(table => (table.mask, table.best))
-    == [(0xf0, 0xc000_0000), (0x0f, 0x8000_0000), (0, 0)]
+  used = space.tables.filter(table => table.range.size > 0)
+  expect used.map(table => ~table.ignored) == [0xf0, 0x0f, 0]
 }
 
 test "a hit in the most promising table doesn't hide a better one in the next" {
@@ -28,28 +28,32 @@ test "a table that can't win isn't read" {
   var space = TupleSpace([entry(0xf0, 0x10, 9), entry(0x0f, 1, 5)])
 
   // Reading the second table would now panic.
-  space.tables[1].range.first = u32(space.slots.size)
+  space.tables[space.filter.table_of(0x0f)].range.first = u32(space.slots.size)
   expect space.leaders(0x11, 0) == Leaders { first: 0, last: 0 }
 }
 
 test "every key of a crowded table is found, and no other" {
   space = TupleSpace(List.filled_by(100, n => entry(0xff, u64(n), 0)))
-  expect space.tables[0].range.size == 110
+  expect space.tables[space.filter.table_of(0xff)].range.size == 110
   for rank in 0..100 { expect space.leaders(u64(rank), 0)?.first == u32(rank) }
   for key in 100..256 { expect space.leaders(u64(key), 0) is none }
 }
 
 test "a key that gets through the filter by chance finds nothing" {
   space = TupleSpace([entry(0xffff, 0, 0)])
-  lucky = List.filled_by(2000, n => u64(n + 1)).filter(key => space.filter.sift(0, key) != 0)
+  var lucky = List<u64>()
+  for key in 1..=2000 {
+    space.filter.each_table(u64(key), 0, _ => lucky.push(u64(key)))
+  }
+
   expect not lucky.is_empty()
   expect lucky.all(key => space.leaders(key, 0) is none and space.matches(key, 0).is_empty())
 }
 
-test "a tie is found in a later block of tables" {
-  entries = List.filled_by(block_size + 1, n => entry(u64(1) << n, 0, 5))
-  space = TupleSpace(entries)
-  expect space.leaders(0, 0) == Leaders { first: 0, last: block_size }
+test "a tie is found in the last row of tables" {
+  space = TupleSpace(List.filled_by(9, n => entry(u64(1) << n, 0, 5)))
+  expect space.leaders(0, 0) == Leaders { first: 0, last: 8 }
+  expect space.matches(0, 0).size == 9
 }
 
 test "a key with more versions than a timeline holds has each of them" {
