@@ -169,25 +169,35 @@ inline fn Row.cells_for(self, key: u64) -> [u32; lanes] {
   cells
 }
 
+// Returns a bit for each of the row's tables that may have a match.
+inline fn Row.hits(self, key: u64, marks: [u32; lanes]) -> u32 {
+  cells = @cells_for(key)
+  var hits: u32 = 0
+  for k in 0..lanes {
+    hits |= if (marks[k] & cells[k]) == marks[k] { u32(1) << k } else { 0 }
+  }
+
+  hits
+}
+
 // Visits every table that may have a match.
 pub inline fn Filter.each_table(self, key: u64, day: u32, visit: fn(TableNumber)) {
   marks = @marks(key, @era_mark(day))
-  for first_row in 0..@rows.size by 64 / lanes {
-    var hits: u64 = 0
-    for row in reverse @rows[first_row..].first_items(64 / lanes) {
-      cells = row.cells_for(key)
-      var found: u32 = 0
-      for k in 0..lanes {
-        found |= if (marks[k] & cells[k]) == marks[k] { u32(1) << k } else { 0 }
-      }
+  var hits: u64 = 0
+  for at, row in @rows.first_items(64 / lanes) { hits |= u64(row.hits(key, marks)) << (at * lanes) }
+  each_bit(hits, bit => visit(bit))
 
-      hits = hits.rotate_left(lanes) | found
-    }
+  // A word has room for all rows but the last, which takes prefixes of every size.
+  if @rows.size == max_rows {
+    each_bit(@rows[max_rows - 1].hits(key, marks), bit => visit(64 + bit))
+  }
+}
 
-    while hits != 0 {
-      visit(first_row * lanes + masks.first_set_bit(hits))
-      hits = masks.clear_first_set_bit(hits)
-    }
+inline fn each_bit(word: u64, visit: fn(Int)) {
+  var rest = word
+  while rest != 0 {
+    visit(masks.first_set_bit(rest))
+    rest = masks.clear_first_set_bit(rest)
   }
 }
 
@@ -195,40 +205,48 @@ pub inline fn Filter.each_table(self, key: u64, day: u32, visit: fn(TableNumber)
 // out has zero.
 const possible: u32 = 128
 
+// Returns the two highest promises that are below `limit`.
+inline fn Filter.best_two(self, key: u64, marks: [u32; lanes], limit: u32?) -> (u32, u32) {
+  var best = [u32(0); lanes], second = [u32(0); lanes]
+  for at, row in @rows {
+    cells = row.cells_for(key)
+    for k in 0..lanes {
+      var promise = (cells[k] & strength_bits) | possible | u32(at * lanes + k)
+      if (marks[k] & cells[k]) != marks[k] { promise = 0 }
+      if limit is some(bound) and promise >= bound { promise = 0 }
+      second[k] = max(second[k], min(best[k], promise))
+      best[k] = max(best[k], promise)
+    }
+  }
+
+  top = highest(best)
+  for k in 0..lanes {
+    second[k] = if best[k] == top { second[k] } else { best[k] }
+  }
+
+  (top, highest(second))
+}
+
+inline fn highest(promises: [u32; lanes]) -> u32 {
+  var top: u32 = 0
+  for k in 0..lanes { top = max(top, promises[k]) }
+
+  top
+}
+
 // Visits the tables that may have a match, most promising first. `visit` returns the lowest
 // strength that still matters, and the tables that can't reach it are skipped.
 pub inline fn Filter.best_tables(self, key: u64, day: u32, visit: fn(TableNumber) -> Strength) {
   marks = @marks(key, @era_mark(day))
-  var promises = [[u32(0); lanes]; max_rows], best = [u32(0); lanes], tags = [u32(0); lanes]
-  for k in 0..lanes { tags[k] = possible | u32(k) }
-  for at, row in @rows {
-    cells = row.cells_for(key)
-    for k in 0..lanes {
-      promise = if (marks[k] & cells[k]) == marks[k] {
-        (cells[k] & strength_bits) | tags[k]
-      } else {
-        0
-      }
 
-      promises[at][k] = promise
-      best[k] = max(best[k], promise)
-      tags[k] +%= lanes
-    }
-  }
+  // Most lines are settled by their best table, so the rest are only ranked when they're needed.
+  (top, second) = @best_two(key, marks, none)
+  if top == 0 { return }
+  var needed = visit(top & (possible - 1)), next = second
 
-  var needed = possible
-  loop {
-    var top: u32 = 0
-    for k in 0..lanes { top = max(top, best[k]) }
-
-    // A table that can only tie is still searched, since a tie may be a conflict.
-    if top < needed { return }
-    needed = (visit(top & (possible - 1)) & strength_bits) | possible
-    best = [0; lanes]
-    for at in 0..@rows.size {
-      for k in 0..lanes {
-        best[k] = max(best[k], if promises[at][k] < top { promises[at][k] } else { 0 })
-      }
-    }
+  // A table that can only tie is still searched, since a tie may be a conflict.
+  while next >= ((needed & strength_bits) | possible) {
+    needed = visit(next & (possible - 1))
+    next = @best_two(key, marks, next).0
   }
 }

@@ -76,7 +76,7 @@ fn take_slots(bucket: [Item], multiplier: u64, edit taken: [Bool]) -> Bool {
 }
 
 fn place(key: u64, multiplier: u64, range: Range) -> Int {
-  range.first + Int((((key *% multiplier) >> 32) * range.size) >> 32)
+  range.first + u32((key *% multiplier).mul_high(range.size))
 }
 
 fn PerfectHash.bucket_of(self, key: u64) -> Int { Int((key *% @spread) >> @shift) }

@@ -39,6 +39,9 @@ type FewCount = Int where 0 <= it <= few_size
 
 const few_size = 16
 
+// Takes the unused places, and is never shown to a caller.
+const filler = Rule { id: "", priority: 0, rate: 0 }
+
 // Each case holds the id of the rule at fault.
 pub type InvalidRule = duplicate_id(Text) | ends_before_it_starts(Text)
 
@@ -106,8 +109,8 @@ pub inline fn RuleBook.explain(self, line: Line) -> Explanation {
   if count > few_size { return @explain_many(key, day) }
 
   // Filling a fixed number of places costs less than mispredicting where a loop ends.
-  var few: [read Rule; few_size] = [@rules[ranks[0]]; few_size]
-  for k in 1..few_size / 2 { few[k] = @rules[ranks[k]] }
+  var few: [read Rule; few_size] = [filler; few_size]
+  for k in 0..few_size / 2 { few[k] = @rules[ranks[k]] }
   if count > few_size / 2 {
     for k in few_size / 2..few_size { few[k] = @rules[ranks[k]] }
   }
