@@ -67,14 +67,27 @@ pub fn customer_in(bits: u64) -> u16 { u16.wrap(bits >> customer_shift) }
 pub fn product_in(bits: u64) -> u32 { u32.wrap(bits) }
 
 // A later date gets a larger number. This is cheaper than counting days.
-pub fn day_of(date: Date) -> u32 { u32(date.year * 512 + date.month * 32 + date.day) }
+pub fn day_of(date: Date) -> u32 { pack_day(date.year, date.month, date.day) }
 
+// The numbers skip at the end of a month.
+fn day_after(date: Date) -> u32 {
+  if date.day < time.days_in_month(date.year, date.month) { return day_of(date) + 1 }
+  if date.month < 12 {
+    pack_day(date.year, date.month + 1, 1)
+  } else {
+    pack_day(date.year + 1, 1, 1)
+  }
+}
+
+inline fn pack_day(year: Int, month: Int, day: Int) -> u32 { u32(year * 512 + month * 32 + day) }
+
+// A period takes in any unused numbers after its last day, so that the next version leaves no gap.
 pub fn period_of(rule: Rule) -> Period {
-  claim every date: Date { result.has(day_of(date)) == is_in_force(rule, date) }
+  tested claim every date: Date { result.has(day_of(date)) == is_in_force(rule, date) }
 
   Period {
     first: rule.first_day.map(date => day_of(date)) else 0,
-    last: rule.last_day.map(date => day_of(date)) else u32.max_value(),
+    last: rule.last_day.map(date => day_after(date) - 1) else u32.max_value(),
   }
 }
 

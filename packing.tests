@@ -43,3 +43,9 @@ test "a period has both of its ends, and nothing beyond them" {
   expect not period.has(day_of(date(each("2025-12-31", "2027-01-01"))))
   expect period_of(blank).has(day_of(date(each("0000-01-01", "9999-12-31"))))
 }
+
+test "a period ends where one that starts the next day begins" {
+  for last in date("2027-01-01").through(date("2028-12-31")) {
+    expect period_of(Rule { ..blank, last_day: last }).end() == day_of(try last.plus_days(1))
+  }
+}
