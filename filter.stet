@@ -169,53 +169,39 @@ inline fn Row.cells_for(self, key: u64) -> [u32; lanes] {
   cells
 }
 
-// Returns a bit for each of the row's tables that may have a match.
-inline fn Row.hits(self, key: u64, marks: [u32; lanes]) -> u32 {
-  cells = @cells_for(key)
-  var hits: u32 = 0
-  for k in 0..lanes {
-    hits |= if (marks[k] & cells[k]) == marks[k] { u32(1) << k } else { 0 }
-  }
-
-  hits
-}
-
-// Visits every table that may have a match.
-pub inline fn Filter.each_table(self, key: u64, day: u32, visit: fn(TableNumber)) {
-  marks = @marks(key, @era_mark(day))
-  var hits: u64 = 0
-  for at, row in @rows.first_items(64 / lanes) { hits |= u64(row.hits(key, marks)) << (at * lanes) }
-  each_bit(hits, bit => visit(bit))
-
-  // A word has room for all rows but the last, which takes prefixes of every size.
-  if @rows.size == max_rows {
-    each_bit(@rows[max_rows - 1].hits(key, marks), bit => visit(64 + bit))
-  }
-}
-
-inline fn each_bit(word: u64, visit: fn(Int)) {
-  var rest = word
-  while rest != 0 {
-    visit(masks.first_set_bit(rest))
-    rest = masks.clear_first_set_bit(rest)
-  }
-}
-
-// A table's promise for a line is its cell's strength, this bit, and its number. One that's ruled
-// out has zero.
+// A table's promise for a line is its cell's strength, then this bit, and then its number. One
+// that's ruled out has none.
 const possible: u32 = 128
 
-// Returns the two highest promises that are below `limit`.
-inline fn Filter.best_two(self, key: u64, marks: [u32; lanes], limit: u32?) -> (u32, u32) {
+inline fn Filter.promises(self, row: Int, key: u64, marks: [u32; lanes]) -> [u32; lanes] {
+  cells = @rows[row].cells_for(key)
+  var promises = [u32(0); lanes]
+  for k in 0..lanes {
+    promise = (cells[k] & strength_bits) | possible | u32(row * lanes + k)
+    promises[k] = if (marks[k] & cells[k]) == marks[k] { promise } else { 0 }
+  }
+
+  promises
+}
+
+// The least promise that can match a strength. A table that can only tie is still searched, since a
+// tie may be a conflict.
+fn enough_for(strength: Strength) -> u32 { (strength & strength_bits) | possible }
+
+inline fn highest(promises: [u32; lanes]) -> u32 {
+  var top: u32 = 0
+  for k in 0..lanes { top = max(top, promises[k]) }
+
+  top
+}
+
+inline fn Filter.best_two(self, key: u64, marks: [u32; lanes]) -> (u32, u32) {
   var best = [u32(0); lanes], second = [u32(0); lanes]
-  for at, row in @rows {
-    cells = row.cells_for(key)
+  for row in 0..@rows.size {
+    promises = @promises(row, key, marks)
     for k in 0..lanes {
-      var promise = (cells[k] & strength_bits) | possible | u32(at * lanes + k)
-      if (marks[k] & cells[k]) != marks[k] { promise = 0 }
-      if limit is some(bound) and promise >= bound { promise = 0 }
-      second[k] = max(second[k], min(best[k], promise))
-      best[k] = max(best[k], promise)
+      second[k] = max(second[k], min(best[k], promises[k]))
+      best[k] = max(best[k], promises[k])
     }
   }
 
@@ -227,26 +213,59 @@ inline fn Filter.best_two(self, key: u64, marks: [u32; lanes], limit: u32?) -> (
   (top, highest(second))
 }
 
-inline fn highest(promises: [u32; lanes]) -> u32 {
-  var top: u32 = 0
-  for k in 0..lanes { top = max(top, promises[k]) }
+inline fn lanes_where(is_set: fn(Int) -> Bool) -> u32 {
+  var bits: u32 = 0
+  for k in 0..lanes {
+    bits |= if is_set(k) { u32(1) << k } else { 0 }
+  }
 
-  top
+  bits
 }
 
-// Visits the tables that may have a match, most promising first. `visit` returns the lowest
-// strength that still matters, and the tables that can't reach it are skipped.
+inline fn each_bit(word: u64, visit: fn(Int)) {
+  var rest = word
+  while rest != 0 {
+    visit(masks.first_set_bit(rest))
+    rest = masks.clear_first_set_bit(rest)
+  }
+}
+
+// Visits the tables whose lanes are chosen. They're collected in one word first, since each loop
+// over bits costs a mispredicted branch.
+inline fn Filter.each_chosen(self, choose: fn(Int) -> u32, visit: fn(TableNumber)) {
+  var chosen: u64 = 0
+  for row in 0..min(@rows.size, 64 / lanes) { chosen |= u64(choose(row)) << (row * lanes) }
+
+  each_bit(chosen, bit => visit(bit))
+
+  // Only a book with prefixes of every size has one more row than the word holds.
+  if @rows.size == max_rows { each_bit(choose(max_rows - 1), bit => visit(64 + bit)) }
+}
+
+// Visits every table that may have a match.
+pub inline fn Filter.each_table(self, key: u64, day: u32, visit: fn(TableNumber)) {
+  marks = @marks(key, @era_mark(day))
+  @each_chosen(row => {
+    cells = @rows[row].cells_for(key)
+    lanes_where(k => (marks[k] & cells[k]) == marks[k])
+  }, visit)
+}
+
+// Visits the tables that may have a match, starting with the two most promising. `visit` returns
+// the lowest strength that still matters, and the tables that can't reach it are skipped.
 pub inline fn Filter.best_tables(self, key: u64, day: u32, visit: fn(TableNumber) -> Strength) {
   marks = @marks(key, @era_mark(day))
-
-  // Most lines are settled by their best table, so the rest are only ranked when they're needed.
-  (top, second) = @best_two(key, marks, none)
+  (top, second) = @best_two(key, marks)
   if top == 0 { return }
-  var needed = visit(top & (possible - 1)), next = second
+  if second < enough_for(visit(top % possible)) { return }
+  enough = enough_for(visit(second % possible))
 
-  // A table that can only tie is still searched, since a tie may be a conflict.
-  while next >= ((needed & strength_bits) | possible) {
-    needed = visit(next & (possible - 1))
-    next = @best_two(key, marks, next).0
-  }
+  // Ranking the rest would make each probe wait for the last, and cost more than it saves.
+  @each_chosen(
+    row => {
+      promises = @promises(row, key, marks)
+      lanes_where(k => (enough <= promises[k]) & (promises[k] < second))
+    },
+    table => { _ = visit(table) },
+  )
 }

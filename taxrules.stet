@@ -39,6 +39,9 @@ type FewCount = Int where 0 <= it <= few_size
 
 const few_size = 16
 
+// Up to this many matches are put in order faster by a shortlist than by a sort.
+const longest_shortlist = 64
+
 // Takes the unused places, and is never shown to a caller.
 const filler = Rule { id: "", priority: 0, rate: 0 }
 
@@ -106,7 +109,7 @@ pub inline fn RuleBook.explain(self, line: Line) -> Explanation {
   var ranks = [Rank(0); few_size]
   count = @space.first_matches(key, day, edit ranks)
   if count == 0 { return Explanation { matches: :many([]), leader_count: 0 } }
-  if count > few_size { return @explain_many(key, day) }
+  if count > few_size { return @explain_many(key, day, count) }
 
   // Filling a fixed number of places costs less than mispredicting where a loop ends.
   var few: [read Rule; few_size] = [filler; few_size]
@@ -118,8 +121,16 @@ pub inline fn RuleBook.explain(self, line: Line) -> Explanation {
   Explanation { matches: :few(few, count), leader_count: count_leaders(few[..count]) }
 }
 
-fn RuleBook.explain_many(self, key: u64, day: u32) -> Explanation {
-  ranks = @space.matches(key, day)
+fn RuleBook.explain_many(self, key: u64, day: u32, count: Size) -> Explanation {
+  var ranks = [Rank(0); longest_shortlist]
+  if count > ranks.size { return @explain_ranks(@space.matches(key, day)) }
+  _ = @space.first_matches(key, day, edit ranks)
+  @explain_ranks(ranks[..count])
+}
+
+fn RuleBook.explain_ranks(self, ranks: [Rank]) -> Explanation {
+  from self
+
   var many = List<read Rule>()
   many.reserve(ranks.size)
   for rank in ranks { many.push(@rules[rank]) }

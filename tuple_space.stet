@@ -142,22 +142,22 @@ inline fn TupleSpace.probe(
 }
 
 pub simd fn TupleSpace.leaders(self, key: u64, day: u32) -> Leaders? {
-  var best: Strength = 0, first = no_rank, last: Rank = 0
+  // This has the best strength in its high half, and the last rank that has it in the low half.
+  var best: u64 = 0, first = no_rank
   @filter.best_tables(key, day, table => {
     @probe(table, key, day, rank => {
-      if rank != no_rank and @strengths[rank] >= best {
-        last = if @strengths[rank] > best { rank } else { max(last, rank) }
+      if rank != no_rank {
+        best = max(best, (u64(@strengths[rank]) << 32) | rank)
         first = min(first, rank)
-        best = @strengths[rank]
       }
 
-      best
+      u32(best >> 32)
     })
 
-    best
+    u32(best >> 32)
   })
 
-  if first == no_rank { none } else { Leaders { first, last } }
+  if first == no_rank { none } else { Leaders { first, last: u32.wrap(best) } }
 }
 
 // Visits every matching entry, and perhaps `no_rank`. No table can be skipped for its priority.

@@ -105,6 +105,7 @@ fn run(shape: Shape, rule_count: Size) {
 }
 
 fn main() {
+  run(:layered, 5)
   run(:layered, 5_000)
   run(:scattered, 5_000)
   run(:layered, 50_000)
