@@ -83,7 +83,7 @@ inline fn pack_day(year: Int, month: Int, day: Int) -> u32 { u32(year * 512 + mo
 
 // A period takes in any unused numbers after its last day, so that the next version leaves no gap.
 pub fn period_of(rule: Rule) -> Period {
-  tested claim every date: Date { result.has(day_of(date)) == is_in_force(rule, date) }
+  claim every date: Date { result.has(day_of(date)) == is_in_force(rule, date) }
 
   Period {
     first: rule.first_day.map(date => day_of(date)) else 0,

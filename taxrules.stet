@@ -69,7 +69,7 @@ pub fn RuleBook.new(take rules: List<Rule>) -> RuleBook fails InvalidRule {
 }
 
 fn validate(rules: [Rule]) fails InvalidRule {
-  var ids = Set<Text>()
+  var ids = Set<Str>()
   for rule in rules {
     // A report couldn't say which of the two had won.
     if ids.has(rule.id) { fail :duplicate_id(rule.id) }

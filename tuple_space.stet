@@ -78,6 +78,7 @@ pub fn TupleSpace.new(entries: [Entry]) -> TupleSpace {
     for key, ranks in buckets { space.add_key(table, key | ~mask, ranks, entries) }
   }
 
+  space.spills.shrink_to_fit()
   space
 }
 
