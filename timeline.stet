@@ -8,6 +8,7 @@ import ./shortlist { Rank, no_rank }
 const max_changes = 6
 
 const no_change = u32.max_value()
+const lanes = 8
 
 // First come the days on which the rank changes, in order. Then come the ranks, of which number n
 // is in force once n of those days have come. They share an array so that a whole vector can be
@@ -26,7 +27,7 @@ fn Timeline.changes(self) -> [u32] { @words[..max_changes] }
 
 inline fn Timeline.changes_by(self, day: u32) -> Int {
   var passed: u32 = 0
-  for k in 0..max_changes {
+  for k in 0..lanes {
     passed |= if @words[k] <= day { u32(1) << k } else { 0 }
   }
 
