@@ -123,3 +123,11 @@ test "an explanation's rules outlive it, since they belong to the book" {
   book = RuleBook([general, route])
   expect runner_up(book).id == "general"
 }
+
+test "the highest customer type isn't taken for an open one" {
+  book = RuleBook([general, Rule { ..general, id: "highest", priority: 1, customer: 65535 }])
+  explanation = book.explain(Line { ..laptop_on(), customer: 65535 })
+  expect describe(explanation.decision()) == "highest"
+  expect explanation.overridden().map(rule => rule.id) == ["general"]
+  expect describe(book.decide(laptop_on())) == "general"
+}

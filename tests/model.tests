@@ -131,6 +131,10 @@ fn check_random_book(seed: u64, rule_count: Size) {
   var rng = random.new(seed)
   world = draw_world(edit rng)
   rules = List.filled_by(rule_count, number => draw_rule(edit rng, world, number))
+  check_book(edit rng, world, rules)
+}
+
+fn check_book(edit rng: Rng, world: World, rules: [Rule]) {
   book = RuleBook(rules)
   for _ in 0..40 {
     line = draw_line(edit rng, world, rules)
@@ -147,6 +151,53 @@ test "a book agrees with a scan of its rules" (seed: u64, rule_count: u8) {
 
 test "so does a book with enough rules to use every table" {
   check_random_book(u64(each(0..12)), 1500)
+}
+
+// Has more states, customer types, dates and priorities than the filter can tell apart. The dates
+// follow each other across the end of a year, or of a February.
+fn draw_wide_world(edit rng: Rng) -> World {
+  start = Date.read(pick<Str>(edit rng, ["2026-12-20", "2027-02-20", "2028-02-20"]))
+    else panic("that's a date")
+  World {
+    ..draw_world(edit rng),
+    states: rng.sample(State.all, 6),
+    customers: List.filled_by(9, n => u16(n)),
+    dates: List.filled_by(24, n => start.plus_days(n) else panic("that's a date")),
+    priorities: List.filled_by(1000, n => n),
+  }
+}
+
+// Draws keys with several dated versions each, which may touch, overlap or leave gaps.
+fn check_versioned_book(seed: u64, key_count: Size) {
+  var rng = random.new(seed), rules = List<Rule>()
+  world = draw_wide_world(edit rng)
+  for _ in 0..key_count {
+    key = draw_rule(edit rng, world, 0)
+    var first = rng.below(12)
+    for _ in 0..rng.between(1, 8) {
+      last = first + rng.below(4)
+      rules.push(Rule {
+        ..key,
+        id: "r{rules.size}",
+        priority: key.priority + rng.below(2),
+        rate: pick(edit rng, world.rates),
+        first_day: world.dates.get(first),
+        last_day: world.dates.get(last),
+      })
+
+      first = last + pick(edit rng, [0, 1, 1, 1, 2])
+    }
+  }
+
+  check_book(edit rng, world, rules)
+}
+
+test "so does a book whose rules have dated versions" (seed: u64, key_count: u8) {
+  check_versioned_book(seed, key_count / 4)
+}
+
+test "so does one with more priorities than the filter has levels" {
+  check_versioned_book(u64(each(0..8)), 400)
 }
 
 fn rates_in(decision: Decision) -> List<Rate> {
