@@ -251,14 +251,20 @@ pub inline fn Filter.each_table(self, key: u64, day: u32, visit: fn(TableNumber)
   }, visit)
 }
 
-// Visits the tables that may have a match, starting with the two most promising. `visit` returns
-// the lowest strength that still matters, and the tables that can't reach it are skipped.
-pub inline fn Filter.best_tables(self, key: u64, day: u32, visit: fn(TableNumber) -> Strength) {
+// Visits the tables that may have a match, starting with the two most promising. `visit` is told
+// whether it has the best one. It returns the lowest strength that still matters, and the tables
+// that can't reach it are skipped.
+pub inline fn Filter.best_tables(
+  self,
+  key: u64,
+  day: u32,
+  visit: fn(TableNumber, Bool) -> Strength,
+) {
   marks = @marks(key, @era_mark(day))
   (top, second) = @best_two(key, marks)
   if top == 0 { return }
-  if second < enough_for(visit(top % possible)) { return }
-  enough = enough_for(visit(second % possible))
+  if second < enough_for(visit(top % possible, true)) { return }
+  enough = enough_for(visit(second % possible, false))
 
   // Ranking the rest would make each probe wait for the last, and cost more than it saves.
   @each_chosen(
@@ -266,6 +272,6 @@ pub inline fn Filter.best_tables(self, key: u64, day: u32, visit: fn(TableNumber
       promises = @promises(row, key, marks)
       lanes_where(k => (enough <= promises[k]) & (promises[k] < second))
     },
-    table => { _ = visit(table) },
+    table => { _ = visit(table, false) },
   )
 }

@@ -20,7 +20,7 @@ fn Filter.named(self, key: u64, day: u32) -> List<Int> {
 
 fn Filter.ranked(self, key: u64, day: u32, needed: Strength) -> List<Int> {
   var tables = List<Int>()
-  @best_tables(key, day, table => {
+  @best_tables(key, day, (table, _) => {
     tables.push(table)
     needed
   })

@@ -145,10 +145,13 @@ inline fn TupleSpace.probe(
 pub simd fn TupleSpace.leaders(self, key: u64, day: u32) -> Leaders? {
   // This has the best strength in its high half, and the last rank that has it in the low half.
   var best: u64 = 0, first = no_rank
-  @filter.best_tables(key, day, table => {
+  @filter.best_tables(key, day, (table, is_best) => {
     @probe(table, key, day, rank => {
-      if rank != no_rank {
-        best = max(best, (u64(@strengths[rank]) << 32) | rank)
+      // The best table seldom misses, so a branch suits it. The others often do, and take none.
+      if not is_best or rank != no_rank {
+        strength = @strengths[if rank == no_rank { 0 } else { rank }]
+        standing = (u64(strength) << 32) | rank
+        best = max(best, if rank == no_rank { 0 } else { standing })
         first = min(first, rank)
       }
 
