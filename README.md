@@ -51,18 +51,25 @@ All but the first three may be left out. Handle a `Prefix.read` that returns non
 To load a sheet, write `csv.decode<Rule>(text, ',')`, where an empty cell is an open field. demo/ does that, and explains each line of an invoice: `stet build demo/main.stet -o tmp/demo && tmp/demo`.
 
 ## How it works, and how fast
-A line packs into one 64-bit key, and a rule into a mask and a key (packing.stet). Rules with the same mask share a flat hash table, so there are at most 72 tables. They're searched in order of their best priorities, until none is left that could win or tie (tuple_space.stet). A vectorized bit filter spares most of the probes that would miss (filter.stet).
+A line packs into one 64-bit key, and a rule into a mask and a key (packing.stet). Rules with the same mask share a flat hash table, so there are at most 72 tables.
+- A vectorized filter rules most tables out for a line, and bounds the priority that each of the rest could give it (filter.stet). `decide` probes the most promising table first, and skips those that can't win or tie (tuple_space.stet).
+- The tables are hashed perfectly, so a probe reads one slot (perfect_hash.stet). The slot holds its key's dated versions (timeline.stet).
+- `explain` keeps its matches in order as it finds them (shortlist.stet), and only allocates for a line that matches more than 16 rules.
 
-bench/main.stet times two million random lines on one core. These are rough figures from a Xeon server.
+bench/recheck.stet times a manufacturer's recheck of five million lines, and bench/main.stet times random lines against other books. These are rough times for a line, on one core of a Xeon server.
 
 | Rules | `decide` | `explain` | A plain scan |
 |-|-:|-:|-:|
-| 5,000, where more specific ones have higher priorities | 90 ns | 150 ns | 31 µs |
-| 5,000, with all 72 masks and random priorities | 190 ns | 290 ns | 27 µs |
-| 50,000, with some 40 overridden on each line | 200 ns | 1.1 µs | 500 µs |
-| 3,650 dated versions of a single key | 3.5 µs | 3.1 µs | 9 µs |
+| The recheck: 10,000, with some 4 overridden on each line | 35 ns | 60 ns | |
+| 5 | 13 ns | 10 ns | 32 ns |
+| 5,000, where more specific ones have higher priorities | 75 ns | 75 ns | 27 µs |
+| 5,000, with all 72 masks and random priorities | 125 ns | 100 ns | 25 µs |
+| 50,000, with some 40 overridden on each line | 150 ns | 700 ns | 500 µs |
+| 3,650 dated versions of a single key | 1.4 µs | 1.8 µs | 8 µs |
 
-The last row is the worst case: rules that differ only in dates or priority are read one by one.
+The last row is the worst case. A slot has room for five versions that follow each other, and the rest of a key's rules are read a few at a time.
+
+The recheck's book takes about 3 ms to build and 1.8 MB to hold, most of it for the rules themselves.
 
 ## What's proved, and what's tested
 Proved, for every rule and line:
@@ -70,4 +77,4 @@ Proved, for every rule and line:
 - A rule's packed period has a date exactly when that date is neither before its first day nor after its last.
 - `decide` never allocates memory.
 
-The search itself is only tested: the hash tables, the filter, the skipping, and so the choice of winner, conflicts, overridden rules and "no rule". The tests compare it with a plain scan of random rule books, shuffle the rules, and check samples of the benchmark's answers. Reading codes and sheets is only tested too. Some of the tables' indexes are checked at run time.
+The search itself is only tested: the hash tables, the filter, finding the version that's in force, the skipping, and so the choice of winner, conflicts, overridden rules and "no rule". The tests compare it with a plain scan of random rule books, shuffle the rules, and check samples of the benchmarks' answers. Reading codes and sheets is only tested too. Some of the tables' indexes are checked at run time. Building a book tries hashes until one fits, and that isn't proved to end.
