@@ -1,3 +1,4 @@
+import sim
 import taxrules { Decision, InvalidRule, Line, Prefix, Product, Rule, RuleBook }
 import time { Date }
 
@@ -130,4 +131,13 @@ test "the highest customer type isn't taken for an open one" {
   expect describe(explanation.decision()) == "highest"
   expect explanation.overridden().map(rule => rule.id) == ["general"]
   expect describe(book.decide(laptop_on())) == "general"
+}
+
+test "explaining up to 16 matches allocates nothing" {
+  count = each(0, 1, 16)
+  book = RuleBook(List.filled_by(count, n => Rule { ..general, id: "r{n}" }))
+  line = laptop_on()
+  var found = 0
+  expect sim.bytes_allocated(() => { found = book.explain(line).leaders().size }) == 0
+  expect found == count
 }
