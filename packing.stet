@@ -14,8 +14,11 @@ const customer_shift = 32
 // The bits that a rule examines, and what it wants them to be.
 pub data Pattern { mask: u64, key: u64 }
 
+// A packed date. The highest u32 is kept for a day that never comes.
+pub type Day = u32 where it < u32.max_value()
+
 // A range of packed dates, which includes both ends.
-pub data Period { first: u32, last: u32 }
+pub data Period { first: Day, last: u32 } where first <= last
 
 pub fn key_of(line: Line) -> u64 {
   pack(u64(Int(line.origin)), u64(Int(line.destination)), line.customer, line.product.digits)
@@ -27,6 +30,11 @@ pub fn pattern_of(rule: Rule) -> Pattern {
     ((key_of(line) & result.mask) == result.key) == has_fields(line, rule)
   }
 
+  claim (result.key & result.mask) == result.key
+
+  // The comparison that a probe makes says the same.
+  claim every line: Line { result.accepts(key_of(line)) == has_fields(line, rule) }
+
   origin = state_pattern(rule.origin)
   destination = state_pattern(rule.destination)
   customer = customer_pattern(rule.customer)
@@ -35,6 +43,15 @@ pub fn pattern_of(rule: Rule) -> Pattern {
     mask: pack(origin.mask, destination.mask, customer.mask, product.mask),
     key: pack(origin.key, destination.key, customer.key, product.key),
   }
+}
+
+// The key as a table stores it, with ones in the bits that it ignores.
+pub fn Pattern.filled_key(self) -> u64 { @key | ~@mask }
+
+pub fn Pattern.accepts(self, key: u64) -> Bool {
+  claim result == ((key & @mask) == (@key & @mask))
+
+  (key | ~@mask) == @filled_key()
 }
 
 const open = Pattern { mask: 0, key: 0 }
@@ -53,7 +70,7 @@ fn prefix_pattern(wanted: Prefix?) -> Pattern {
   Pattern { mask, key: u64(prefix.digits) & mask }
 }
 
-fn pack(origin: u64, destination: u64, customer: u64, product: u64) -> u64 {
+inline fn pack(origin: u64, destination: u64, customer: u64, product: u64) -> u64 {
   (origin << origin_shift)
     | (destination << destination_shift)
     | (customer << customer_shift)
@@ -67,7 +84,7 @@ pub fn customer_in(bits: u64) -> u16 { u16.wrap(bits >> customer_shift) }
 pub fn product_in(bits: u64) -> u32 { u32.wrap(bits) }
 
 // A later date gets a larger number. This is cheaper than counting days.
-pub fn day_of(date: Date) -> u32 { pack_day(date.year, date.month, date.day) }
+pub fn day_of(date: Date) -> Day { pack_day(date.year, date.month, date.day) }
 
 // The numbers skip at the end of a month.
 fn day_after(date: Date) -> u32 {
@@ -81,8 +98,13 @@ fn day_after(date: Date) -> u32 {
 
 inline fn pack_day(year: Int, month: Int, day: Int) -> u32 { u32(year * 512 + month * 32 + day) }
 
+pub fn ends_before_it_starts(rule: Rule) -> Bool {
+  rule.first_day is some(first) and rule.last_day is some(last) and last < first
+}
+
 // A period takes in any unused numbers after its last day, so that the next version leaves no gap.
 pub fn period_of(rule: Rule) -> Period {
+  require not ends_before_it_starts(rule)
   claim every date: Date { result.has(day_of(date)) == is_in_force(rule, date) }
 
   Period {
@@ -91,7 +113,7 @@ pub fn period_of(rule: Rule) -> Period {
   }
 }
 
-pub fn Period.has(self, day: u32) -> Bool { (@first <= day) & (day <= @last) }
+pub fn Period.has(self, day: Day) -> Bool { @first <= day < @end() }
 
 // The first number after the period. If it has no last day, that's one that no date reaches.
 pub fn Period.end(self) -> u32 {

@@ -5,10 +5,7 @@ fn line_for(code: Str) -> Line {
 
 fn date(text: Str) -> Date { Date.read(text) else panic("that's a date") }
 
-fn matches(rule: Rule, line: Line) -> Bool {
-  pattern = pattern_of(rule)
-  (key_of(line) & pattern.mask) == pattern.key
-}
+fn matches(rule: Rule, line: Line) -> Bool { pattern_of(rule).accepts(key_of(line)) }
 
 const blank = Rule { id: "r", priority: 0, rate: 18 }
 

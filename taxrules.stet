@@ -76,13 +76,13 @@ fn validate(rules: [Rule]) fails InvalidRule {
     ids.add(rule.id)
 
     // The rule would never apply, and its lines would silently get another's rate.
-    if rule.first_day is some(first) and rule.last_day is some(last) and last < first {
-      fail :ends_before_it_starts(rule.id)
-    }
+    if packing.ends_before_it_starts(rule) { fail :ends_before_it_starts(rule.id) }
   }
 }
 
 fn entry_for(rule: Rule) -> Entry {
+  require not packing.ends_before_it_starts(rule)
+
   Entry {
     pattern: packing.pattern_of(rule),
     period: packing.period_of(rule),
