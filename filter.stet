@@ -12,7 +12,7 @@
 // plain loads, which have less than half the latency of a gather.
 
 import masks
-import ./packing { Pattern, Period, customer_in, destination_in, origin_in, product_in }
+import ./packing { Day, Pattern, Period, customer_in, destination_in, origin_in, product_in }
 import ./product { code_size }
 
 const lanes = 8
@@ -136,7 +136,7 @@ pub fn Filter.add(edit self, pattern: Pattern, period: Period, strength: Strengt
   @rows[row].cells[at] = max(cell, (cell & ~strength_bits) | (strength & strength_bits))
 }
 
-inline fn Filter.era_mark(self, day: u32) -> u32 {
+inline fn Filter.era_mark(self, day: Day) -> u32 {
   begun = masks.bitmask_x16(k => @era_starts[k] <= day)
   (u32(begun) + 1) << era_shift
 }
@@ -243,7 +243,7 @@ inline fn Filter.each_chosen(self, choose: fn(Int) -> u32, visit: fn(TableNumber
 }
 
 // Visits every table that may have a match.
-pub inline fn Filter.each_table(self, key: u64, day: u32, visit: fn(TableNumber)) {
+pub inline fn Filter.each_table(self, key: u64, day: Day, visit: fn(TableNumber)) {
   marks = @marks(key, @era_mark(day))
   @each_chosen(row => {
     cells = @rows[row].cells_for(key)
@@ -257,7 +257,7 @@ pub inline fn Filter.each_table(self, key: u64, day: u32, visit: fn(TableNumber)
 pub inline fn Filter.best_tables(
   self,
   key: u64,
-  day: u32,
+  day: Day,
   visit: fn(TableNumber, Bool) -> Strength,
 ) {
   marks = @marks(key, @era_mark(day))

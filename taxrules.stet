@@ -2,7 +2,7 @@
 
 pub module
 
-import ./packing
+import ./packing { Day }
 import ./product
 import ./rule as terms
 import ./shortlist { Rank }
@@ -121,7 +121,7 @@ pub inline fn RuleBook.explain(self, line: Line) -> Explanation {
   Explanation { matches: :few(few, count), leader_count: count_leaders(few[..count]) }
 }
 
-fn RuleBook.explain_many(self, key: u64, day: u32, count: Size) -> Explanation {
+fn RuleBook.explain_many(self, key: u64, day: Day, count: Size) -> Explanation {
   var ranks = [Rank(0); longest_shortlist]
   if count > ranks.size { return @explain_ranks(@space.matches(key, day)) }
   _ = @space.first_matches(key, day, edit ranks)

@@ -23,9 +23,9 @@ test "an open end takes no room" {
   for day in 0..=6 { expect timeline.rank_on(u32(day)) == u32(day) }
 }
 
-type Day = Int where 0 <= it < 12
+type EarlyDay = Int where 0 <= it < 12
 
-test "each day has the one period that was accepted for it" (ends: List<(Day, Day?)>) {
+test "each day has the one period that was accepted for it" (ends: List<(EarlyDay, EarlyDay?)>) {
   var timeline = Timeline(), wanted = [no_rank; 30]
   for rank, (first, length) in ends {
     period = Period { first: u32(first), last: length.map(n => u32(first + n / 4)) else forever }

@@ -2,7 +2,7 @@
 // takes one probe for each mask, however many entries there are.
 
 import ./filter { Filter, Strength, TableNumber, max_tables }
-import ./packing { Pattern, Period }
+import ./packing { Day, Pattern, Period }
 import ./perfect_hash { Item, PerfectHash, Range }
 import ./shortlist { Rank, no_rank }
 import ./timeline { Timeline }
@@ -114,9 +114,7 @@ fn TupleSpace.spill(edit self, first_spill: Size, period: Period, rank: Rank) {
     if spill.timeline.add(period, rank) { return }
   }
 
-  var timeline = Timeline()
-  if not timeline.add(period, rank) { panic("an empty timeline has room") }
-  @spills.push(Spill { timeline, best: @strengths[rank] })
+  @spills.push(Spill { timeline: Timeline.of(period, rank), best: @strengths[rank] })
 }
 
 // Visits the table's entries that match and are in force, and may visit `no_rank` too, which saves
@@ -125,7 +123,7 @@ inline fn TupleSpace.probe(
   self,
   number: TableNumber,
   key: u64,
-  day: u32,
+  day: Day,
   visit: fn(Rank) -> Strength,
 ) {
   table = @tables[number]
@@ -142,7 +140,7 @@ inline fn TupleSpace.probe(
   }
 }
 
-pub simd fn TupleSpace.leaders(self, key: u64, day: u32) -> Leaders? {
+pub simd fn TupleSpace.leaders(self, key: u64, day: Day) -> Leaders? {
   // This has the best strength in its high half, and the last rank that has it in the low half.
   var best: u64 = 0, first = no_rank
   @filter.best_tables(key, day, (table, is_best) => {
@@ -165,7 +163,7 @@ pub simd fn TupleSpace.leaders(self, key: u64, day: u32) -> Leaders? {
 }
 
 // Visits every matching entry, and perhaps `no_rank`. No table can be skipped for its priority.
-inline fn TupleSpace.each_match(self, key: u64, day: u32, visit: fn(Rank)) {
+inline fn TupleSpace.each_match(self, key: u64, day: Day, visit: fn(Rank)) {
   @filter.each_table(key, day, table => @probe(table, key, day, rank => {
     visit(rank)
     0
@@ -173,7 +171,7 @@ inline fn TupleSpace.each_match(self, key: u64, day: u32, visit: fn(Rank)) {
 }
 
 // Returns how many entries match, and writes the first n of them in order of rank, and then zeros.
-pub simd fn TupleSpace.first_matches<n>(self, key: u64, day: u32, edit ranks: [Rank; n]) -> Size {
+pub simd fn TupleSpace.first_matches<n>(self, key: u64, day: Day, edit ranks: [Rank; n]) -> Size {
   var lowest = [no_rank; n], count = 0
   @each_match(key, day, rank => {
     shortlist.insert(edit lowest, rank)
@@ -188,7 +186,7 @@ pub simd fn TupleSpace.first_matches<n>(self, key: u64, day: u32, edit ranks: [R
 }
 
 // Returns every matching entry, in order of rank.
-pub simd fn TupleSpace.matches(self, key: u64, day: u32) -> List<Rank> {
+pub simd fn TupleSpace.matches(self, key: u64, day: Day) -> List<Rank> {
   var ranks = List<Rank>()
   @each_match(key, day, rank => {
     if rank != no_rank { ranks.push(rank) }
