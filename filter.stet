@@ -13,14 +13,7 @@
 
 import masks
 import ./packing { Day, Pattern, Period, customer_in, destination_in, origin_in, product_in }
-import ./product { code_size }
-
-const lanes = 8
-const max_rows = code_size + 1
-pub const max_tables = max_rows * lanes
-
-// A table's row times `lanes`, plus its lane.
-pub type TableNumber = Int where 0 <= it < max_tables
+import ./table_set { TableNumber, TableSet, lanes, max_rows, max_tables }
 
 // Stands for a priority. The filter keeps only the top bits, so strengths should be spread evenly.
 pub type Strength = u32
@@ -186,7 +179,9 @@ inline fn Filter.promises(self, row: Int, key: u64, marks: [u32; lanes]) -> [u32
 
 // The least promise that can match a strength. A table that can only tie is still searched, since a
 // tie may be a conflict.
-fn enough_for(strength: Strength) -> u32 { (strength & strength_bits) | possible }
+pub fn enough_for(strength: Strength) -> u32 { (strength & strength_bits) | possible }
+
+pub inline fn table_that_made(promise: u32) -> TableNumber { promise % possible }
 
 inline fn highest(promises: [u32; lanes]) -> u32 {
   var top: u32 = 0
@@ -195,7 +190,9 @@ inline fn highest(promises: [u32; lanes]) -> u32 {
   top
 }
 
-inline fn Filter.best_two(self, key: u64, marks: [u32; lanes]) -> (u32, u32) {
+// The two highest promises for a line.
+pub inline fn Filter.best_two(self, key: u64, day: Day) -> (u32, u32) {
+  marks = @marks(key, @era_mark(day))
   var best = [u32(0); lanes], second = [u32(0); lanes]
   for row in 0..@rows.size {
     promises = @promises(row, key, marks)
@@ -213,65 +210,29 @@ inline fn Filter.best_two(self, key: u64, marks: [u32; lanes]) -> (u32, u32) {
   (top, highest(second))
 }
 
-inline fn lanes_where(is_set: fn(Int) -> Bool) -> u32 {
+inline fn lanes_where(is_set: fn(Int) -> Bool) -> u8 {
   var bits: u32 = 0
   for k in 0..lanes {
     bits |= if is_set(k) { u32(1) << k } else { 0 }
   }
 
-  bits
+  u8(bits)
 }
 
-inline fn each_bit(word: u64, visit: fn(Int)) {
-  var rest = word
-  while rest != 0 {
-    visit(masks.first_set_bit(rest))
-    rest = masks.clear_first_set_bit(rest)
-  }
-}
-
-// Visits the tables whose lanes are chosen. They're collected in one word first, since each loop
-// over bits costs a mispredicted branch.
-inline fn Filter.each_chosen(self, choose: fn(Int) -> u32, visit: fn(TableNumber)) {
-  var chosen: u64 = 0
-  for row in 0..min(@rows.size, 64 / lanes) { chosen |= u64(choose(row)) << (row * lanes) }
-
-  each_bit(chosen, bit => visit(bit))
-
-  // Only a book with prefixes of every size has one more row than the word holds.
-  if @rows.size == max_rows { each_bit(choose(max_rows - 1), bit => visit(64 + bit)) }
-}
-
-// Visits every table that may have a match.
-pub inline fn Filter.each_table(self, key: u64, day: Day, visit: fn(TableNumber)) {
+// The tables that may have a match.
+pub inline fn Filter.possible_tables(self, key: u64, day: Day) -> TableSet {
   marks = @marks(key, @era_mark(day))
-  @each_chosen(row => {
+  TableSet(@rows.size, row => {
     cells = @rows[row].cells_for(key)
     lanes_where(k => (marks[k] & cells[k]) == marks[k])
-  }, visit)
+  })
 }
 
-// Visits the tables that may have a match, starting with the two most promising. `visit` is told
-// whether it has the best one. It returns the lowest strength that still matters, and the tables
-// that can't reach it are skipped.
-pub inline fn Filter.best_tables(
-  self,
-  key: u64,
-  day: Day,
-  visit: fn(TableNumber, Bool) -> Strength,
-) {
+// The tables that promise at least `low`, but less than `high`.
+pub inline fn Filter.tables_between(self, key: u64, day: Day, low: u32, high: u32) -> TableSet {
   marks = @marks(key, @era_mark(day))
-  (top, second) = @best_two(key, marks)
-  if top == 0 { return }
-  if second < enough_for(visit(top % possible, true)) { return }
-  enough = enough_for(visit(second % possible, false))
-
-  // Ranking the rest would make each probe wait for the last, and cost more than it saves.
-  @each_chosen(
-    row => {
-      promises = @promises(row, key, marks)
-      lanes_where(k => (enough <= promises[k]) & (promises[k] < second))
-    },
-    table => { _ = visit(table, false) },
-  )
+  TableSet(@rows.size, row => {
+    promises = @promises(row, key, marks)
+    lanes_where(k => (low <= promises[k]) & (promises[k] < high))
+  })
 }

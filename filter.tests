@@ -12,20 +12,21 @@ fn mask_numbered(number: TableNumber) -> u64 {
   mask
 }
 
-fn Filter.named(self, key: u64, day: u32) -> List<Int> {
-  var tables = List<Int>()
-  @each_table(key, day, table => tables.push(table))
-  tables
+fn numbers_in(take tables: TableSet) -> List<Int> {
+  var numbers = List<Int>()
+  while tables.pop() is some(table) { numbers.push(table) }
+
+  numbers
 }
 
-fn Filter.ranked(self, key: u64, day: u32, needed: Strength) -> List<Int> {
-  var tables = List<Int>()
-  @best_tables(key, day, (table, _) => {
-    tables.push(table)
-    needed
-  })
+fn Filter.named(self, key: u64, day: Day) -> List<Int> { numbers_in(@possible_tables(key, day)) }
 
-  tables
+// The tables that can reach a strength, starting with the two most promising.
+fn Filter.ranked(self, key: u64, day: Day, needed: Strength) -> List<Int> {
+  (top, second) = @best_two(key, day)
+  best = [top, second].filter(promise => promise >= enough_for(needed))
+  rest = @tables_between(key, day, enough_for(needed), second)
+  best.map(promise => Int(table_that_made(promise))) + numbers_in(rest)
 }
 
 fn period_around(edit rng: Rng, day: Int) -> Period {

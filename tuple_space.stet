@@ -1,10 +1,11 @@
 // Tuple space search. Entries that examine the same bits share one flat hash table, so a search
 // takes one probe for each mask, however many entries there are.
 
-import ./filter { Filter, Strength, TableNumber, max_tables }
+import ./filter { Filter, Strength, enough_for, table_that_made }
 import ./packing { Day, Pattern, Period }
 import ./perfect_hash { Item, PerfectHash, Range }
 import ./shortlist { Rank, no_rank }
+import ./table_set { TableNumber, max_tables }
 import ./timeline { Timeline }
 
 pub data Entry { pattern: Pattern, period: Period, priority: Int }
@@ -140,34 +141,64 @@ inline fn TupleSpace.probe(
   }
 }
 
-pub simd fn TupleSpace.leaders(self, key: u64, day: Day) -> Leaders? {
-  // This has the best strength in its high half, and the last rank that has it in the low half.
-  var best: u64 = 0, first = no_rank
-  @filter.best_tables(key, day, (table, is_best) => {
-    @probe(table, key, day, rank => {
-      // The best table seldom misses, so a branch suits it. The others often do, and take none.
-      if not is_best or rank != no_rank {
-        strength = @strengths[if rank == no_rank { 0 } else { rank }]
-        standing = (u64(strength) << 32) | rank
-        best = max(best, if rank == no_rank { 0 } else { standing })
-        first = min(first, rank)
-      }
+// Of the matches so far, `first` is the lowest rank. `best` has the best strength in its high half,
+// and the last rank that has it in the low half.
+type Lead { best: u64 = 0, first: Rank = no_rank }
 
-      u32(best >> 32)
-    })
+fn Lead.strength(self) -> Strength { u32(@best >> 32) }
 
-    u32(best >> 32)
+inline fn TupleSpace.challenge(
+  self,
+  table: TableNumber,
+  key: u64,
+  day: Day,
+  edit lead: Lead,
+  is_best: Bool = false,
+) {
+  @probe(table, key, day, rank => {
+    // The best table seldom misses, so a branch suits it. The others often do, and take none.
+    if not is_best or rank != no_rank {
+      strength = @strengths[if rank == no_rank { 0 } else { rank }]
+      standing = (u64(strength) << 32) | rank
+      lead.best = max(lead.best, if rank == no_rank { 0 } else { standing })
+      lead.first = min(lead.first, rank)
+    }
+
+    lead.strength()
   })
+}
 
-  if first == no_rank { none } else { Leaders { first, last: u32.wrap(best) } }
+// Starts with the two most promising tables, and skips those that can't reach the best match.
+pub simd fn TupleSpace.leaders(self, key: u64, day: Day) -> Leaders? {
+  (top, second) = @filter.best_two(key, day)
+  if top == 0 { return none }
+
+  var lead = Lead {}
+  @challenge(table_that_made(top), key, day, edit lead, is_best: true)
+  if second >= enough_for(lead.strength()) {
+    @challenge(table_that_made(second), key, day, edit lead)
+
+    // Ranking the rest would make each probe wait for the last, and cost more than it saves.
+    var rest = @filter.tables_between(key, day, enough_for(lead.strength()), second)
+    while rest.pop() is some(table) { @challenge(table, key, day, edit lead) }
+  }
+
+  if lead.first == no_rank {
+    none
+  } else {
+    Leaders { first: lead.first, last: u32.wrap(lead.best) }
+  }
 }
 
 // Visits every matching entry, and perhaps `no_rank`. No table can be skipped for its priority.
 inline fn TupleSpace.each_match(self, key: u64, day: Day, visit: fn(Rank)) {
-  @filter.each_table(key, day, table => @probe(table, key, day, rank => {
-    visit(rank)
-    0
-  }))
+  var tables = @filter.possible_tables(key, day)
+  while tables.pop() is some(table) {
+    @probe(table, key, day, rank => {
+      visit(rank)
+      0
+    })
+  }
 }
 
 // Returns how many entries match, and writes the first n of them in order of rank, and then zeros.

@@ -43,7 +43,8 @@ test "a key that gets through the filter by chance finds nothing" {
   space = TupleSpace([entry(0xffff, 0, 0)])
   var lucky = List<u64>()
   for key in 1..=2000 {
-    space.filter.each_table(u64(key), 0, _ => lucky.push(u64(key)))
+    var tables = space.filter.possible_tables(u64(key), 0)
+    if tables.pop() is not none { lucky.push(u64(key)) }
   }
 
   expect not lucky.is_empty()

@@ -1,0 +1,38 @@
+// The tables that are still to be probed for a line, with a bit for each.
+
+import masks
+import ./product { code_size }
+
+// The eight tables that examine the same bits of the product make a row, and each has a lane in it.
+pub const lanes = 8
+pub const max_rows = code_size + 1
+pub const max_tables = max_rows * lanes
+
+// A table's row times `lanes`, plus its lane.
+pub type TableNumber = Int where 0 <= it < max_tables
+
+// Only a book with prefixes of every size has one more row than the first word holds.
+pub type TableSet { first_rows: u64 = 0, last_row: u8 = 0 }
+
+// `choose` returns a bit for each lane of a row. They're collected before any table is probed,
+// since each loop over bits costs a mispredicted branch.
+pub inline fn TableSet.new(row_count: Size, choose: fn(Int) -> u8) -> TableSet {
+  var first_rows: u64 = 0
+  for row in 0..min(row_count, max_rows - 1) { first_rows |= u64(choose(row)) << (row * lanes) }
+
+  TableSet { first_rows, last_row: if row_count == max_rows { choose(max_rows - 1) } else { 0 } }
+}
+
+// Removes the table with the lowest number.
+pub inline fn TableSet.pop(edit self) -> TableNumber? {
+  if @first_rows != 0 {
+    table = masks.first_set_bit(@first_rows)
+    @first_rows = masks.clear_first_set_bit(@first_rows)
+    return table
+  }
+
+  if @last_row == 0 { return none }
+  lane = @last_row.trailing_zeros()
+  @last_row &= @last_row - 1
+  64 + lane
+}
