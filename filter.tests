@@ -54,8 +54,8 @@ test "no table with a match is ruled out, named twice, or skipped while it could
   ranked = filter.ranked(key, 100, needed)
   expect Set.of(named).size == named.size and filter.ranked(key, 100, 0).sorted() == named.sorted()
   for at, pattern in patterns {
-    expect named.has(filter.table_of(pattern.mask))
-    if strengths[at] >= needed { expect ranked.has(filter.table_of(pattern.mask)) }
+    expect named.has(try filter.table_of(pattern.mask))
+    if strengths[at] >= needed { expect ranked.has(try filter.table_of(pattern.mask)) }
   }
 }
 
@@ -69,11 +69,12 @@ test "a full filter names only the rows that there are" {
 }
 
 test "tables come strongest first, and weaker ones are skipped" {
-  patterns = [u64(1), 2, 4].map(mask => Pattern { mask, key: 0 })
+  patterns = [8, 16, 24].map(number => Pattern { mask: mask_numbered(number), key: 0 })
   var filter = Filter(patterns, [])
   for at, strength in [u32(5), 9, 1] { filter.add(patterns[at], any_day, strength << 28) }
 
-  expect filter.ranked(0, 0, 0) == [u64(2), 1, 4].map(mask => Int(filter.table_of(mask)))
+  expect filter.ranked(0, 0, 0)
+    == [1, 0, 2].filter_map(at => filter.table_of(patterns[at].mask)).map(table => Int(table))
   expect filter.ranked(0, 0, 5 << 28).size == 2
 }
 
@@ -83,7 +84,7 @@ test "a table is ruled out before its entry starts and after it ends" {
   var filter = Filter([pattern], [period])
   filter.add(pattern, period, 0)
   for day in 0..30 {
-    expect filter.named(0, u32(day)).has(filter.table_of(0)) == (10 <= day <= 20)
+    expect filter.named(0, u32(day)).has(try filter.table_of(0)) == (10 <= day <= 20)
   }
 }
 

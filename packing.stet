@@ -4,15 +4,35 @@
 //             unused   origin   destination   customer   product
 
 import time { Date }
-import ./product { Prefix, Product }
+import ./product { Prefix, Product, code_size }
 import ./rule { CustomerType, Line, Rule, State }
 
 const origin_shift = 53
 const destination_shift = 48
 const customer_shift = 32
 
-// The bits that a rule examines, and what it wants them to be.
-pub data Pattern { mask: u64, key: u64 }
+// The bits of the product that a prefix examines, for each of its sizes.
+pub const prefix_masks: [u32; code_size + 1] = [
+  0, 0xf000_0000, 0xff00_0000, 0xfff0_0000, 0xffff_0000, 0xffff_f000, 0xffff_ff00, 0xffff_fff0,
+  0xffff_ffff,
+]
+
+// The bits that a rule examines: a prefix of the product, and all or none of each other field.
+pub type Mask = u64 where is_mask(it)
+
+fn is_mask(bits: u64) -> Bool {
+  (bits >> (origin_shift + 5)) == 0
+    and origin_in(bits) is 0 | 0x1f
+    and destination_in(bits) is 0 | 0x1f
+    and customer_in(bits) is 0 | 0xffff
+    and prefix_masks.has(product_in(bits))
+}
+
+// A rule's mask, and what it wants those bits to be.
+pub data Pattern { mask: Mask, key: u64 }
+
+// The same for one field, before it's shifted into place.
+data Field { mask: u64, key: u64 }
 
 // A packed date. The highest u32 is kept for a day that never comes.
 pub type Day = u32 where it < u32.max_value()
@@ -54,20 +74,20 @@ pub fn Pattern.accepts(self, key: u64) -> Bool {
   (key | ~@mask) == @filled_key()
 }
 
-const open = Pattern { mask: 0, key: 0 }
+const open = Field { mask: 0, key: 0 }
 
-fn state_pattern(wanted: State?) -> Pattern {
-  Pattern { mask: 0x1f, key: u64(Int(wanted else return open)) }
+fn state_pattern(wanted: State?) -> Field {
+  Field { mask: 0x1f, key: u64(Int(wanted else return open)) }
 }
 
-fn customer_pattern(wanted: CustomerType?) -> Pattern {
-  Pattern { mask: 0xffff, key: wanted else return open }
+fn customer_pattern(wanted: CustomerType?) -> Field {
+  Field { mask: 0xffff, key: wanted else return open }
 }
 
-fn prefix_pattern(wanted: Prefix?) -> Pattern {
+fn prefix_pattern(wanted: Prefix?) -> Field {
   prefix = wanted else return open
-  mask = u64(0xffff_ffff) ^ (u64(0xffff_ffff) >> (4 * prefix.size))
-  Pattern { mask, key: u64(prefix.digits) & mask }
+  mask = u64(prefix_masks[prefix.size])
+  Field { mask, key: u64(prefix.digits) & mask }
 }
 
 inline fn pack(origin: u64, destination: u64, customer: u64, product: u64) -> u64 {

@@ -8,6 +8,8 @@ pub const lanes = 8
 pub const max_rows = code_size + 1
 pub const max_tables = max_rows * lanes
 
+pub type Lane = Int where 0 <= it < lanes
+
 // A table's row times `lanes`, plus its lane.
 pub type TableNumber = Int where 0 <= it < max_tables
 

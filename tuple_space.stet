@@ -67,7 +67,7 @@ pub fn TupleSpace.new(entries: [Entry]) -> TupleSpace {
   for mask, buckets in groups {
     range = Range { first: slot_count, size: u32(perfect_hash.slots_for(buckets.size)) }
     slot_count += range.size
-    tables[filter.table_of(mask)] = Table { ignored: ~mask, range }
+    tables[filter.table_of(mask) else never] = Table { ignored: ~mask, range }
     for key, _ in buckets { items.push(Item { key: key | ~mask, range }) }
   }
 
@@ -75,7 +75,7 @@ pub fn TupleSpace.new(entries: [Entry]) -> TupleSpace {
   slots = List.filled(slot_count, vacant)
   var space = TupleSpace { tables, hash, slots, spills: [], strengths, filter }
   for mask, buckets in groups {
-    table = tables[space.filter.table_of(mask)]
+    table = tables[space.filter.table_of(mask) else never]
     for key, ranks in buckets { space.add_key(table, key | ~mask, ranks, entries) }
   }
 
