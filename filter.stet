@@ -8,6 +8,8 @@
 // A cell's position depends only on the product, the destination and the lane. So a row takes two
 // plain loads, which have less than half the latency of a gather.
 
+part proofs/filter
+
 import ./marker { Marker, has_all, lane_of, open_destination, strength_bits }
 import ./packing { Day, Mask, Pattern, Period, destination_in, prefix_masks, product_in }
 import ./table_set { Lane, TableNumber, TableSet, lanes, max_rows, max_tables }
@@ -27,9 +29,17 @@ type Shift = Int where 16 <= it <= 63
 // Makes room for these distinct patterns, whose entries then have to be added.
 pub fn Filter.new(patterns: [Pattern], periods: [Period]) -> Filter {
   require patterns.size <= u32.max_value()
+  claim every pattern in patterns { result.table_of(pattern.mask) is not none }
 
   var rows = List<Row>()
-  for product_mask in prefix_masks {
+  for size, product_mask in prefix_masks {
+    invariant rows.size <= size
+    invariant every pattern in patterns {
+      if prefix_masks[..size].has(product_in(pattern.mask)) {
+        rows.any(row => row.product_mask == product_in(pattern.mask))
+      }
+    }
+
     count = patterns.count(pattern => product_in(pattern.mask) == product_mask)
     if count > 0 { rows.push(Row(product_mask, u32(count))) }
   }
@@ -50,18 +60,125 @@ pub fn Filter.table_of(self, mask: Mask) -> TableNumber? {
   row * lanes + lane_of(mask)
 }
 
+pub proof fn masks_share_no_table(filter: Filter, a: Mask, b: Mask) {
+  claim if filter.table_of(a) is some(table) and filter.table_of(b) == table { a == b }
+
+  prove if product_in(a) == product_in(b) and lane_of(a) == lane_of(b) { a == b }
+}
+
 pub fn Filter.add(edit self, pattern: Pattern, period: Period, strength: Strength) {
-  proved require @table_of(pattern.mask) is not none
+  require @table_of(pattern.mask) is not none
+
+  // Each line that the entry matches is promised its strength, and no earlier promise is lowered.
+  claim every key: u64 {
+    every day: Day {
+      if pattern.accepts(key)
+          and period.has(day)
+          and (old self).table_of(pattern.mask) is some(table) {
+        @promise(table, key, day) >= enough_for(strength)
+      }
+    }
+  }
+
+  claim every key: u64 {
+    every day: Day {
+      every table: TableNumber {
+        @promise(table, key, day) >= (old self).promise(table, key, day)
+      }
+    }
+  }
+
+  claim every mask: Mask { @table_of(mask) == (old self).table_of(mask) }
 
   table = @table_of(pattern.mask) else never
+  (row, lane) = (table / lanes, table % lanes)
   marks = @marker.for_entry(pattern, period)
-  @rows[table / lanes].add(pattern.key, table % lanes, marks, strength)
+  spec before = self
+  prove lane == lane_of(pattern.mask) and @rows[row].product_mask == product_in(pattern.mask)
+  @rows[row].add(pattern.key, lane, marks, strength)
+
+  prove every key: u64 {
+    every day: Day {
+      if pattern.accepts(key) and period.has(day) {
+        @promise(table, key, day) >= enough_for(strength)
+      }
+    }
+  } by {
+    matches_share_a_cell(@rows[row], pattern, key)
+    prove has_all(marks, @marker.wanted(key, day, lane))
+    cell_keeps_promise(
+      table,
+      @rows[row].cell(key, lane),
+      marks,
+      strength,
+      @marker.wanted(key, day, lane),
+    )
+    unfold @promise(table, key, day)
+  }
+
+  prove every key: u64 {
+    every day: Day {
+      every other: TableNumber { @promise(other, key, day) >= before.promise(other, key, day) }
+    }
+  } by {
+    unfold @promise(other, key, day)
+    unfold before.promise(other, key, day)
+    if other / lanes == row {
+      k = other % lanes
+      fuller_cell_promises_more(
+        other,
+        @rows[row].cell(key, k),
+        before.rows[row].cell(key, k),
+        @marker.wanted(key, day, k),
+      )
+    }
+  }
 }
 
 fn Row.add(edit self, key: u64, lane: Lane, marks: u32, strength: Strength) {
-  at = @start_for(key, has_destination: lane < open_destination) + lane
-  cell = @cells[at] | marks
-  @cells[at] = max(cell, (cell & ~strength_bits) | (strength & strength_bits))
+  claim @product_mask == old @product_mask
+  claim covers(@cell(key, lane), marks, strength)
+  claim every other: u64 {
+    every k: Lane {
+      covers(@cell(other, k), (old self).cell(other, k), (old self).cell(other, k))
+    }
+  } by {
+    prove @position(other, k) == (old self).position(other, k)
+    unfold @cell(other, k)
+    unfold (old self).cell(other, k)
+    cases @position(other, k) == (old self).position(key, lane)
+  }
+
+  at = @position(key, lane)
+  @cells[at] = merged(@cells[at], marks, strength)
+}
+
+// The cell has all of these marks, and at least this strength.
+spec fn covers(cell: u32, marks: u32, strength: Strength) -> Bool {
+  opaque
+
+  claim if marks == cell and strength == cell { result }
+
+  has_all(cell, marks & ~strength_bits) and (cell & strength_bits) >= (strength & strength_bits)
+}
+
+fn merged(cell: u32, marks: u32, strength: Strength) -> u32 {
+  claim covers(result, marks, strength) and covers(result, cell, cell)
+
+  marked = cell | marks
+  max(marked, (marked & ~strength_bits) | (strength & strength_bits))
+}
+
+fn Row.position(self, key: u64, lane: Lane) -> Int {
+  claim 0 <= result < @cells.size
+
+  @start_for(key, has_destination: lane < open_destination) + lane
+}
+
+spec fn Row.cell(self, key: u64, lane: Lane) -> u32 {
+  opaque
+
+  @cells[@position(key, lane)]
 }
 
 inline fn Row.start_for(self, key: u64, has_destination: Bool) -> Int {
@@ -71,6 +188,8 @@ inline fn Row.start_for(self, key: u64, has_destination: Bool) -> Int {
 }
 
 inline fn Row.cells_for(self, key: u64) -> [u32; lanes] {
+  claim every k in 0..lanes { result[k] == @cell(key, k) }
+
   given = @start_for(key, has_destination: true)
   open = @start_for(key, has_destination: false)
   given_cells = @cells[given..given + lanes]
@@ -87,12 +206,34 @@ inline fn Row.cells_for(self, key: u64) -> [u32; lanes] {
 // that's ruled out has none.
 const possible: u32 = 128
 
+inline fn promise_of(table: TableNumber, cell: u32, marks: u32) -> u32 {
+  claim (result != 0) == has_all(cell, marks)
+  claim result == 0 or result % possible == table
+
+  promise = (cell & strength_bits) | possible | u32(table)
+  if has_all(cell, marks) { promise } else { 0 }
+}
+
+// The code works out a whole row of these at once.
+pub spec fn Filter.promise(self, table: TableNumber, key: u64, day: Day) -> u32 {
+  opaque
+
+  claim result == 0 or result % possible == table
+
+  row = @rows.get(table / lanes) else return 0
+  promise_of(table, row.cell(key, table % lanes), @marker.wanted(key, day, table % lanes))
+}
+
 inline fn Filter.promises(self, row: Int, key: u64, marks: [u32; lanes]) -> [u32; lanes] {
+  require 0 <= row < @rows.size
+  claim every k in 0..lanes {
+    result[k] == promise_of(row * lanes + k, @rows[row].cell(key, k), marks[k])
+  }
+
   cells = @rows[row].cells_for(key)
   var promises = [u32(0); lanes]
   for k in 0..lanes {
-    promise = (cells[k] & strength_bits) | possible | u32(row * lanes + k)
-    promises[k] = if has_all(cells[k], marks[k]) { promise } else { 0 }
+    promises[k] = promise_of(row * lanes + k, cells[k], marks[k])
   }
 
   promises
@@ -102,25 +243,67 @@ inline fn Filter.promises(self, row: Int, key: u64, marks: [u32; lanes]) -> [u32
 // tie may be a conflict.
 pub fn enough_for(strength: Strength) -> u32 { (strength & strength_bits) | possible }
 
-pub inline fn table_that_made(promise: u32) -> TableNumber { promise % possible }
+pub inline fn table_that_made(promise: u32) -> TableNumber {
+  require promise % possible < max_tables
+
+  promise % possible
+}
 
 inline fn highest(promises: [u32; lanes]) -> u32 {
+  claim every k in 0..lanes { promises[k] <= result }
+  claim any k in 0..lanes { promises[k] == result }
+
   var top: u32 = 0
   for k in 0..lanes { top = max(top, promises[k]) }
 
   top
 }
 
+inline fn keep_best_two(
+  edit best: [u32; lanes],
+  edit second: [u32; lanes],
+  promises: [u32; lanes],
+) {
+  claim every k in 0..lanes { best[k] == max((old best)[k], promises[k]) }
+  claim every k in 0..lanes {
+    second[k] == max((old second)[k], min((old best)[k], promises[k]))
+  }
+
+  for k in 0..lanes {
+    second[k] = max(second[k], min(best[k], promises[k]))
+    best[k] = max(best[k], promises[k])
+  }
+}
+
 // The two highest promises for a line.
 pub inline fn Filter.best_two(self, key: u64, day: Day) -> (u32, u32) {
+  claim result.0 % possible < max_tables and result.1 % possible < max_tables
+  claim result.1 <= result.0
+  claim every table: TableNumber {
+    @promise(table, key, day) == result.0 or @promise(table, key, day) <= result.1
+  }
+
   marks = @marker.for_line(key, day)
   var best = [u32(0); lanes], second = [u32(0); lanes]
   for row in 0..@rows.size {
-    promises = @promises(row, key, marks)
-    for k in 0..lanes {
-      second[k] = max(second[k], min(best[k], promises[k]))
-      best[k] = max(best[k], promises[k])
+    invariant every k in 0..lanes {
+      second[k] <= best[k]
+        and best[k] % possible < max_tables
+        and second[k] % possible < max_tables
+        and (best[k] == 0 or best[k] % lanes == k)
     }
+
+    invariant every table: TableNumber {
+      promise = @promise(table, key, day)
+      table / lanes >= row or promise == best[table % lanes] or promise <= second[table % lanes]
+    }
+
+    promises = @promises(row, key, marks)
+    prove every table: TableNumber {
+      if table / lanes == row { @promise(table, key, day) == promises[table % lanes] }
+    }
+
+    keep_best_two(edit best, edit second, promises)
   }
 
   top = highest(best)
@@ -132,6 +315,8 @@ pub inline fn Filter.best_two(self, key: u64, day: Day) -> (u32, u32) {
 }
 
 inline fn lanes_where(is_set: fn(Int) -> Bool) -> u8 {
+  claim every k in 0..lanes { has_bit(result, k) == is_set(k) }
+
   var bits: u32 = 0
   for k in 0..lanes {
     bits |= if is_set(k) { u32(1) << k } else { 0 }
@@ -142,6 +327,8 @@ inline fn lanes_where(is_set: fn(Int) -> Bool) -> u8 {
 
 // The tables that may have a match.
 pub inline fn Filter.possible_tables(self, key: u64, day: Day) -> TableSet {
+  claim every table: TableNumber { result.has(table) == (@promise(table, key, day) != 0) }
+
   marks = @marker.for_line(key, day)
   TableSet(@rows.size, row => {
     cells = @rows[row].cells_for(key)
@@ -151,6 +338,10 @@ pub inline fn Filter.possible_tables(self, key: u64, day: Day) -> TableSet {
 
 // The tables that promise at least `low`, but less than `high`.
 pub inline fn Filter.tables_between(self, key: u64, day: Day, low: u32, high: u32) -> TableSet {
+  claim every table: TableNumber {
+    if 0 < low <= @promise(table, key, day) < high { result.has(table) }
+  }
+
   marks = @marker.for_line(key, day)
   TableSet(@rows.size, row => {
     promises = @promises(row, key, marks)

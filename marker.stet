@@ -102,6 +102,8 @@ pub inline fn has_all(cell: u32, marks: u32) -> Bool { (marks & cell) == marks }
 pub spec fn Marker.wanted(self, key: u64, day: Day, lane: Lane) -> u32 {
   opaque
 
+  claim (result & strength_bits) == 0
+
   @marks(key, @era_mark(day), lane)
 }
 
