@@ -2,6 +2,7 @@
 // takes one probe for each mask, however many entries there are.
 
 import ./filter { Filter, Strength, enough_for, table_that_made }
+import ./lead { Lead, strengths_of }
 import ./packing { Day, Pattern, Period }
 import ./perfect_hash { Item, PerfectHash, Range }
 import ./shortlist { Rank, no_rank }
@@ -58,7 +59,7 @@ pub fn TupleSpace.new(entries: [Entry]) -> TupleSpace {
     for key, _ in buckets { patterns.push(Pattern { mask, key }) }
   }
 
-  strengths = strengths_of(entries)
+  strengths = strengths_of(entries.map(entry => entry.priority))
   var filter = Filter(patterns, entries.map(entry => entry.period))
   for rank, entry in entries { filter.add(entry.pattern, entry.period, strengths[rank]) }
 
@@ -81,18 +82,6 @@ pub fn TupleSpace.new(entries: [Entry]) -> TupleSpace {
 
   space.spills.shrink_to_fit()
   space
-}
-
-// Spreads the distinct priorities evenly over the range of strengths, in the same order.
-fn strengths_of(entries: [Entry]) -> List<Strength> {
-  ties = entries.chunks_by(entry => entry.priority)
-  var strengths = List<Strength>()
-  strengths.reserve_exact(entries.size)
-  for at, tie in ties {
-    strengths.grow_by(tie.size, u32((ties.size - 1 - at) * ((1 << 32) / ties.size)))
-  }
-
-  strengths
 }
 
 fn TupleSpace.add_key(edit self, table: Table, key: u64, ranks: [Rank], entries: [Entry]) {
@@ -141,12 +130,6 @@ inline fn TupleSpace.probe(
   }
 }
 
-// Of the matches so far, `first` is the lowest rank. `best` has the best strength in its high half,
-// and the last rank that has it in the low half.
-type Lead { best: u64 = 0, first: Rank = no_rank }
-
-fn Lead.strength(self) -> Strength { u32(@best >> 32) }
-
 inline fn TupleSpace.challenge(
   self,
   table: TableNumber,
@@ -157,12 +140,7 @@ inline fn TupleSpace.challenge(
 ) {
   @probe(table, key, day, rank => {
     // The best table seldom misses, so a branch suits it. The others often do, and take none.
-    if not is_best or rank != no_rank {
-      strength = @strengths[if rank == no_rank { 0 } else { rank }]
-      standing = (u64(strength) << 32) | rank
-      lead.best = max(lead.best, if rank == no_rank { 0 } else { standing })
-      lead.first = min(lead.first, rank)
-    }
+    if not is_best or rank != no_rank { lead.add(@strengths, rank) }
 
     lead.strength()
   })
@@ -173,7 +151,7 @@ pub simd fn TupleSpace.leaders(self, key: u64, day: Day) -> Leaders? {
   (top, second) = @filter.best_two(key, day)
   if top == 0 { return none }
 
-  var lead = Lead {}
+  var lead = Lead()
   @challenge(table_that_made(top), key, day, edit lead, is_best: true)
   if second >= enough_for(lead.strength()) {
     @challenge(table_that_made(second), key, day, edit lead)
@@ -183,11 +161,7 @@ pub simd fn TupleSpace.leaders(self, key: u64, day: Day) -> Leaders? {
     while rest.pop() is some(table) { @challenge(table, key, day, edit lead) }
   }
 
-  if lead.first == no_rank {
-    none
-  } else {
-    Leaders { first: lead.first, last: u32.wrap(lead.best) }
-  }
+  if lead.is_empty() { none } else { Leaders { first: lead.first, last: lead.last() } }
 }
 
 // Visits every matching entry, and perhaps `no_rank`. No table can be skipped for its priority.
