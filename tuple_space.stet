@@ -5,7 +5,7 @@ import ./filter { Filter, Strength, enough_for, table_that_made }
 import ./lead { Lead, strengths_of }
 import ./packing { Day, Pattern, Period }
 import ./perfect_hash { Item, PerfectHash, Range }
-import ./shortlist { Rank, no_rank }
+import ./shortlist { Collector, Longlist, Rank, Shortlist, no_rank }
 import ./table_set { TableNumber, max_tables }
 import ./timeline { Timeline }
 
@@ -164,12 +164,12 @@ pub simd fn TupleSpace.leaders(self, key: u64, day: Day) -> Leaders? {
   if lead.is_empty() { none } else { Leaders { first: lead.first, last: lead.last() } }
 }
 
-// Visits every matching entry, and perhaps `no_rank`. No table can be skipped for its priority.
-inline fn TupleSpace.each_match(self, key: u64, day: Day, visit: fn(Rank)) {
+// Collects every matching entry. No table can be skipped for its priority.
+inline fn TupleSpace.collect<C: Collector>(self, key: u64, day: Day, edit found: C) {
   var tables = @filter.possible_tables(key, day)
   while tables.pop() is some(table) {
     @probe(table, key, day, rank => {
-      visit(rank)
+      found.add(rank)
       0
     })
   }
@@ -177,26 +177,18 @@ inline fn TupleSpace.each_match(self, key: u64, day: Day, visit: fn(Rank)) {
 
 // Returns how many entries match, and writes the first n of them in order of rank, and then zeros.
 pub simd fn TupleSpace.first_matches<n>(self, key: u64, day: Day, edit ranks: [Rank; n]) -> Size {
-  var lowest = [no_rank; n], count = 0
-  @each_match(key, day, rank => {
-    shortlist.insert(edit lowest, rank)
-    count += Int(rank != no_rank)
-  })
-
+  var found = Shortlist<n>()
+  @collect(key, day, edit found)
   for k in 0..n {
-    ranks[k] = if lowest[k] == no_rank { 0 } else { lowest[k] }
+    ranks[k] = if found.lowest[k] == no_rank { 0 } else { found.lowest[k] }
   }
 
-  count
+  found.count
 }
 
 // Returns every matching entry, in order of rank.
 pub simd fn TupleSpace.matches(self, key: u64, day: Day) -> List<Rank> {
-  var ranks = List<Rank>()
-  @each_match(key, day, rank => {
-    if rank != no_rank { ranks.push(rank) }
-  })
-
-  ranks.sort()
-  ranks
+  var found = Longlist()
+  @collect(key, day, edit found)
+  found.in_order()
 }
