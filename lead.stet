@@ -1,4 +1,4 @@
-// Keeps track of the best matches so far, with no branch.
+// Keeps track of the best matches so far.
 
 import ./filter { Strength }
 import ./shortlist { Rank, no_rank }
@@ -40,9 +40,9 @@ pub spec fn Lead.covers(self, strengths: [Strength], rank: Rank) -> Bool {
   @first <= rank < strengths.size and (rank <= @last() or strengths[rank] < @strength())
 }
 
-// Adding `no_rank` does nothing.
-pub inline fn Lead.add(edit self, strengths: [Strength], rank: Rank) {
-  require strengths.size > 0, rank == no_rank or rank < strengths.size
+// Adding `no_rank` does nothing. A branch suits a caller that seldom misses, and others take none.
+pub inline fn Lead.add(edit self, strengths: [Strength], rank: Rank, seldom_misses: Bool) {
+  proved require strengths.size > 0, rank == no_rank or rank < strengths.size
   proved require are_ranked(strengths), @is_valid(strengths)
   claim @is_valid(strengths)
   claim rank == no_rank or @covers(strengths, rank)
@@ -56,6 +56,7 @@ pub inline fn Lead.add(edit self, strengths: [Strength], rank: Rank) {
     }
   }
 
+  if seldom_misses and rank == no_rank { return }
   strength = strengths[if rank == no_rank { 0 } else { rank }]
   standing = (u64(strength) << 32) | rank
   @best = max(@best, if rank == no_rank { 0 } else { standing })

@@ -6,8 +6,8 @@ import ./lead { Lead, strengths_of }
 import ./packing { Day, Pattern, Period }
 import ./perfect_hash { Item, PerfectHash, Range }
 import ./shortlist { Collector, Longlist, Rank, Shortlist, no_rank }
+import ./slots { Slots, Spot }
 import ./table_set { TableNumber, max_tables }
-import ./timeline { Timeline }
 
 pub data Entry { pattern: Pattern, period: Period, priority: Int }
 
@@ -15,31 +15,10 @@ pub data Entry { pattern: Pattern, period: Period, priority: Int }
 pub data Leaders { first: Rank, last: Rank }
 
 // The tables share the slots and spills. Those that no entry uses are empty.
-pub type TupleSpace {
-  tables: [Table; max_tables],
-  hash: PerfectHash,
-  slots: List<Slot>,
-  spills: List<Spill>,
-  strengths: List<Strength>,
-  filter: Filter,
-}
+pub type TupleSpace { tables: [Table; max_tables], hash: PerfectHash, slots: Slots, filter: Filter }
 
 // A key is masked by filling the bits that its table ignores with ones.
 type Table { ignored: u64 = u64.max_value(), range: Range = Range { first: 0, size: 0 } }
-
-// A key and its best entries. Any that don't fit in one timeline are in a run of spills.
-type Slot { key: u64, timeline: Timeline = Timeline(), first_spill: u32 = no_spill }
-
-// A key's spills are in order of their best entries.
-type Spill { timeline: Timeline, best: Strength, run_end: u32 = 0 }
-
-const no_spill = u32.max_value()
-
-// Every table ignores a key's top bits, so this one is never found.
-const vacant = Slot { key: 0 }
-
-// An entry is only offered to this many spills, or a key with thousands would be slow to index.
-const spills_tried = 8
 
 // The ranks of a table's entries, by key.
 type Buckets = Map<u64, List<Rank>>
@@ -73,61 +52,21 @@ pub fn TupleSpace.new(entries: [Entry]) -> TupleSpace {
   }
 
   hash = PerfectHash(items, slot_count)
-  slots = List.filled(slot_count, vacant)
-  var space = TupleSpace { tables, hash, slots, spills: [], strengths, filter }
-  for mask, buckets in groups {
-    table = tables[space.filter.table_of(mask) else never]
-    for key, ranks in buckets { space.add_key(table, key | ~mask, ranks, entries) }
+  var slots = Slots(slot_count, strengths)
+  for entry in entries {
+    table = tables[filter.table_of(entry.pattern.mask) else never]
+    key = entry.pattern.filled_key()
+    _ = slots.add(Spot { at: hash.slot_of(key, table.range), key }, entry.period)
   }
 
-  space.spills.shrink_to_fit()
-  space
+  slots.shrink_to_fit()
+  TupleSpace { tables, hash, slots, filter }
 }
 
-fn TupleSpace.add_key(edit self, table: Table, key: u64, ranks: [Rank], entries: [Entry]) {
-  var slot = Slot { key }
-  first_spill = @spills.size
-  for rank in ranks {
-    period = entries[rank].period
-    if not slot.timeline.add(period, rank) { @spill(first_spill, period, rank) }
-  }
-
-  run_end = u32(@spills.size)
-  if first_spill < run_end { slot.first_spill = u32(first_spill) }
-  for edit spill in @spills[first_spill..] { spill.run_end = run_end }
-
-  @slots[@hash.slot_of(key, table.range)] = slot
-}
-
-fn TupleSpace.spill(edit self, first_spill: Size, period: Period, rank: Rank) {
-  for edit spill in @spills[max(first_spill, @spills.size - spills_tried)..] {
-    if spill.timeline.add(period, rank) { return }
-  }
-
-  @spills.push(Spill { timeline: Timeline.of(period, rank), best: @strengths[rank] })
-}
-
-// Visits the table's entries that match and are in force, and may visit `no_rank` too, which saves
-// a branch. `visit` returns the lowest strength that still matters.
-inline fn TupleSpace.probe(
-  self,
-  number: TableNumber,
-  key: u64,
-  day: Day,
-  visit: fn(Rank) -> Strength,
-) {
+inline fn TupleSpace.locate(self, number: TableNumber, key: u64) -> Spot {
   table = @tables[number]
-  masked = key | table.ignored
-  slot = @slots[@hash.slot_of(masked, table.range)]
-  is_found = slot.key == masked
-  in_force = slot.timeline.rank_on(day)
-  var needed = visit(if is_found { in_force } else { no_rank })
-  if slot.first_spill == no_spill or not is_found { return }
-
-  for spill in @spills[slot.first_spill..@spills[slot.first_spill].run_end] {
-    if spill.best < needed { return }
-    needed = visit(spill.timeline.rank_on(day))
-  }
+  filled = key | table.ignored
+  Spot { at: @hash.slot_of(filled, table.range), key: filled }
 }
 
 inline fn TupleSpace.challenge(
@@ -138,12 +77,7 @@ inline fn TupleSpace.challenge(
   edit lead: Lead,
   is_best: Bool = false,
 ) {
-  @probe(table, key, day, rank => {
-    // The best table seldom misses, so a branch suits it. The others often do, and take none.
-    if not is_best or rank != no_rank { lead.add(@strengths, rank) }
-
-    lead.strength()
-  })
+  @slots.challenge(@locate(table, key), day, edit lead, seldom_misses: is_best)
 }
 
 // Starts with the two most promising tables, and skips those that can't reach the best match.
@@ -167,12 +101,7 @@ pub simd fn TupleSpace.leaders(self, key: u64, day: Day) -> Leaders? {
 // Collects every matching entry. No table can be skipped for its priority.
 inline fn TupleSpace.collect<C: Collector>(self, key: u64, day: Day, edit found: C) {
   var tables = @filter.possible_tables(key, day)
-  while tables.pop() is some(table) {
-    @probe(table, key, day, rank => {
-      found.add(rank)
-      0
-    })
-  }
+  while tables.pop() is some(table) { @slots.collect(@locate(table, key), day, edit found) }
 }
 
 // Returns how many entries match, and writes the first n of them in order of rank, and then zeros.

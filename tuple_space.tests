@@ -43,7 +43,7 @@ test "a table that can't win isn't read" {
   var space = TupleSpace([entry(origin, route(1, 0), 9), entry(destination, route(0, 1), 5)])
 
   // Reading the second table would now panic.
-  space.tables[try space.filter.table_of(destination)].range.first = u32(space.slots.size)
+  space.tables[try space.filter.table_of(destination)].range.first = u32(space.slots.size())
   expect space.leaders(route(1, 1), 0) == Leaders { first: 0, last: 0 }
 }
 
