@@ -8,6 +8,9 @@ import random { Rng }
 // A table's run of slots.
 pub data Range { first: u32, size: u32 }
 
+// An empty range still has its first slot read.
+pub spec fn Range.end(self) -> Int { @first + max(@size, 1) }
+
 pub data Item { key: u64, range: Range }
 
 pub type PerfectHash { spread: u64, shift: Shift, multipliers: List<u64> }
@@ -18,40 +21,73 @@ type Shift = Int where 32 <= it <= 63
 const keys_per_bucket = 4
 
 // A bucket that takes longer than this is too full, and the keys are dealt out again.
-const patience = 100_000
+pub const patience = 100_000
+const max_attempts = 32
 
 // With no spare slots, the last keys would take a long time to place.
 pub fn slots_for(key_count: Size) -> Int { key_count + key_count.ceil_div(10) }
 
-// A range's keys have to be distinct, and it has to have `slots_for` them.
-pub fn PerfectHash.new(items: [Item], slot_count: Size, tries: Int = patience) -> PerfectHash {
+// Nearly always, a range's keys get a slot each if they're distinct, and it has `slots_for` them.
+// But no number of trials is sure to be enough, so the caller has to allow for keys that collide.
+pub fn PerfectHash.new(items: [Item], slot_count: u32, tries: Int = patience) -> PerfectHash {
+  require items.size <= u32.max_value()
+  proved require fit(items, slot_count)
+
   var rng = random.new(0)
-  loop {
-    if attempt(items, slot_count, tries, edit rng) is some(hash) { return hash }
+  for _ in 1..max_attempts {
+    var hash = blank(items.size, edit rng)
+    if hash.settle(items, slot_count, tries, edit rng, gives_up: true) { return hash }
   }
+
+  var hash = blank(items.size, edit rng)
+  _ = hash.settle(items, slot_count, tries, edit rng, gives_up: false)
+  hash
 }
 
-fn attempt(items: [Item], slot_count: Size, tries: Int, edit rng: Rng) -> PerfectHash? {
-  shift = 64 - max((items.size / keys_per_bucket).bit_width(), 1)
-  multipliers = List.filled(1 << (64 - shift), u64(0))
-  var hash = PerfectHash { spread: rng.next() | 1, shift, multipliers }
+pub spec fn fit(items: [Item], slot_count: Size) -> Bool {
+  every item in items { item.range.end() <= slot_count }
+}
+
+fn blank(key_count: Size, edit rng: Rng) -> PerfectHash {
+  require key_count <= u32.max_value()
+
+  shift = 64 - max((key_count / keys_per_bucket).bit_width(), 1)
+  PerfectHash { spread: rng.next() | 1, shift, multipliers: List.filled(1 << (64 - shift), u64(0)) }
+}
+
+// Finds the buckets' multipliers. At a bucket that it can't place, it either gives up and returns
+// false, or leaves those keys to collide.
+fn PerfectHash.settle(
+  edit self,
+  items: [Item],
+  slot_count: u32,
+  tries: Int,
+  edit rng: Rng,
+  gives_up: Bool,
+) -> Bool {
+  proved require fit(items, slot_count)
 
   var by_bucket = copy items
-  by_bucket.sort_by_int(item => hash.bucket_of(item.key))
-  var buckets = by_bucket.chunks_by(item => hash.bucket_of(item.key))
+  by_bucket.sort_by_int(item => @bucket_of(item.key))
+  var buckets = by_bucket.chunks_by(item => @bucket_of(item.key))
 
   // The fullest buckets go first, while most slots are still free.
   buckets.sort_by_int(bucket => -bucket.size)
   var taken = List.filled(slot_count, false)
   for bucket in buckets {
-    multiplier = try find_multiplier(bucket, edit taken, tries, edit rng)
-    hash.multipliers[hash.bucket_of(bucket[0].key)] = multiplier
+    if find_multiplier(bucket, edit taken, tries, edit rng) is some(multiplier) {
+      @multipliers[@bucket_of(bucket[0].key)] = multiplier
+    } else if gives_up {
+      return false
+    }
   }
 
-  hash
+  true
 }
 
 fn find_multiplier(bucket: [Item], edit taken: [Bool], tries: Int, edit rng: Rng) -> u64? {
+  proved require fit(bucket, taken.size)
+
   for _ in 0..tries {
     multiplier = rng.next() | 1
     if take_slots(bucket, multiplier, edit taken) { return multiplier }
@@ -62,6 +98,8 @@ fn find_multiplier(bucket: [Item], edit taken: [Bool], tries: Int, edit rng: Rng
 
 // Takes a slot for every key of the bucket, or else for none.
 fn take_slots(bucket: [Item], multiplier: u64, edit taken: [Bool]) -> Bool {
+  proved require fit(bucket, taken.size)
+
   for count, item in bucket {
     at = place(item.key, multiplier, item.range)
     if taken[at] {
@@ -75,13 +113,17 @@ fn take_slots(bucket: [Item], multiplier: u64, edit taken: [Bool]) -> Bool {
   true
 }
 
-fn place(key: u64, multiplier: u64, range: Range) -> Int {
+fn place(key: u64, multiplier: u64, range: Range) -> Size {
+  claim range.first <= result < range.end()
+
   range.first + u32((key *% multiplier).mul_high(range.size))
 }
 
 fn PerfectHash.bucket_of(self, key: u64) -> Int { Int((key *% @spread) >> @shift) }
 
 // A key that isn't in the table gets some other slot of the range, or `first` if it's empty.
-pub inline fn PerfectHash.slot_of(self, key: u64, range: Range) -> Int {
+pub inline fn PerfectHash.slot_of(self, key: u64, range: Range) -> Size {
+  claim range.first <= result < range.end()
+
   place(key, @multipliers[@bucket_of(key)], range)
 }

@@ -22,3 +22,10 @@ test "so do keys that differ in only a few neighboring bits" {
 test "an attempt that runs out of tries is followed by another" (first: u32) {
   check_keys(List.filled_by(4, n => u64(first) + u64(n)), tries: 1)
 }
+
+test "keys that no multiplier can separate don't stop the rest from being placed" {
+  range = Range { first: 1, size: 200 }
+  items = List.filled_by(100, n => Item { key: u64(max(n, 1)), range })
+  hash = PerfectHash(items, 201, tries: 200)
+  expect Set.of(items.map(item => hash.slot_of(item.key, range))).size >= 90
+}

@@ -4,69 +4,48 @@
 import ./filter { Filter, Strength, enough_for, table_that_made }
 import ./lead { Lead, strengths_of }
 import ./packing { Day, Pattern, Period }
-import ./perfect_hash { Item, PerfectHash, Range }
+import ./perfect_hash
 import ./shortlist { Collector, Longlist, Rank, Shortlist, no_rank }
 import ./slots { Slots, Spot }
-import ./table_set { TableNumber, max_tables }
+import ./table_set { TableNumber }
+import ./tables { Tables, max_keys }
 
 pub data Entry { pattern: Pattern, period: Period, priority: Int }
 
 // Of the matching entries that have the highest priority, the first and the last.
 pub data Leaders { first: Rank, last: Rank }
 
-// The tables share the slots and spills. Those that no entry uses are empty.
-pub type TupleSpace { tables: [Table; max_tables], hash: PerfectHash, slots: Slots, filter: Filter }
+pub const max_entries = max_keys
 
-// A key is masked by filling the bits that its table ignores with ones.
-type Table { ignored: u64 = u64.max_value(), range: Range = Range { first: 0, size: 0 } }
+pub type TupleSpace { filter: Filter, tables: Tables, slots: Slots, strays: List<Stray> }
 
-// The ranks of a table's entries, by key.
-type Buckets = Map<u64, List<Rank>>
+// An entry whose slot was taken by another key, since no perfect hash was found. Every search reads
+// them all, but there should be none unless the keys were chosen to defeat the hash.
+type Stray { rank: Rank, entry: Entry }
+
+pub fn Entry.matches(self, key: u64, day: Day) -> Bool {
+  @pattern.accepts(key) and @period.has(day)
+}
 
 // The entries have to come highest priority first.
-pub fn TupleSpace.new(entries: [Entry]) -> TupleSpace {
+pub fn TupleSpace.new(entries: [Entry], tries: Int = perfect_hash.patience) -> TupleSpace {
+  require entries.size <= max_entries
   require every i in 1..entries.size { entries[i - 1].priority >= entries[i].priority }
 
-  var groups = Map<u64, Buckets>()
-  for rank, entry in entries {
-    edit buckets = groups.get_or_insert(entry.pattern.mask, Buckets())
-    buckets.get_or_insert(entry.pattern.key, []).push(u32(rank))
-  }
-
-  var patterns = List<Pattern>()
-  for mask, buckets in groups {
-    for key, _ in buckets { patterns.push(Pattern { mask, key }) }
-  }
-
+  patterns = Set.of(entries.map(entry => entry.pattern)).keys()
   strengths = strengths_of(entries.map(entry => entry.priority))
   var filter = Filter(patterns, entries.map(entry => entry.period))
   for rank, entry in entries { filter.add(entry.pattern, entry.period, strengths[rank]) }
 
-  // A probe of an empty table reads the first slot, so that one stays vacant.
-  var tables = [Table {}; max_tables], items = List<Item>(), slot_count: u32 = 1
-  for mask, buckets in groups {
-    range = Range { first: slot_count, size: u32(perfect_hash.slots_for(buckets.size)) }
-    slot_count += range.size
-    tables[filter.table_of(mask) else never] = Table { ignored: ~mask, range }
-    for key, _ in buckets { items.push(Item { key: key | ~mask, range }) }
-  }
-
-  hash = PerfectHash(items, slot_count)
-  var slots = Slots(slot_count, strengths)
-  for entry in entries {
-    table = tables[filter.table_of(entry.pattern.mask) else never]
-    key = entry.pattern.filled_key()
-    _ = slots.add(Spot { at: hash.slot_of(key, table.range), key }, entry.period)
+  tables = Tables(patterns, filter, tries)
+  var slots = Slots(tables.slot_count, strengths), strays = List<Stray>()
+  for rank, entry in entries {
+    spot = tables.locate(filter.table_of(entry.pattern.mask) else never, entry.pattern.key)
+    if not slots.add(spot, entry.period) { strays.push(Stray { rank: u32(rank), entry }) }
   }
 
   slots.shrink_to_fit()
-  TupleSpace { tables, hash, slots, filter }
-}
-
-inline fn TupleSpace.locate(self, number: TableNumber, key: u64) -> Spot {
-  table = @tables[number]
-  filled = key | table.ignored
-  Spot { at: @hash.slot_of(filled, table.range), key: filled }
+  TupleSpace { filter, tables, slots, strays }
 }
 
 inline fn TupleSpace.challenge(
@@ -77,7 +56,7 @@ inline fn TupleSpace.challenge(
   edit lead: Lead,
   is_best: Bool = false,
 ) {
-  @slots.challenge(@locate(table, key), day, edit lead, seldom_misses: is_best)
+  @slots.challenge(@tables.locate(table, key), day, edit lead, seldom_misses: is_best)
 }
 
 // Starts with the two most promising tables, and skips those that can't reach the best match.
@@ -95,13 +74,21 @@ pub simd fn TupleSpace.leaders(self, key: u64, day: Day) -> Leaders? {
     while rest.pop() is some(table) { @challenge(table, key, day, edit lead) }
   }
 
+  for stray in @strays {
+    if stray.entry.matches(key, day) { lead.add(@slots.strengths, stray.rank, seldom_misses: true) }
+  }
+
   if lead.is_empty() { none } else { Leaders { first: lead.first, last: lead.last() } }
 }
 
 // Collects every matching entry. No table can be skipped for its priority.
 inline fn TupleSpace.collect<C: Collector>(self, key: u64, day: Day, edit found: C) {
   var tables = @filter.possible_tables(key, day)
-  while tables.pop() is some(table) { @slots.collect(@locate(table, key), day, edit found) }
+  while tables.pop() is some(table) { @slots.collect(@tables.locate(table, key), day, edit found) }
+
+  for stray in @strays {
+    if stray.entry.matches(key, day) { found.add(stray.rank) }
+  }
 }
 
 // Returns how many entries match, and writes the first n of them in order of rank, and then zeros.
