@@ -30,10 +30,11 @@ type Shift = Int where 16 <= it <= 63
 pub fn Filter.new(patterns: [Pattern], periods: [Period]) -> Filter {
   require patterns.size <= u32.max_value()
   claim every pattern in patterns { result.table_of(pattern.mask) is not none }
+  claim if patterns.is_empty() { result.is_empty() }
 
   var rows = List<Row>()
   for size, product_mask in prefix_masks {
-    invariant rows.size <= size
+    invariant rows.size <= size and (patterns.size > 0 or rows.is_empty())
     invariant every pattern in patterns {
       if prefix_masks[..size].has(product_in(pattern.mask)) {
         rows.any(row => row.product_mask == product_in(pattern.mask))
@@ -46,6 +47,8 @@ pub fn Filter.new(patterns: [Pattern], periods: [Period]) -> Filter {
 
   Filter { rows, marker: Marker(patterns, periods) }
 }
+
+pub spec fn Filter.is_empty(self) -> Bool { @rows.is_empty() }
 
 fn Row.new(product_mask: u32, key_count: u32) -> Row {
   require key_count > 0
@@ -67,7 +70,7 @@ pub proof fn masks_share_no_table(filter: Filter, a: Mask, b: Mask) {
 }
 
 pub fn Filter.add(edit self, pattern: Pattern, period: Period, strength: Strength) {
-  require @table_of(pattern.mask) is not none
+  proved require @table_of(pattern.mask) is not none
 
   // Each line that the entry matches is promised its strength, and no earlier promise is lowered.
   claim every key: u64 {
@@ -241,7 +244,11 @@ inline fn Filter.promises(self, row: Int, key: u64, marks: [u32; lanes]) -> [u32
 
 // The least promise that can match a strength. A table that can only tie is still searched, since a
 // tie may be a conflict.
-pub fn enough_for(strength: Strength) -> u32 { (strength & strength_bits) | possible }
+pub fn enough_for(strength: Strength) -> u32 {
+  claim result > 0
+
+  (strength & strength_bits) | possible
+}
 
 pub inline fn table_that_made(promise: u32) -> TableNumber {
   require promise % possible < max_tables
@@ -279,6 +286,7 @@ inline fn keep_best_two(
 pub inline fn Filter.best_two(self, key: u64, day: Day) -> (u32, u32) {
   claim result.0 % possible < max_tables and result.1 % possible < max_tables
   claim result.1 <= result.0
+  claim if @is_empty() { result.0 == 0 }
   claim every table: TableNumber {
     @promise(table, key, day) == result.0 or @promise(table, key, day) <= result.1
   }
@@ -286,6 +294,7 @@ pub inline fn Filter.best_two(self, key: u64, day: Day) -> (u32, u32) {
   marks = @marker.for_line(key, day)
   var best = [u32(0); lanes], second = [u32(0); lanes]
   for row in 0..@rows.size {
+    invariant row > 0 or every k in 0..lanes { best[k] == 0 }
     invariant every k in 0..lanes {
       second[k] <= best[k]
         and best[k] % possible < max_tables

@@ -48,6 +48,8 @@ spec fn Slot.is_valid(self, spills: [Spills], count: Size) -> Bool {
 pub fn Slots.size(self) -> Size { @slots.size }
 
 pub spec fn Slots.has(self, spot: Spot, rank: Rank, day: Day) -> Bool {
+  opaque
+
   slot = @slots.get(spot.at) else return false
   slot.key == spot.key
     and rank != no_rank

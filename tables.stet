@@ -99,17 +99,20 @@ fn lay_out(masks: [Mask; max_tables], counts: [Size; max_tables]) -> ([Table; ma
 }
 
 pub inline fn Tables.locate(self, number: TableNumber, key: u64) -> Spot {
-  claim result.at < @slot_count and result.key != vacant
+  claim result == @spot(number, key) and result.at < @slot_count and result.key != vacant
 
-  table = @tables[number]
-  filled = key | table.ignored
-  Spot { at: @hash.slot_of(filled, table.range), key: filled }
+  @tables[number].locate(key, @hash)
 }
 
 pub spec fn Tables.spot(self, number: TableNumber, key: u64) -> Spot {
   opaque
 
-  @locate(number, key)
+  @tables[number].locate(key, @hash)
+}
+
+inline fn Table.locate(self, key: u64, hash: PerfectHash) -> Spot {
+  filled = key | @ignored
+  Spot { at: hash.slot_of(filled, @range), key: filled }
 }
 
 // A probe lands on a pattern's spot exactly when it's in that pattern's table, with a matching key.

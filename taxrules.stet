@@ -37,6 +37,9 @@ pub type Explanation { matches: Matches, leader_count: Size }
 type Matches = few([read Rule; few_size], FewCount) | many(List<read Rule>)
 type FewCount = Int where 0 <= it <= few_size
 
+// The index numbers its slots in 32 bits.
+pub const max_rules: Int = tuple_space.max_entries
+
 const few_size = 16
 
 // Up to this many matches are put in order faster by a shortlist than by a sort.
@@ -58,6 +61,8 @@ InvalidRule is Shown {
 }
 
 pub fn RuleBook.new(take rules: List<Rule>) -> RuleBook fails InvalidRule {
+  require rules.size <= max_rules
+
   validate(rules)
 
   // With equal priorities in order of rate, tied rules all agree if the first and the last do.
