@@ -4,7 +4,8 @@
 //             unused   origin   destination   customer   product
 
 import time { Date }
-import ./product { Prefix, Product, code_size }
+import ./meaning { has_fields, is_in_force }
+import ./product { Prefix, code_size }
 import ./rule { CustomerType, Line, Rule, State }
 
 const origin_shift = 53
@@ -138,28 +139,4 @@ pub fn Period.has(self, day: Day) -> Bool { @first <= day < @end() }
 // The first number after the period. If it has no last day, that's one that no date reaches.
 pub fn Period.end(self) -> u32 {
   if @last == u32.max_value() { @last } else { @last + 1 }
-}
-
-spec fn has_fields(line: Line, rule: Rule) -> Bool {
-  (rule.origin is none or rule.origin == line.origin)
-    and (rule.destination is none or rule.destination == line.destination)
-    and (rule.customer is none or rule.customer == line.customer)
-    and (if rule.product is some(prefix) { starts_with(line.product, prefix) } else { true })
-}
-
-spec fn starts_with(product: Product, prefix: Prefix) -> Bool {
-  every place in 0..8 {
-    if place < prefix.size { digit(product.digits, place) == digit(prefix.digits, place) }
-  }
-}
-
-spec fn digit(digits: u32, place: Int) -> u32 {
-  require 0 <= place < 8
-
-  (digits >> (28 - 4 * place)) & 15
-}
-
-spec fn is_in_force(rule: Rule, date: Date) -> Bool {
-  (if rule.first_day is some(first) { first <= date } else { true })
-    and (if rule.last_day is some(last) { date <= last } else { true })
 }

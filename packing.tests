@@ -1,3 +1,5 @@
+import ./product { Product }
+
 fn line_for(code: Str) -> Line {
   product = Product.read(code) else panic("that's a code")
   Line { origin: :ac, destination: :ex, customer: 65535, product, date: date("2027-01-08") }

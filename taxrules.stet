@@ -2,10 +2,13 @@
 
 pub module
 
+part proofs/taxrules
+
+import ./meaning { applies, are_valid, has_days, is_overridden, leads }
 import ./packing { Day }
 import ./product
 import ./rule as terms
-import ./shortlist { Rank }
+import ./shortlist { Rank, is_ascending, no_rank }
 import ./tuple_space { Entry, TupleSpace }
 
 pub type CustomerType = terms.CustomerType
@@ -21,6 +24,9 @@ pub type State = terms.State
 //
 // A rule's position in `rules` is its rank in `space`.
 pub type RuleBook { rules: List<Rule>, space: TupleSpace }
+  claim @rules.sorted((a, b) => comes_before(a, b))
+  claim @space.entries.size == @rules.size
+    and every rank, rule in @rules { stands_for(@space.entries[rank], rule) }
 
 // What the rules say about a line. Only `:winner` gives a rate.
 pub type Decision =
@@ -29,9 +35,30 @@ pub type Decision =
   | conflict(read Rule, read Rule)
   | no_rule
 
+// The decision is the one that these rules call for.
+pub spec fn Decision.is_right(self, rules: [Rule], line: Line) -> Bool {
+  match self {
+    :no_rule => every rule in rules { not applies(rule, line) }
+    :winner(winner) => span_the_leaders(winner, winner, rules, line)
+    :conflict(low, high) => low.rate < high.rate and span_the_leaders(low, high, rules, line)
+  }
+}
+
+// Both are among the highest-priority rules for the line, and have their lowest and highest rates.
+pub spec fn span_the_leaders(low: Rule, high: Rule, rules: [Rule], line: Line) -> Bool {
+  rules.has(low)
+    and leads(low, rules, line)
+    and rules.has(high)
+    and leads(high, rules, line)
+    and every rule in rules {
+      if leads(rule, rules, line) { low.rate <= rule.rate <= high.rate }
+    }
+}
+
 // Every rule that matches a line and is in force on its date. They're in order of priority, highest
 // first, then of rate, lowest first, and then as they were listed.
 pub type Explanation { matches: Matches, leader_count: Size }
+  claim @leader_count <= @matches.rules().size
 
 // Most lines match only a few rules, and those are held in place, to save an allocation.
 type Matches = few([read Rule; few_size], FewCount) | many(List<read Rule>)
@@ -62,20 +89,37 @@ InvalidRule is Shown {
 
 pub fn RuleBook.new(take rules: List<Rule>) -> RuleBook fails InvalidRule {
   require rules.size <= max_rules
+  claim succeeds == are_valid(rules)
+  claim if succeeds { is_permutation(result.contents(), rules) }
+  claim if succeeds {
+    keeps_ties(result.contents(), rules, (a, b) => comes_before(a, b))
+  }
 
   validate(rules)
-
-  // With equal priorities in order of rate, tied rules all agree if the first and the last do.
-  rules.sort_with(
-    (a, b) => a.priority > b.priority or (a.priority == b.priority and a.rate < b.rate)
-  )
-  space = TupleSpace(rules.map(entry_for))
+  rules.sort_with((a, b) => comes_before(a, b))
+  space = TupleSpace(rules.map(rule => entry_for(rule)))
   RuleBook { rules, space }
 }
 
+// With equal priorities in order of rate, tied rules all agree if the first and the last do.
+fn comes_before(a: Rule, b: Rule) -> Bool {
+  a.priority > b.priority or (a.priority == b.priority and a.rate < b.rate)
+}
+
+// The book's rules, in the order that `explain` lists them.
+pub spec fn RuleBook.contents(self) -> [Rule] { @rules }
+
 fn validate(rules: [Rule]) fails InvalidRule {
+  require rules.size <= max_rules
+  claim succeeds == are_valid(rules)
+
   var ids = Set<Str>()
-  for rule in rules {
+  for at, rule in rules {
+    invariant are_valid(rules[..at]) and ids.size <= at
+    invariant every id: Text {
+      ids.has(id) == any i in 0..at { rules[i].id == id }
+    }
+
     // A report couldn't say which of the two had won.
     if ids.has(rule.id) { fail :duplicate_id(rule.id) }
     ids.add(rule.id)
@@ -87,6 +131,7 @@ fn validate(rules: [Rule]) fails InvalidRule {
 
 fn entry_for(rule: Rule) -> Entry {
   require not packing.ends_before_it_starts(rule)
+  claim stands_for(result, rule)
 
   Entry {
     pattern: packing.pattern_of(rule),
@@ -99,8 +144,10 @@ fn entry_for(rule: Rule) -> Entry {
 // and agree, the winner is the one that was listed first.
 pub fn RuleBook.decide(self, line: Line) -> Decision {
   from self
+  claim result.is_right(@contents(), line)
   claim never allocates
 
+  proof matches_are_the_rules_that_apply(self, line)
   leaders = @space.leaders(packing.key_of(line), packing.day_of(line.date)) else return :no_rule
   settle(@rules[leaders.first], @rules[leaders.last])
 }
@@ -108,9 +155,21 @@ pub fn RuleBook.decide(self, line: Line) -> Decision {
 // Makes the same decision as `decide`, and also finds the rules that were overridden.
 pub inline fn RuleBook.explain(self, line: Line) -> Explanation {
   from self
+  claim result.leaders() == @contents().filter(rule => leads(rule, @contents(), line))
+  claim result.overridden() == @contents().filter(rule => is_overridden(rule, @contents(), line))
+  claim result.decision() == @decide(line)
 
   key = packing.key_of(line)
   day = packing.day_of(line.date)
+  explanation = @list_matches(key, day)
+  proof the_leaders_come_first(self, line, explanation)
+  proof both_searches_agree(self, key, day, explanation)
+  explanation
+}
+
+inline fn RuleBook.list_matches(self, key: u64, day: Day) -> Explanation {
+  claim @is_listed(@space.scan(key, day), result)
+
   var ranks = [Rank(0); few_size]
   count = @space.first_matches(key, day, edit ranks)
   if count == 0 { return Explanation { matches: :many([]), leader_count: 0 } }
@@ -127,6 +186,9 @@ pub inline fn RuleBook.explain(self, line: Line) -> Explanation {
 }
 
 fn RuleBook.explain_many(self, key: u64, day: Day, count: Size) -> Explanation {
+  proved require count > 0, count == @space.scan(key, day).size
+  claim @is_listed(@space.scan(key, day), result)
+
   var ranks = [Rank(0); longest_shortlist]
   if count > ranks.size { return @explain_ranks(@space.matches(key, day)) }
   _ = @space.first_matches(key, day, edit ranks)
@@ -135,6 +197,8 @@ fn RuleBook.explain_many(self, key: u64, day: Day, count: Size) -> Explanation {
 
 fn RuleBook.explain_ranks(self, ranks: [Rank]) -> Explanation {
   from self
+  proved require not ranks.is_empty(), every rank in ranks { rank < @rules.size }
+  claim @is_listed(ranks, result)
 
   var many = List<read Rule>()
   many.reserve(ranks.size)
@@ -145,6 +209,7 @@ fn RuleBook.explain_ranks(self, ranks: [Rank]) -> Explanation {
 
 fn count_leaders(matches: [read Rule]) -> Size {
   require not matches.is_empty()
+  claim counts_leaders(result, matches)
 
   var count = 1
   while count < matches.size and matches[count].priority == matches[0].priority { count += 1 }
@@ -152,8 +217,10 @@ fn count_leaders(matches: [read Rule]) -> Size {
   count
 }
 
-fn Explanation.rules(self) -> [read Rule] {
-  match @matches {
+fn Explanation.rules(self) -> [read Rule] { @matches.rules() }
+
+fn Matches.rules(self) -> [read Rule] {
+  match self {
     :few(rules, count) => rules[..count]
     :many(rules) => rules
   }

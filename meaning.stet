@@ -1,0 +1,56 @@
+// What the rules mean, with no index. The claims on `decide` and `explain` are in these words.
+
+import time { Date }
+import ./product { Prefix, Product }
+import ./rule { Line, Rule }
+
+pub spec fn applies(rule: Rule, line: Line) -> Bool {
+  opaque
+
+  has_fields(line, rule) and is_in_force(rule, line.date)
+}
+
+// The rule applies, and none that applies has a higher priority.
+pub spec fn leads(rule: Rule, rules: [Rule], line: Line) -> Bool {
+  applies(rule, line) and every other in rules {
+    if applies(other, line) { other.priority <= rule.priority }
+  }
+}
+
+pub spec fn is_overridden(rule: Rule, rules: [Rule], line: Line) -> Bool {
+  applies(rule, line) and not leads(rule, rules, line)
+}
+
+pub spec fn has_days(rule: Rule) -> Bool {
+  if rule.first_day is some(first) and rule.last_day is some(last) { first <= last } else { true }
+}
+
+pub spec fn are_valid(rules: [Rule]) -> Bool {
+  every j, rule in rules {
+    has_days(rule) and every i in 0..j { rules[i].id != rule.id }
+  }
+}
+
+pub spec fn has_fields(line: Line, rule: Rule) -> Bool {
+  (rule.origin is none or rule.origin == line.origin)
+    and (rule.destination is none or rule.destination == line.destination)
+    and (rule.customer is none or rule.customer == line.customer)
+    and (if rule.product is some(prefix) { starts_with(line.product, prefix) } else { true })
+}
+
+spec fn starts_with(product: Product, prefix: Prefix) -> Bool {
+  every place in 0..8 {
+    if place < prefix.size { digit(product.digits, place) == digit(prefix.digits, place) }
+  }
+}
+
+spec fn digit(digits: u32, place: Int) -> u32 {
+  require 0 <= place < 8
+
+  (digits >> (28 - 4 * place)) & 15
+}
+
+pub spec fn is_in_force(rule: Rule, date: Date) -> Bool {
+  (if rule.first_day is some(first) { first <= date } else { true })
+    and (if rule.last_day is some(last) { date <= last } else { true })
+}

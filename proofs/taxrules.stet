@@ -1,0 +1,114 @@
+// Carries what's proved of the tuple space's entries and ranks over to rules and lines.
+
+part of taxrules
+
+spec fn stands_for(entry: Entry, rule: Rule) -> Bool {
+  entry.priority == rule.priority and every line: Line {
+    entry.matches(packing.key_of(line), packing.day_of(line.date)) == applies(rule, line)
+  }
+}
+
+// The first `count` matches tie, and the next doesn't.
+spec fn counts_leaders(count: Size, matches: [Rule]) -> Bool {
+  min(matches.size, 1) <= count <= matches.size
+    and (every i in 0..count { matches[i].priority == matches[0].priority })
+    and (count == matches.size or matches[count].priority != matches[0].priority)
+}
+
+spec fn RuleBook.is_listed(self, ranks: [Rank], explanation: Explanation) -> Bool {
+  listed = explanation.rules()
+  listed.size == ranks.size
+    and (every i, rank in ranks { rank < @rules.size and listed[i] == @rules[rank] })
+    and counts_leaders(explanation.leader_count, listed)
+}
+
+proof fn matches_are_the_rules_that_apply(book: RuleBook, line: Line) {
+  spec key = packing.key_of(line)
+  spec day = packing.day_of(line.date)
+  claim book.rules.size <= no_rank and every at, rule in book.rules {
+    book.space.is_match(u32(at), key, day) == applies(rule, line)
+  }
+}
+
+// A filter is the items at the places that pass it, in order.
+proof fn filter_by_ranks(rules: [Rule], passes: fn(Rule) -> Bool, ranks: [Rank], listed: [Rule]) {
+  require is_ascending(ranks), listed.size == ranks.size
+  require every i, rank in ranks {
+    rank < rules.size and listed[i] == rules[rank] and passes(rules[rank])
+  }
+
+  require every at, rule in rules {
+    if passes(rule) {
+      any rank in ranks { rank == at }
+    }
+  }
+
+  decreases rules.size
+  claim listed == rules.filter(passes)
+
+  if rules.size > 0 {
+    rest = rules[..rules.size - 1]
+    if passes(rules[rest.size]) {
+      prove ranks.size > 0 and ranks[ranks.size - 1] == rest.size
+      filter_by_ranks(rest, passes, ranks[..ranks.size - 1], listed[..ranks.size - 1])
+    } else {
+      filter_by_ranks(rest, passes, ranks, listed)
+    }
+  }
+}
+
+proof fn leaders_outrank_the_rest(book: RuleBook, ranks: [Rank], explanation: Explanation) {
+  require is_ascending(ranks), book.is_listed(ranks, explanation)
+  claim every i, rank in ranks {
+    book.rules[rank].priority <= book.rules[ranks[0]].priority
+      and (book.rules[rank].priority == book.rules[ranks[0]].priority)
+        == (i < explanation.leader_count)
+  }
+
+  prove every j in 0..ranks.size {
+    every i in 0..j {
+      book.rules[ranks[i]].priority >= book.rules[ranks[j]].priority
+    }
+  }
+}
+
+proof fn the_leaders_come_first(book: RuleBook, line: Line, explanation: Explanation) {
+  spec ranks = book.space.scan(packing.key_of(line), packing.day_of(line.date))
+  spec rules = book.rules
+
+  require book.is_listed(ranks, explanation)
+
+  claim explanation.leaders() == rules.filter(rule => leads(rule, rules, line))
+  claim explanation.overridden() == rules.filter(rule => is_overridden(rule, rules, line))
+
+  count = explanation.leader_count
+  matches_are_the_rules_that_apply(book, line)
+  leaders_outrank_the_rest(book, ranks, explanation)
+  prove every at, rule in rules { applies(rule, line) == ranks.has(u32(at)) }
+  prove every rank in ranks { applies(rules[rank], line) }
+  prove every i, rank in ranks { leads(rules[rank], rules, line) == (i < count) }
+  filter_by_ranks(rules, rule => leads(rule, rules, line), ranks[..count], explanation.leaders())
+  filter_by_ranks(
+    rules,
+    rule => is_overridden(rule, rules, line),
+    ranks[count..],
+    explanation.overridden(),
+  )
+}
+
+proof fn both_searches_agree(book: RuleBook, key: u64, day: Day, explanation: Explanation) {
+  spec ranks = book.space.scan(key, day)
+  spec count = explanation.leader_count
+
+  require book.is_listed(ranks, explanation)
+
+  claim if book.space.leaders(key, day) is some(leaders) {
+    count > 0 and leaders.first == ranks[0] and leaders.last == ranks[count - 1]
+  } else {
+    count == 0
+  }
+
+  leaders_outrank_the_rest(book, ranks, explanation)
+  prove count == 0
+    or (book.space.is_match(ranks[0], key, day) and book.space.is_match(ranks[count - 1], key, day))
+}
