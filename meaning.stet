@@ -21,6 +21,11 @@ pub spec fn is_overridden(rule: Rule, rules: [Rule], line: Line) -> Bool {
   applies(rule, line) and not leads(rule, rules, line)
 }
 
+// The order of an explanation: by priority, highest first, and then by rate, lowest first.
+pub spec fn is_listed_before(a: Rule, b: Rule) -> Bool {
+  if a.priority == b.priority { a.rate < b.rate } else { a.priority > b.priority }
+}
+
 pub spec fn has_days(rule: Rule) -> Bool {
   if rule.first_day is some(first) and rule.last_day is some(last) { first <= last } else { true }
 }

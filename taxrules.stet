@@ -4,7 +4,7 @@ pub module
 
 part proofs/taxrules
 
-import ./meaning { applies, are_valid, has_days, is_overridden, leads }
+import ./meaning { applies, are_valid, is_listed_before, is_overridden, leads }
 import ./packing { Day }
 import ./product
 import ./rule as terms
@@ -24,7 +24,7 @@ pub type State = terms.State
 //
 // A rule's position in `rules` is its rank in `space`.
 pub type RuleBook { rules: List<Rule>, space: TupleSpace }
-  claim @rules.sorted((a, b) => comes_before(a, b))
+  claim @rules.sorted((a, b) => is_listed_before(a, b))
   claim @space.entries.size == @rules.size
     and every rank, rule in @rules { stands_for(@space.entries[rank], rule) }
 
@@ -90,10 +90,7 @@ InvalidRule is Shown {
 pub fn RuleBook.new(take rules: List<Rule>) -> RuleBook fails InvalidRule {
   require rules.size <= max_rules
   claim succeeds == are_valid(rules)
-  claim if succeeds { is_permutation(result.contents(), rules) }
-  claim if succeeds {
-    keeps_ties(result.contents(), rules, (a, b) => comes_before(a, b))
-  }
+  claim if succeeds { result.is_built_from(rules) }
 
   validate(rules)
   rules.sort_with((a, b) => comes_before(a, b))
@@ -108,6 +105,13 @@ fn comes_before(a: Rule, b: Rule) -> Bool {
 
 // The book's rules, in the order that `explain` lists them.
 pub spec fn RuleBook.contents(self) -> [Rule] { @rules }
+
+// The book has just these rules, and those that tie are still in the order they were given.
+pub spec fn RuleBook.is_built_from(self, rules: [Rule]) -> Bool {
+  are_valid(rules)
+    and is_permutation(@rules, rules)
+    and keeps_ties(@rules, rules, (a, b) => is_listed_before(a, b))
+}
 
 fn validate(rules: [Rule]) fails InvalidRule {
   require rules.size <= max_rules
