@@ -66,13 +66,16 @@ fn PerfectHash.settle(
   gives_up: Bool,
 ) -> Bool {
   proved require fit(items, slot_count)
+  claim never panics
 
   var by_bucket = copy items
   by_bucket.sort_by_int(item => @bucket_of(item.key))
   var buckets = by_bucket.chunks_by(item => @bucket_of(item.key))
+  prove every bucket in buckets { bucket.size > 0 }
 
   // The fullest buckets go first, while most slots are still free.
   buckets.sort_by_int(bucket => -bucket.size)
+  prove every bucket in buckets { bucket.size > 0 }
   var taken = List.filled(slot_count, false)
   for bucket in buckets {
     if find_multiplier(bucket, edit taken, tries, edit rng) is some(multiplier) {

@@ -15,7 +15,7 @@ pub type Slots {
   slots: List<Slot>,
   spills: List<Spills>,
   pub readonly strengths: List<Strength>,
-  pub readonly count: Size,
+  pub readonly count: Rank,
 }
   claim are_ranked(@strengths) and @spills.size <= @count <= @strengths.size
   claim every spills in @spills { spills.fit(@strengths, @count) }
@@ -82,7 +82,7 @@ pub fn Slots.add(edit self, spot: Spot, period: Period) -> Bool {
     }
   }
 
-  rank = u32(@count)
+  rank = @count
   @count += 1
   edit slot = @slots[spot.at]
   if slot.key != vacant and slot.key != spot.key { return false }
@@ -122,12 +122,9 @@ pub inline fn Slots.challenge(self, spot: Spot, day: Day, edit lead: Lead, seldo
     if lead.names(rank) { (old lead).names(rank) or @has(spot, rank, day) }
   }
 
-  slot = @slots[spot.at]
-  is_found = slot.key == spot.key
-  in_force = slot.timeline.rank_on(day)
-  lead.add(@strengths, if is_found { in_force } else { no_rank }, seldom_misses)
-  if slot.spills != no_spills and is_found {
-    @spills[slot.spills].challenge(day, @strengths, edit lead, seldom_misses)
+  lead.add(@strengths, @rank_at(spot, day), seldom_misses)
+  if @spills_at(spot) is some(spills) {
+    spills.challenge(day, @strengths, edit lead, seldom_misses)
   }
 }
 
@@ -138,9 +135,22 @@ pub inline fn Slots.collect<C: Collector>(self, spot: Spot, day: Day, edit found
     found.has(rank) == ((old found).has(rank) or @has(spot, rank, day))
   }
 
+  found.add(@rank_at(spot, day))
+  if @spills_at(spot) is some(spills) { spills.collect(day, edit found) }
+}
+
+// The timeline is read even if the slot has another key, which saves a branch.
+inline fn Slots.rank_at(self, spot: Spot, day: Day) -> Rank {
+  proved require spot.at < @size()
+
   slot = @slots[spot.at]
-  is_found = slot.key == spot.key
   in_force = slot.timeline.rank_on(day)
-  found.add(if is_found { in_force } else { no_rank })
-  if slot.spills != no_spills and is_found { @spills[slot.spills].collect(day, edit found) }
+  if slot.key == spot.key { in_force } else { no_rank }
+}
+
+inline fn Slots.spills_at(self, spot: Spot) -> read Spills? {
+  proved require spot.at < @size()
+
+  slot = @slots[spot.at]
+  if slot.spills == no_spills or slot.key != spot.key { none } else { @spills[slot.spills] }
 }

@@ -23,7 +23,7 @@ pub spec fn TableSet.has(self, table: Int) -> Bool {
 }
 
 // Gets smaller with each `pop`.
-pub spec fn TableSet.weight(self) -> Int { Int(@first_rows) + Int(@last_row) }
+pub fn TableSet.weight(self) -> i128 { i128(@first_rows) + i128(@last_row) }
 
 // `choose` returns a bit for each lane of a row. They're collected before any table is probed,
 // since each loop over bits costs a mispredicted branch.
@@ -58,8 +58,9 @@ inline fn with_row(word: u64, row: Int, bits: u8) -> u64 {
 
 // Removes the table with the lowest number.
 pub inline fn TableSet.pop(edit self) -> TableNumber? {
+  claim result is none or @weight() < (old self).weight()
   claim if result is some(table) {
-    (old self).has(table) and @weight() < (old self).weight()
+    (old self).has(table)
   } else {
     every table in 0..max_tables { not (old self).has(table) }
   }

@@ -2,6 +2,10 @@
 
 pub module
 
+must not panic
+must terminate
+must be proved
+
 part proofs/taxrules
 
 import ./meaning { applies, are_valid, is_listed_before, is_overridden, leads }
@@ -23,7 +27,7 @@ pub type State = terms.State
 // A set of rules for one tax, indexed for lookups. To change the rules, make a new book.
 //
 // A rule's position in `rules` is its rank in `space`.
-pub type RuleBook { rules: List<Rule>, space: TupleSpace }
+pub type RuleBook { rules: List<Rule>, space: TupleSpace } where space.size() == rules.size
   claim @rules.sorted((a, b) => is_listed_before(a, b))
   claim @space.entries.size == @rules.size
     and every rank, rule in @rules { stands_for(@space.entries[rank], rule) }
@@ -91,6 +95,7 @@ pub fn RuleBook.new(take rules: List<Rule>) -> RuleBook fails InvalidRule {
   require rules.size <= max_rules
   claim succeeds == are_valid(rules)
   claim if succeeds { result.is_built_from(rules) }
+  claim terminates
 
   validate(rules)
   rules.sort_with((a, b) => comes_before(a, b))
@@ -149,6 +154,7 @@ fn entry_for(rule: Rule) -> Entry {
 pub fn RuleBook.decide(self, line: Line) -> Decision {
   from self
   claim result.is_right(@contents(), line)
+  claim terminates
   claim never allocates
 
   proof matches_are_the_rules_that_apply(self, line)
@@ -162,6 +168,7 @@ pub inline fn RuleBook.explain(self, line: Line) -> Explanation {
   claim result.leaders() == @contents().filter(rule => leads(rule, @contents(), line))
   claim result.overridden() == @contents().filter(rule => is_overridden(rule, @contents(), line))
   claim result.decision() == @decide(line)
+  claim terminates
 
   key = packing.key_of(line)
   day = packing.day_of(line.date)
@@ -176,7 +183,9 @@ inline fn RuleBook.list_matches(self, key: u64, day: Day) -> Explanation {
 
   var ranks = [Rank(0); few_size]
   count = @space.first_matches(key, day, edit ranks)
-  if count == 0 { return Explanation { matches: :many([]), leader_count: 0 } }
+
+  // Ruling out an empty book here lets the compiler drop the bounds checks below.
+  if count == 0 or @rules.is_empty() { return Explanation { matches: :many([]), leader_count: 0 } }
   if count > few_size { return @explain_many(key, day, count) }
 
   // Filling a fixed number of places costs less than mispredicting where a loop ends.

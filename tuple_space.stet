@@ -51,6 +51,8 @@ pub spec fn Entry.matches(self, key: u64, day: Day) -> Bool {
   @pattern.accepts(key) and @period.has(day)
 }
 
+pub fn TupleSpace.size(self) -> u32 { @slots.count }
+
 pub spec fn TupleSpace.is_match(self, rank: Rank, key: u64, day: Day) -> Bool {
   rank < @entries.size and @entries[rank].matches(key, day)
 }
@@ -271,12 +273,16 @@ inline fn TupleSpace.collect<C: Collector>(self, key: u64, day: Day, edit found:
 pub simd fn TupleSpace.first_matches<n>(self, key: u64, day: Day, edit ranks: [Rank; n]) -> Size {
   claim result == @scan(key, day).size
   claim every k in 0..n { ranks[k] == (@scan(key, day).get(k) else 0) }
+  claim @size() == 0 or every k in 0..n { ranks[k] < @size() }
 
   var found = Shortlist<n>()
   @collect(key, day, edit found)
   proof only_the_scan_has_the_matches(self, key, day, found.all)
+  size = @size()
   for k in 0..n {
-    ranks[k] = if found.lowest[k] == no_rank { 0 } else { found.lowest[k] }
+    invariant size == 0 or every i in 0..k { ranks[i] < size }
+
+    ranks[k] = if found.lowest[k] < size { found.lowest[k] } else { 0 }
   }
 
   found.count
