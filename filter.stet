@@ -340,6 +340,7 @@ pub inline fn Filter.possible_tables(self, key: u64, day: Day) -> TableSet {
 
   marks = @marker.for_line(key, day)
   TableSet(@rows.size, row => {
+    if row >= @rows.size { return 0 }
     cells = @rows[row].cells_for(key)
     lanes_where(k => has_all(cells[k], marks[k]))
   })
@@ -353,6 +354,7 @@ pub inline fn Filter.tables_between(self, key: u64, day: Day, low: u32, high: u3
 
   marks = @marker.for_line(key, day)
   TableSet(@rows.size, row => {
+    if row >= @rows.size { return 0 }
     promises = @promises(row, key, marks)
     lanes_where(k => (low <= promises[k]) & (promises[k] < high))
   })

@@ -9,7 +9,7 @@ import random { Rng }
 pub data Range { first: u32, size: u32 }
 
 // An empty range still has its first slot read.
-pub spec fn Range.end(self) -> Int { @first + max(@size, 1) }
+pub fn Range.end(self) -> Int { Int(@first) + max(@size, 1) }
 
 pub data Item { key: u64, range: Range }
 

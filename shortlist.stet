@@ -24,7 +24,7 @@ pub spec fn is_ascending(ranks: [Rank]) -> Bool {
 // Counts all the ranks that it's given, and keeps the lowest n, with no branch and no allocation.
 pub type Shortlist<n> {
   pub readonly lowest: [Rank; n],
-  pub readonly count: Size,
+  pub readonly count: u32,
   pub readonly all: ProofOnly<List<Rank>>,
 }
   claim is_ascending(@all) and not @all.has(no_rank) and @count == @all.size
@@ -40,10 +40,12 @@ pub Shortlist<n> is Collector {
   spec fn has(self, rank: Rank) -> Bool { @all.has(rank) }
 
   inline fn add(edit self, rank: Rank) {
-    proof ranks_are_few(@all)
     insert(edit @lowest, rank)
-    @count += Int(rank != no_rank)
+
+    // The count is proved exact, so this never wraps. It only saves the hot loop a test.
+    @count +%= u32(rank != no_rank)
     @all = proof_only(if rank == no_rank { @all } else { inserted(@all, rank) })
+    proof ranks_are_few(@all)
   }
 }
 
@@ -76,10 +78,10 @@ spec fn inserted(ranks: [Rank], rank: Rank) -> [Rank] {
 }
 
 proof fn ranks_are_few(ranks: [Rank]) {
-  require is_ascending(ranks)
-  claim ranks.size <= 1 << 32
+  require is_ascending(ranks), not ranks.has(no_rank)
+  claim ranks.size <= no_rank
 
-  pigeonhole_in_range(ranks, rank => Int(rank), 0, 1 << 32)
+  pigeonhole_in_range(ranks, rank => Int(rank), 0, no_rank)
 }
 
 pub type Longlist { ranks: List<Rank> }

@@ -71,7 +71,7 @@ pub fn Slots.new(size: u32, take strengths: List<Strength>) -> Slots {
 // Adds the entry with the next rank. It returns false, and leaves the entry out, if another key has
 // the slot.
 pub fn Slots.add(edit self, spot: Spot, period: Period) -> Bool {
-  proved require spot.at < @size(), spot.key != vacant, @count < @strengths.size
+  require spot.at < @size(), spot.key != vacant, @count < @strengths.size
   claim @size() == (old self).size() and @strengths == old @strengths and @count == old @count + 1
   claim every other: Spot {
     every rank: Rank {
@@ -109,7 +109,8 @@ pub fn Slots.shrink_to_fit(edit self) {
 }
 
 pub inline fn Slots.challenge(self, spot: Spot, day: Day, edit lead: Lead, seldom_misses: Bool) {
-  proved require spot.at < @size(), @strengths.size > 0
+  require spot.at < @size()
+  proved require @strengths.size > 0
   proved require lead.is_valid(@strengths), @count == @strengths.size
   claim lead.is_valid(@strengths)
   claim every rank: Rank {
@@ -129,7 +130,7 @@ pub inline fn Slots.challenge(self, spot: Spot, day: Day, edit lead: Lead, seldo
 }
 
 pub inline fn Slots.collect<C: Collector>(self, spot: Spot, day: Day, edit found: C) {
-  proved require spot.at < @size()
+  require spot.at < @size()
   proved require every rank: Rank { not (@has(spot, rank, day) and found.has(rank)) }
   claim every rank: Rank {
     found.has(rank) == ((old found).has(rank) or @has(spot, rank, day))
@@ -141,7 +142,7 @@ pub inline fn Slots.collect<C: Collector>(self, spot: Spot, day: Day, edit found
 
 // The timeline is read even if the slot has another key, which saves a branch.
 inline fn Slots.rank_at(self, spot: Spot, day: Day) -> Rank {
-  proved require spot.at < @size()
+  require spot.at < @size()
 
   slot = @slots[spot.at]
   in_force = slot.timeline.rank_on(day)
@@ -149,8 +150,9 @@ inline fn Slots.rank_at(self, spot: Spot, day: Day) -> Rank {
 }
 
 inline fn Slots.spills_at(self, spot: Spot) -> read Spills? {
-  proved require spot.at < @size()
+  require spot.at < @size()
 
   slot = @slots[spot.at]
-  if slot.spills == no_spills or slot.key != spot.key { none } else { @spills[slot.spills] }
+  spills = try @spills.get(slot.spills)
+  if slot.key == spot.key { spills } else { none }
 }

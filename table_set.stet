@@ -27,7 +27,7 @@ pub fn TableSet.weight(self) -> i128 { i128(@first_rows) + i128(@last_row) }
 
 // `choose` returns a bit for each lane of a row. They're collected before any table is probed,
 // since each loop over bits costs a mispredicted branch.
-pub inline fn TableSet.new(row_count: Size, choose: fn(Int) -> u8) -> TableSet {
+pub inline fn TableSet.new(row_count: Size, choose: fn(Size) -> u8) -> TableSet {
   proved require row_count <= max_rows
   claim every table in 0..max_tables {
     result.has(table)

@@ -10,6 +10,7 @@ import ./table_set { TableNumber, max_tables }
 pub const max_keys = (1 << 31) - 1
 
 pub type Tables { tables: [Table; max_tables], hash: PerfectHash, pub readonly slot_count: u32 }
+  where tables.all(table => table.range.end() <= slot_count)
   claim are_apart(@tables, @slot_count)
 
 // A key is masked by filling the bits that its table ignores with ones. A probe of an empty table
@@ -72,6 +73,7 @@ pub fn Tables.new(patterns: [Pattern], filter: Filter, tries: Int) -> Tables {
 // Returns the tables, and the number of slots that they take.
 fn lay_out(masks: [Mask; max_tables], counts: [Size; max_tables]) -> ([Table; max_tables], u32) {
   proved require counts.sum() <= max_keys
+  claim result.0.all(table => table.range.end() <= result.1)
   claim are_apart(result.0, result.1)
   claim every k in 0..max_tables {
     if counts[k] > 0 {
@@ -82,6 +84,7 @@ fn lay_out(masks: [Mask; max_tables], counts: [Size; max_tables]) -> ([Table; ma
   var tables = [Table {}; max_tables], slot_count: u32 = 1
   for number, count in counts {
     invariant 1 <= slot_count <= 1 + 2 * counts[..number].sum()
+    invariant tables.all(table => table.range.end() <= slot_count)
     invariant are_apart(tables, slot_count)
     invariant every k in number..max_tables { tables[k].range.size == 0 }
     invariant every k in 0..number {
@@ -99,7 +102,8 @@ fn lay_out(masks: [Mask; max_tables], counts: [Size; max_tables]) -> ([Table; ma
 }
 
 pub inline fn Tables.locate(self, number: TableNumber, key: u64) -> Spot {
-  claim result == @spot(number, key) and result.at < @slot_count and result.key != vacant
+  claim result == @spot(number, key) and result.key != vacant
+  claim result.at < @slot_count
 
   @tables[number].locate(key, @hash)
 }

@@ -61,8 +61,7 @@ pub spec fn span_the_leaders(low: Rule, high: Rule, rules: [Rule], line: Line) -
 
 // Every rule that matches a line and is in force on its date. They're in order of priority, highest
 // first, then of rate, lowest first, and then as they were listed.
-pub type Explanation { matches: Matches, leader_count: Size }
-  claim @leader_count <= @matches.rules().size
+pub type Explanation { matches: Matches, leader_count: Size } where leader_count <= matches.size()
 
 // Most lines match only a few rules, and those are held in place, to save an allocation.
 type Matches = few([read Rule; few_size], FewCount) | many(List<read Rule>)
@@ -222,6 +221,7 @@ fn RuleBook.explain_ranks(self, ranks: [Rank]) -> Explanation {
 
 fn count_leaders(matches: [read Rule]) -> Size {
   require not matches.is_empty()
+  claim result <= matches.size
   claim counts_leaders(result, matches)
 
   var count = 1
@@ -231,6 +231,13 @@ fn count_leaders(matches: [read Rule]) -> Size {
 }
 
 fn Explanation.rules(self) -> [read Rule] { @matches.rules() }
+
+fn Matches.size(self) -> Size {
+  match self {
+    :few(_, count) => count
+    :many(rules) => rules.size
+  }
+}
 
 fn Matches.rules(self) -> [read Rule] {
   match self {

@@ -26,9 +26,9 @@ pub type TupleSpace {
   strays: List<Stray>,
   pub readonly entries: ProofOnly<List<Entry>>,
   homes: ProofOnly<List<TableNumber>>,
-}
+} where slots.size() == tables.slot_count
   claim @homes.size == @entries.size and @slots.strengths.size == @entries.size
-  claim @slots.count == @entries.size and @slots.size() == @tables.slot_count
+  claim @slots.count == @entries.size
   claim @entries.size > 0 or @filter.is_empty()
   claim stand_for(@slots.strengths, @entries)
   claim are_promised(@entries, @homes, @slots.strengths, @filter)
