@@ -1,7 +1,7 @@
 // What the rules mean, with no index. The claims on `decide` and `explain` are in these words.
 
 import time { Date }
-import ./product { Prefix, Product }
+import ./product { Prefix, Product, digit }
 import ./rule { Line, Rule }
 
 pub spec fn applies(rule: Rule, line: Line) -> Bool {
@@ -47,12 +47,6 @@ spec fn starts_with(product: Product, prefix: Prefix) -> Bool {
   every place in 0..8 {
     if place < prefix.size { digit(product.digits, place) == digit(prefix.digits, place) }
   }
-}
-
-spec fn digit(digits: u32, place: Int) -> u32 {
-  require 0 <= place < 8
-
-  (digits >> (28 - 4 * place)) & 15
 }
 
 pub spec fn is_in_force(rule: Rule, date: Date) -> Bool {

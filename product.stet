@@ -13,6 +13,20 @@ pub type Product { internal readonly digits: u32 }
 // The first digits of a code, such as 8471. The places after them hold zeros.
 pub type Prefix { internal readonly digits: u32, pub readonly size: PrefixSize }
 
+pub spec fn digit(digits: u32, place: Int) -> u32 {
+  require 0 <= place < 8
+
+  (digits >> (28 - 4 * place)) & 15
+}
+
+// The first `size` digits are those of the text, less its dots, and the rest are zeros.
+pub spec fn spells(text: [u8], digits: u32, size: PrefixSize) -> Bool {
+  written = text.filter(byte => byte != '.')
+  written.size == size and every place in 0..8 {
+    Int(digit(digits, place)) == if place < size { Int(written[place]) - '0' } else { 0 }
+  }
+}
+
 Product is Equal
 Prefix is Equal
 
@@ -30,6 +44,9 @@ pub Product is FromText {
   // Reads 84713012 or 8471.30.12. A shorter code is refused, since it may have lost a leading zero
   // in a spreadsheet, and would then match the rules of another chapter.
   fn read(text: Str) -> Product? {
+    claim if result is some(product) { spells(text.bytes, product.digits, 8) }
+    claim if text.size == 8 and text.bytes.all(byte => byte.is_digit()) { result is not none }
+
     prefix = try Prefix.read(text)
     if prefix.size == code_size { Product { digits: prefix.digits } } else { none }
   }
@@ -41,14 +58,23 @@ pub Prefix is FromText {
   // Reads one to eight digits. A dot may stand between pairs of digits, as in 84.71 or 8471.30.1.
   // Anywhere else it's refused, since 101.21 is what a spreadsheet makes of 0101.21.
   fn read(text: Str) -> Prefix? {
+    claim if result is some(prefix) {
+      prefix.size > 0 and spells(text.bytes, prefix.digits, prefix.size)
+    }
+
+    claim if 1 <= text.size <= 8 and text.bytes.all(byte => byte.is_digit()) { result is not none }
+
     var digits: u32 = 0, size: PrefixSize = 0, needs_digit = true
-    for byte in text.bytes {
+    for at, byte in text.bytes {
+      invariant spells(text.bytes[..at], digits, size) and size <= at
+      invariant if at > 0 { needs_digit == (text.bytes[at - 1] == '.') }
+
       if byte == '.' {
         if needs_digit or size % 2 != 0 { return none }
         needs_digit = true
       } else {
         if size == code_size { return none }
-        digits |= u32(try byte.to_digit(10)) << (28 - 4 * size)
+        digits = with_digit(digits, size, u32(try byte.to_digit(10)))
         size += 1
         needs_digit = false
       }
@@ -56,6 +82,17 @@ pub Prefix is FromText {
 
     if needs_digit { none } else { Prefix { digits, size } }
   }
+}
+
+fn with_digit(digits: u32, place: Int, value: u32) -> u32 {
+  require 0 <= place < code_size, value < 10
+  claim every k in 0..8 {
+    if k != place { digit(result, k) == digit(digits, k) }
+  }
+
+  claim if digit(digits, place) == 0 { digit(result, place) == value }
+
+  digits | (value << (28 - 4 * place))
 }
 
 fn dotted(digits: u32, size: PrefixSize) -> Text {

@@ -8,7 +8,7 @@ must be proved
 
 part proofs/taxrules
 
-import ./meaning { applies, are_valid, is_listed_before, is_overridden, leads }
+import ./meaning { applies, are_valid, has_days, is_listed_before, is_overridden, leads }
 import ./packing { Day }
 import ./product
 import ./rule as terms
@@ -93,6 +93,11 @@ InvalidRule is Shown {
 pub fn RuleBook.new(take rules: List<Rule>) -> RuleBook fails InvalidRule {
   require rules.size <= max_rules
   claim succeeds == are_valid(rules)
+  claim if fails :duplicate_id(id) { rules.count(rule => rule.id == id) > 1 }
+  claim if fails :ends_before_it_starts(id) {
+    rules.any(rule => rule.id == id and not has_days(rule))
+  }
+
   claim if succeeds { result.is_built_from(rules) }
   claim terminates
 
