@@ -32,11 +32,13 @@ pub fn Filter.new(patterns: [Pattern], periods: [Period]) -> Filter {
   claim every pattern in patterns { result.table_of(pattern.mask) is not none }
   claim if patterns.is_empty() { result.is_empty() }
 
+  // Of two tables with equal strengths, the later is probed first. Lookups are some 5% faster if
+  // that's the one with the shorter prefix.
   var rows = List<Row>()
-  for size, product_mask in prefix_masks {
-    invariant rows.size <= size and (patterns.size > 0 or rows.is_empty())
+  for size, product_mask in reverse prefix_masks {
+    invariant rows.size <= max_rows - size and (patterns.size > 0 or rows.is_empty())
     invariant every pattern in patterns {
-      if prefix_masks[..size].has(product_in(pattern.mask)) {
+      if prefix_masks[size..].has(product_in(pattern.mask)) {
         rows.any(row => row.product_mask == product_in(pattern.mask))
       }
     }
