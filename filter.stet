@@ -67,8 +67,6 @@ pub fn Filter.table_of(self, mask: Mask) -> TableNumber? {
 
 pub proof fn masks_share_no_table(filter: Filter, a: Mask, b: Mask) {
   claim if filter.table_of(a) is some(table) and filter.table_of(b) == table { a == b }
-
-  prove if product_in(a) == product_in(b) and lane_of(a) == lane_of(b) { a == b }
 }
 
 pub fn Filter.add(edit self, pattern: Pattern, period: Period, strength: Strength) {
@@ -99,7 +97,6 @@ pub fn Filter.add(edit self, pattern: Pattern, period: Period, strength: Strengt
   (row, lane) = (table / lanes, table % lanes)
   marks = @marker.for_entry(pattern, period)
   spec before = self
-  prove lane == lane_of(pattern.mask) and @rows[row].product_mask == product_in(pattern.mask)
   @rows[row].add(pattern.key, lane, marks, strength)
 
   prove every key: u64 {
@@ -110,7 +107,6 @@ pub fn Filter.add(edit self, pattern: Pattern, period: Period, strength: Strengt
     }
   } by {
     matches_share_a_cell(@rows[row], pattern, key)
-    prove has_all(marks, @marker.wanted(key, day, lane))
     cell_keeps_promise(
       table,
       @rows[row].cell(key, lane),
@@ -126,8 +122,6 @@ pub fn Filter.add(edit self, pattern: Pattern, period: Period, strength: Strengt
       every other: TableNumber { @promise(other, key, day) >= before.promise(other, key, day) }
     }
   } by {
-    unfold @promise(other, key, day)
-    unfold before.promise(other, key, day)
     if other / lanes == row {
       k = other % lanes
       fuller_cell_promises_more(
@@ -147,11 +141,6 @@ fn Row.add(edit self, key: u64, lane: Lane, marks: u32, strength: Strength) {
     every k: Lane {
       covers(@cell(other, k), (old self).cell(other, k), (old self).cell(other, k))
     }
-  } by {
-    prove @position(other, k) == (old self).position(other, k)
-    unfold @cell(other, k)
-    unfold (old self).cell(other, k)
-    cases @position(other, k) == (old self).position(key, lane)
   }
 
   at = @position(key, lane)
@@ -296,7 +285,6 @@ pub inline fn Filter.best_two(self, key: u64, day: Day) -> (u32, u32) {
   marks = @marker.for_line(key, day)
   var best = [u32(0); lanes], second = [u32(0); lanes]
   for row in 0..@rows.size {
-    invariant row > 0 or every k in 0..lanes { best[k] == 0 }
     invariant every k in 0..lanes {
       second[k] <= best[k]
         and best[k] % possible < max_tables
@@ -310,9 +298,6 @@ pub inline fn Filter.best_two(self, key: u64, day: Day) -> (u32, u32) {
     }
 
     promises = @promises(row, key, marks)
-    prove every table: TableNumber {
-      if table / lanes == row { @promise(table, key, day) == promises[table % lanes] }
-    }
 
     keep_best_two(edit best, edit second, promises)
   }

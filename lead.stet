@@ -94,9 +94,6 @@ fn levels_of(priorities: [Int]) -> List<u32> {
 
   var levels = List<u32>(), level: u32 = 0
   for at, priority in priorities {
-    invariant levels.size == at and level <= at and follows(levels, priorities)
-    invariant at == 0 or levels[at - 1] == level
-
     if at > 0 and priority != priorities[at - 1] { level += 1 }
     levels.push(level)
   }

@@ -46,8 +46,6 @@ pub proof fn a_disagreement_is_a_conflict(rules: [Rule], book: RuleBook, line: L
 pub proof fn no_rate_is_guessed(rules: [Rule], book: RuleBook, line: Line) {
   require book.is_built_from(rules)
   claim (book.decide(line) is :no_rule) == every rule in rules { not applies(rule, line) }
-
-  the_decision_is_right(rules, book, line)
 }
 
 // Rule 5. Every rule that was overridden is shown once, and no other is shown.
@@ -66,7 +64,6 @@ pub proof fn overridden_rules_are_shown_once(
 
   spec contents = book.contents()
   the_same_rules_lead(rules, contents, line)
-  permutation_count_of(contents, rules, rule)
   no_rule_is_repeated(rules, rule)
   count_after_filter(contents, each => meaning.is_overridden(each, contents, line), rule)
 }
@@ -98,10 +95,7 @@ pub proof fn the_first_listed_wins(rules: [Rule], book: RuleBook, line: Line) {
   }
 
   spec contents = book.contents()
-  the_same_rules_lead(rules, contents, line)
   if book.decide(line) is :winner(winner) {
-    prove winner == book.explain(line).leaders()[0]
-    filter_starts_with_the_first(contents, rule => leads(rule, contents, line))
     first = contents.find_where(rule => leads(rule, contents, line)) else never
     prove contents[first] == winner
     prove every j in first + 1..contents.size {

@@ -101,11 +101,7 @@ pub fn Slots.add(edit self, spot: Spot, period: Period) -> Bool {
 pub fn Slots.shrink_to_fit(edit self) {
   claim identical(self, old self)
 
-  for at in 0..@spills.size {
-    invariant identical(@spills, old @spills)
-
-    @spills[at].shrink_to_fit()
-  }
+  for at in 0..@spills.size { @spills[at].shrink_to_fit() }
 }
 
 pub inline fn Slots.challenge(self, spot: Spot, day: Day, edit lead: Lead, seldom_misses: Bool) {

@@ -74,8 +74,6 @@ fn place(edit list: List<Spill>, period: Period, rank: Rank, strength: Strength)
   }
 
   for at in max(list.size - spills_tried, 0)..list.size {
-    invariant identical(list, old list)
-
     if list[at].timeline.add(period, rank) { return at }
   }
 
@@ -108,24 +106,10 @@ pub inline fn Spills.challenge(
     if lead.names(rank) { (old lead).names(rank) or @has(rank, day) }
   }
 
-  for at, spill in @list {
-    invariant lead.is_valid(strengths)
-    invariant every i in 0..at {
-      @list[i].on(day) == no_rank or lead.covers(strengths, @list[i].on(day))
-    }
-
-    invariant every rank: Rank {
-      if (old lead).covers(strengths, rank) { lead.covers(strengths, rank) }
-    }
-
-    invariant every rank: Rank {
-      if lead.names(rank) { (old lead).names(rank) or @has(rank, day) }
-    }
-
-    if spill.best < lead.strength() {
-      proof weaker_ranks_are_covered(lead, strengths)
-      return
-    }
+  for spill in @list {
+    // What's in this spill and the later ones is no stronger than its best.
+    proof weaker_ranks_are_covered(lead, strengths)
+    if spill.best < lead.strength() { return }
 
     lead.add(strengths, spill.timeline.rank_on(day), seldom_misses)
   }

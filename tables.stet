@@ -53,7 +53,6 @@ pub fn Tables.new(patterns: [Pattern], filter: Filter, tries: Int) -> Tables {
   var counts = [Size(0); max_tables], masks = [Mask(0); max_tables]
   for at, number in numbers {
     invariant counts.sum() == at
-    invariant every count in counts { count <= at }
     invariant every i in 0..at {
       counts[numbers[i]] > 0 and masks[numbers[i]] == patterns[i].mask
     }
@@ -130,9 +129,4 @@ pub proof fn probes_find_their_matches(
   require tables.is_for(home, pattern.mask)
   claim (tables.spot(probed, key) == tables.spot(home, pattern.key))
     == (probed == home and pattern.accepts(key))
-
-  unfold tables.is_for(home, pattern.mask)
-  unfold tables.spot(probed, key)
-  unfold tables.spot(home, pattern.key)
-  cases probed == home
 }

@@ -161,7 +161,6 @@ pub fn RuleBook.decide(self, line: Line) -> Decision {
   claim terminates
   claim never allocates
 
-  proof matches_are_the_rules_that_apply(self, line)
   leaders = @space.leaders(packing.key_of(line), packing.day_of(line.date)) else return :no_rule
   settle(@rules[leaders.first], @rules[leaders.last])
 }

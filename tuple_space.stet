@@ -4,7 +4,7 @@
 part proofs/tuple_space
 
 import ./filter { Filter, Strength, enough_for, table_that_made }
-import ./lead { Lead, are_ranked, strengths_of, weaker_ranks_are_covered }
+import ./lead { Lead, are_ranked, strengths_of }
 import ./packing { Day, Mask, Pattern, Period }
 import ./perfect_hash
 import ./shortlist { Collector, Longlist, Rank, Shortlist, is_ascending, no_rank }
@@ -115,11 +115,7 @@ fn distinct_patterns(entries: [Entry]) -> List<Pattern> {
   claim result.size <= entries.size and every entry in entries { result.has(entry.pattern) }
 
   var patterns = Set<Pattern>()
-  for rank, entry in entries {
-    invariant patterns.size <= rank and every i in 0..rank { patterns.has(entries[i].pattern) }
-
-    patterns.add(entry.pattern)
-  }
+  for entry in entries { patterns.add(entry.pattern) }
 
   patterns.keys()
 }
@@ -131,7 +127,6 @@ fn mark(edit filter: Filter, entries: [Entry], homes: [TableNumber], strengths: 
   claim entries.size > 0 or identical(filter, old filter)
 
   for rank, entry in entries {
-    invariant rank > 0 or identical(filter, old filter)
     invariant every mask: Mask { filter.table_of(mask) == (old filter).table_of(mask) }
     invariant every i in 0..rank { is_promised(entries[i], homes[i], strengths[i], filter) }
 
@@ -157,6 +152,8 @@ fn store(
   for rank, entry in entries {
     invariant slots.strengths == given and slots.count == rank and slots.size() == tables.slot_count
     invariant are_strays(strays, entries) and every stray in strays { stray.rank < rank }
+
+    // This holds whatever the hash does, since an entry that can't have its slot becomes a stray.
     invariant are_at_their_spots(entries, homes, tables, slots, strays)
 
     spot = tables.locate(homes[rank], entry.pattern.key)
@@ -176,7 +173,6 @@ pub simd fn TupleSpace.leaders(self, key: u64, day: Day) -> Leaders? {
     every rank: Rank { not @is_match(rank, key, day) }
   }
 
-  proof matches_are_promised(self, key, day)
   (top, second) = @filter.best_two(key, day)
   if top == 0 { return none }
 
@@ -190,16 +186,15 @@ pub simd fn TupleSpace.leaders(self, key: u64, day: Day) -> Leaders? {
     var rest = @filter.tables_between(key, day, enough_for(lead.strength()), second)
     while rest.pop() is some(table) {
       decreases rest.weight()
-      invariant @backs(lead, key, day)
       invariant every other: TableNumber { rest.has(other) or @is_done(other, key, day, lead) }
 
       @challenge(table, key, day, edit lead)
     }
   }
 
+  // Each table that wasn't probed promises too little to win or tie.
   proof weak_tables_can_be_skipped(self, key, day, lead)
   @challenge_strays(key, day, edit lead)
-  proof the_lead_is_final(self, key, day, lead)
   if lead.is_empty() { none } else { Leaders { first: lead.first, last: lead.last() } }
 }
 
@@ -217,7 +212,6 @@ inline fn TupleSpace.challenge(
     if @is_done(other, key, day, old lead) { @is_done(other, key, day, lead) }
   }
 
-  proof a_probe_finds_its_table(self, table, key, day)
   @slots.challenge(@tables.locate(table, key), day, edit lead, seldom_misses: is_best)
 }
 
@@ -229,9 +223,7 @@ inline fn TupleSpace.challenge_strays(self, key: u64, day: Day, edit lead: Lead)
     if @is_match(rank, key, day) { lead.covers(@slots.strengths, rank) }
   }
 
-  proof only_strays_are_left(self, key, day, lead)
   for at, stray in @strays {
-    invariant @backs(lead, key, day)
     invariant every rank: Rank {
       if @is_match(rank, key, day) {
         lead.covers(@slots.strengths, rank) or any i in at..@strays.size { @strays[i].rank == rank }
@@ -247,7 +239,6 @@ inline fn TupleSpace.collect<C: Collector>(self, key: u64, day: Day, edit found:
   proved require every rank: Rank { not found.has(rank) }
   claim every rank: Rank { found.has(rank) == @is_match(rank, key, day) }
 
-  proof matches_are_promised(self, key, day)
   var tables = @filter.possible_tables(key, day)
   while tables.pop() is some(table) {
     decreases tables.weight()
@@ -255,7 +246,6 @@ inline fn TupleSpace.collect<C: Collector>(self, key: u64, day: Day, edit found:
       found.has(rank) == (@is_in_a_slot(rank, key, day) and not tables.has(@homes[rank]))
     }
 
-    proof a_probe_finds_its_table(self, table, key, day)
     @slots.collect(@tables.locate(table, key), day, edit found)
   }
 
@@ -280,8 +270,6 @@ pub simd fn TupleSpace.first_matches<n>(self, key: u64, day: Day, edit ranks: [R
   proof only_the_scan_has_the_matches(self, key, day, found.all)
   size = @size()
   for k in 0..n {
-    invariant size == 0 or every i in 0..k { ranks[i] < size }
-
     ranks[k] = if found.lowest[k] < size { found.lowest[k] } else { 0 }
   }
 

@@ -10,7 +10,6 @@ proof fn matches_share_a_cell(row: Row, pattern: Pattern, key: u64) {
 
   prove (product_in(key) & row.product_mask) == (product_in(pattern.key) & row.product_mask)
   prove destination_in(pattern.mask) == 0 or destination_in(key) == destination_in(pattern.key)
-  prove row.position(key, lane) == row.position(pattern.key, lane)
 }
 
 proof fn cell_keeps_promise(
@@ -22,13 +21,9 @@ proof fn cell_keeps_promise(
 ) {
   require covers(cell, marks, strength), has_all(marks, wanted), (wanted & strength_bits) == 0
   claim promise_of(table, cell, wanted) >= enough_for(strength)
-
-  unfold covers(cell, marks, strength)
 }
 
 proof fn fuller_cell_promises_more(table: TableNumber, fuller: u32, cell: u32, wanted: u32) {
   require covers(fuller, cell, cell), (wanted & strength_bits) == 0
   claim promise_of(table, fuller, wanted) >= promise_of(table, cell, wanted)
-
-  unfold covers(fuller, cell, cell)
 }

@@ -13,8 +13,6 @@ proof fn the_same_rules_lead(rules: [Rule], reordered: [Rule], line: Line) {
   require is_permutation(reordered, rules)
   claim every rule: Rule { rules.has(rule) == reordered.has(rule) }
   claim every rule: Rule { leads(rule, rules, line) == leads(rule, reordered, line) }
-
-  permutation_has_same_items(reordered, rules)
 }
 
 proof fn no_rule_is_repeated(rules: [Rule], rule: Rule) {
@@ -24,8 +22,4 @@ proof fn no_rule_is_repeated(rules: [Rule], rule: Rule) {
 
 proof fn count_after_filter(rules: [Rule], passes: fn(Rule) -> Bool, rule: Rule) {
   claim rules.filter(passes).count_of(rule) == if passes(rule) { rules.count_of(rule) } else { 0 }
-}
-
-proof fn filter_starts_with_the_first(rules: [Rule], passes: fn(Rule) -> Bool) {
-  claim if rules.find_where(passes) is some(at) { rules.filter(passes).get(0) == rules[at] }
 }

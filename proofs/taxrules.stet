@@ -22,14 +22,6 @@ spec fn RuleBook.is_listed(self, ranks: [Rank], explanation: Explanation) -> Boo
     and counts_leaders(explanation.leader_count, listed)
 }
 
-proof fn matches_are_the_rules_that_apply(book: RuleBook, line: Line) {
-  spec key = packing.key_of(line)
-  spec day = packing.day_of(line.date)
-  claim book.rules.size <= no_rank and every at, rule in book.rules {
-    book.space.is_match(u32(at), key, day) == applies(rule, line)
-  }
-}
-
 // A filter is the items at the places that pass it, in order.
 proof fn filter_by_ranks(rules: [Rule], passes: fn(Rule) -> Bool, ranks: [Rank], listed: [Rule]) {
   require is_ascending(ranks), listed.size == ranks.size
@@ -49,7 +41,6 @@ proof fn filter_by_ranks(rules: [Rule], passes: fn(Rule) -> Bool, ranks: [Rank],
   if rules.size > 0 {
     rest = rules[..rules.size - 1]
     if passes(rules[rest.size]) {
-      prove ranks.size > 0 and ranks[ranks.size - 1] == rest.size
       filter_by_ranks(rest, passes, ranks[..ranks.size - 1], listed[..ranks.size - 1])
     } else {
       filter_by_ranks(rest, passes, ranks, listed)
@@ -64,12 +55,6 @@ proof fn leaders_outrank_the_rest(book: RuleBook, ranks: [Rank], explanation: Ex
       and (book.rules[rank].priority == book.rules[ranks[0]].priority)
         == (i < explanation.leader_count)
   }
-
-  prove every j in 0..ranks.size {
-    every i in 0..j {
-      book.rules[ranks[i]].priority >= book.rules[ranks[j]].priority
-    }
-  }
 }
 
 proof fn the_leaders_come_first(book: RuleBook, line: Line, explanation: Explanation) {
@@ -82,11 +67,8 @@ proof fn the_leaders_come_first(book: RuleBook, line: Line, explanation: Explana
   claim explanation.overridden() == rules.filter(rule => is_overridden(rule, rules, line))
 
   count = explanation.leader_count
-  matches_are_the_rules_that_apply(book, line)
   leaders_outrank_the_rest(book, ranks, explanation)
   prove every at, rule in rules { applies(rule, line) == ranks.has(u32(at)) }
-  prove every rank in ranks { applies(rules[rank], line) }
-  prove every i, rank in ranks { leads(rules[rank], rules, line) == (i < count) }
   filter_by_ranks(rules, rule => leads(rule, rules, line), ranks[..count], explanation.leaders())
   filter_by_ranks(
     rules,
@@ -109,6 +91,4 @@ proof fn both_searches_agree(book: RuleBook, key: u64, day: Day, explanation: Ex
   }
 
   leaders_outrank_the_rest(book, ranks, explanation)
-  prove count == 0
-    or (book.space.is_match(ranks[0], key, day) and book.space.is_match(ranks[count - 1], key, day))
 }

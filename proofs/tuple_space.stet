@@ -106,6 +106,7 @@ proof fn probes_reach_the_spots(
   require every rank, entry in entries { tables.is_for(homes[rank], entry.pattern.mask) }
   claim are_stored(entries, homes, tables, slots, strays)
 
+  // No two tables share a slot, so a probe can't land on another table's entry.
   prove every table: TableNumber {
     every key: u64 {
       every rank, entry in entries {
@@ -116,8 +117,6 @@ proof fn probes_reach_the_spots(
   } by {
     probes_find_their_matches(tables, homes[rank], entry.pattern, table, key)
   }
-
-  unfold are_stored(entries, homes, tables, slots, strays)
 }
 
 spec fn TupleSpace.is_in_a_slot(self, rank: Rank, key: u64, day: Day) -> Bool {
@@ -142,68 +141,17 @@ spec fn TupleSpace.is_done(self, table: TableNumber, key: u64, day: Day, lead: L
   }
 }
 
-proof fn a_probe_finds_its_table(space: TupleSpace, table: TableNumber, key: u64, day: Day) {
-  claim every rank: Rank {
-    space.slots.has(space.tables.spot(table, key), rank, day)
-      == (space.is_in_a_slot(rank, key, day) and space.homes[rank] == table)
-  }
-
-  unfold are_stored(space.entries, space.homes, space.tables, space.slots, space.strays)
-}
-
-proof fn matches_are_promised(space: TupleSpace, key: u64, day: Day) {
-  claim every rank: Rank {
-    if space.is_match(rank, key, day) {
-      space.filter.promise(space.homes[rank], key, day) >= enough_for(space.slots.strengths[rank])
-    }
-  }
-
-  unfold are_promised(space.entries, space.homes, space.slots.strengths, space.filter)
-}
-
 proof fn weak_tables_can_be_skipped(space: TupleSpace, key: u64, day: Day, lead: Lead) {
   require lead.is_valid(space.slots.strengths)
   claim every table: TableNumber {
     if space.filter.promise(table, key, day) < enough_for(lead.strength()) {
       space.is_done(table, key, day, lead)
     }
-  } by {
-    unfold space.is_done(table, key, day, lead)
   }
-
-  matches_are_promised(space, key, day)
-  weaker_ranks_are_covered(lead, space.slots.strengths)
-  prove every strength: Strength {
-    if strength >= lead.strength() { enough_for(strength) >= enough_for(lead.strength()) }
-  }
-}
-
-proof fn only_strays_are_left(space: TupleSpace, key: u64, day: Day, lead: Lead) {
-  require every table: TableNumber { space.is_done(table, key, day, lead) }
-  claim every rank: Rank {
-    if space.is_in_a_slot(rank, key, day) { lead.covers(space.slots.strengths, rank) }
-  } by {
-    unfold space.is_done(space.homes[rank], key, day, lead)
-  }
-}
-
-proof fn the_lead_is_final(space: TupleSpace, key: u64, day: Day, lead: Lead) {
-  require space.backs(lead, key, day)
-  require every rank: Rank {
-    if space.is_match(rank, key, day) { lead.covers(space.slots.strengths, rank) }
-  }
-
-  claim lead.is_empty()
-    or space.are_leaders(Leaders { first: lead.first, last: lead.last() }, key, day)
-
-  unfold stand_for(space.slots.strengths, space.entries)
-  prove lead.is_empty() or (lead.names(lead.first) and lead.names(lead.last()))
 }
 
 proof fn only_the_scan_has_the_matches(space: TupleSpace, key: u64, day: Day, ranks: [Rank]) {
   require is_ascending(ranks),
     every rank: Rank { ranks.has(rank) == space.is_match(rank, key, day) }
   claim ranks == space.scan(key, day)
-
-  same_members_sorted(ranks, space.scan(key, day), (a, b) => a < b)
 }
