@@ -327,6 +327,7 @@ pub inline fn Filter.possible_tables(self, key: u64, day: Day) -> TableSet {
 
   marks = @marker.for_line(key, day)
   TableSet(@rows.size, row => {
+    // No such row is asked for, here or below, but `stet add` would report the index as a guard.
     if row >= @rows.size { return 0 }
     cells = @rows[row].cells_for(key)
     lanes_where(k => has_all(cells[k], marks[k]))

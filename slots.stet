@@ -102,6 +102,8 @@ pub fn Slots.shrink_to_fit(edit self) {
   claim identical(self, old self)
 
   for at in 0..@spills.size { @spills[at].shrink_to_fit() }
+
+  @spills.shrink_to_fit()
 }
 
 pub inline fn Slots.challenge(self, spot: Spot, day: Day, edit lead: Lead, seldom_misses: Bool) {
