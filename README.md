@@ -32,7 +32,7 @@ fn main() {
 
 | Call | What it does |
 |-|-|
-| `RuleBook(rules)` | Indexes the rules for one tax. It fails on a repeated id, or a rule that ends before it starts. |
+| `RuleBook(rules)` | Indexes the rules for one tax. It fails on a repeated id, or a rule that ends before it starts. It panics if given more than `max_rules`, which is 2³¹ − 1. |
 | `book.decide(line)` | Returns the winner, a conflict or no rule, and skips the tables that can't win. |
 | `book.explain(line)` | Returns that `decision()`, the `leaders()` that share the top priority, and the rules `overridden()`. |
 
@@ -52,8 +52,8 @@ To load a sheet, write `csv.decode<Rule>(text, ',')`, where an empty cell is an 
 
 ## How it works, and how fast
 A line packs into one 64-bit key, and a rule into a mask and a key (packing.stet). Rules with the same mask share a flat hash table, so there are at most 72 tables.
-- A vectorized filter rules most tables out for a line, and bounds the priority that each of the rest could give it (filter.stet). `decide` probes the most promising table first, and skips those that can't win or tie (tuple_space.stet).
-- The tables are hashed perfectly, so a probe reads one slot (perfect_hash.stet). The slot holds its key's dated versions (timeline.stet).
+- A vectorized filter rules most tables out for a line, and bounds the priority that each of the rest could give it (filter.stet, marker.stet). `decide` probes the most promising table first, and skips those that can't win or tie (tuple_space.stet).
+- The tables are hashed perfectly, so a probe reads one slot (perfect_hash.stet). The slot holds its key's dated versions (slots.stet, timeline.stet). If 32 attempts find no perfect hash, the rules whose keys collide go in a list that every lookup reads. The answers stay the same.
 - `explain` keeps its matches in order as it finds them (shortlist.stet), and only allocates for a line that matches more than 16 rules.
 
 bench/recheck.stet times a manufacturer's recheck of five million lines, and bench/main.stet times random lines against other books. These are rough times for a line, on one core of a Xeon server.
@@ -72,9 +72,21 @@ The last row is the worst case. A slot has room for five versions that follow ea
 The recheck's book takes about 3 ms to build and 1.8 MB to hold, most of it for the rules themselves.
 
 ## What's proved, and what's tested
-Proved, for every rule and line:
-- A rule's mask and key accept a line exactly when each state and customer type that the rule gives is the line's, and its prefix begins the line's product code.
-- A rule's packed period has a date exactly when that date is neither before its first day nor after its last.
-- `decide` never allocates memory.
+meaning.stet says when a rule applies to a line, with no index. The claims on `RuleBook.new`, `decide` and `explain` are in its words, and proved.stet derives each rule in NOTES.md from them. The proofs cover the code that runs, from packing a line to skipping tables.
 
-The search itself is only tested: the hash tables, the filter, finding the version that's in force, the skipping, and so the choice of winner, conflicts, overridden rules and "no rule". The tests compare it with a plain scan of random rule books, shuffle the rules, and check samples of the benchmarks' answers. Reading codes and sheets is only tested too. Some of the tables' indexes are checked at run time. Building a book tries hashes until one fits, and that isn't proved to end.
+Proved, for every line and every list of up to `max_rules` rules:
+- The winner is one of your rules that matches the line and is in force on its date, and no other such rule has a higher priority. Of tied rules that agree, it's the one listed first.
+- No rule is returned or listed for a date before its first day or after its last.
+- You get a conflict exactly when the highest-priority rules differ in rate, and it names the lowest rate and the highest. You get "no rule" exactly when none applies. Otherwise you get a winner.
+- `explain` makes the same decision as `decide`. It lists just the rules that share the top priority, and each overridden rule once, with no others.
+- Reordering the rules changes no rate, and hides no conflict.
+- A book is built unless it has a repeated id or a rule that ends before it starts, and a refusal names a rule that's at fault.
+- Building a book and looking up a line always end, and never panic. `decide` never allocates memory.
+- A code or a prefix that's read from text has just that text's digits. Plain digits are always accepted: eight for a code, and one to eight for a prefix.
+
+Nothing is proved about time, or about running out of memory. A few bounds checks still run, though they're proved never to fail. The proofs take Stet's own libraries' claims as given.
+
+Only tested:
+- That meaning.stet is what the spec means. The tests compare random books with a scan that was written separately, and that matches codes as text. The benchmarks check samples of their answers too.
+- Reading sheets, where a code may have dots, printing codes, and the wording of refusals.
+- What makes it fast: that a perfect hash is found, that the filter rules tables out, that weak tables are skipped, and that `explain` doesn't allocate for up to 16 matches.
