@@ -54,3 +54,12 @@ test "a line has to give every field" {
   row = each("SP,,1,84713012,2027-01-08", "SP,EX,1,8471,2027-01-08", "SP,EX,1,84713012,")
   expect csv.decode<Line>(columns + row, ',') fails csv.RecordError { .. }
 }
+
+test "a prefix that was saved as a number is refused, since it would match other products" {
+  // These were 84.70, 84 and 847130.
+  cell = each("84.7", "84.0", "847130.0")
+  expect csv.decode<Rule>(header + "a,1,0,,,,{cell},,", ',') fails csv.RecordError {
+    column: "product",
+    ..,
+  }
+}
