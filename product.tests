@@ -32,3 +32,24 @@ test "every code reads back from what it prints" (number: Number) {
   expect "{product}" == "{plain[..4]}.{plain[4..6]}.{plain[6..]}"
   expect Product.read("{product}") == product
 }
+
+// What a cell that holds a number is saved as: 0101.20 as 101.2, and 84 as 84.0.
+fn saved_as_decimal(cell: Str) -> Text {
+  (whole, fraction) = cell.cut('.')
+  places = (fraction else "").trim_end_chars("0")
+  "{whole.trim_start_chars("0")}.{if places.is_empty() { "0" } else { places }}"
+}
+
+// The NCM has no chapter 00.
+type Code = Int where 1_000_000 <= it <= 99_999_999
+
+test "a prefix that's saved as a decimal is never read as another" (code: Code) {
+  digits = code.zero_pad(8)
+  heading = "{digits[..2]}.{digits[2..4]}"
+  cell = each(heading, digits[..each(1..=8)], "{digits[..4]}.{digits[4..each(5, 6)]}")
+  saved = saved_as_decimal(cell)
+
+  // The NCM writes its own five-digit prefixes like this, so those can't be refused.
+  if saved.size == 6 and saved.find('.') == 4 { return }
+  expect Prefix.read(saved) is none or Prefix.read(saved) == Prefix.read(cell)
+}
