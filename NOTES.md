@@ -20,5 +20,6 @@
 - Conflicts are found line by line. A book that holds conflicting rules is accepted.
 - `explain` lists rules by priority, highest first, then by rate, lowest first, and then as they were listed.
 - An open origin or destination matches abroad too.
-- A code may have dots between pairs of digits, as in 84.71 or 8471.30.12, and nowhere else. It's never padded with zeros.
+- A code may have a dot after its second, fourth or sixth digit, as in 84.71 or 8471.30.1, and nowhere else. It's never padded with zeros.
+- A prefix that looks like a number with one decimal place, such as 84.7 or 847130.0, is refused. The NCM's own form 8471.4 is the exception.
 - A sheet has to have every column. It writes states in capitals, and dates as 2027-01-08.

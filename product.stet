@@ -80,7 +80,12 @@ pub Prefix is FromText {
       }
     }
 
-    if needs_digit { none } else { Prefix { digits, size } }
+    if needs_digit { return none }
+
+    // A number with one decimal place may have lost or gained a zero, as 84.7 from 84.70 has, and
+    // 847130.0 from 847130. But the NCM itself writes five digits that way, as in 8471.4.
+    has_one_decimal_place = text.bytes.find('.') == text.size - 2
+    if has_one_decimal_place and size != 5 { none } else { Prefix { digits, size } }
   }
 }
 

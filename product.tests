@@ -5,7 +5,10 @@ test reprinted {
   "84"          => "84"
   "84.71"       => "8471"
   "84713"       => "8471.3"
+  "8471.4"      => "8471.4"
+  "84.71.4"     => "8471.4"
   "0101.21"     => "0101.21"
+  "847130.12"   => "8471.30.12"
   "8471.30.1"   => "8471.30.1"
   "84.71.30.12" => "8471.30.12"
   "99999999"    => "9999.99.99"
@@ -31,6 +34,11 @@ test "every code reads back from what it prints" (number: Number) {
   product = try Product.read(plain)
   expect "{product}" == "{plain[..4]}.{plain[4..6]}.{plain[6..]}"
   expect Product.read("{product}") == product
+}
+
+test "so does every prefix" (number: Number) {
+  prefix = try Prefix.read(number.zero_pad(8)[..each(1..=8)])
+  expect Prefix.read("{prefix}") == prefix
 }
 
 // What a cell that holds a number is saved as: 0101.20 as 101.2, and 84 as 84.0.
