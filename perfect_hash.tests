@@ -23,6 +23,11 @@ test "an attempt that runs out of tries is followed by another" (first: u32) {
   check_keys(List.filled_by(4, n => u64(first) + u64(n)), tries: 1)
 }
 
+test "so is a long run of them" {
+  // With one try, these keys defeat the first 32 attempts.
+  check_keys(List.filled_by(4, n => 3_414_466_249 + u64(n)), tries: 1)
+}
+
 test "keys that no multiplier can separate don't stop the rest from being placed" {
   range = Range { first: 1, size: 200 }
   items = List.filled_by(100, n => Item { key: u64(max(n, 1)), range })
