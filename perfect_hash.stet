@@ -29,12 +29,17 @@ pub fn slots_for(key_count: Size) -> Int { key_count + key_count.ceil_div(10) }
 
 // Nearly always, a range's keys get a slot each if they're distinct, and it has `slots_for` them.
 // But no number of trials is sure to be enough, so the caller has to allow for keys that collide.
-pub fn PerfectHash.new(items: [Item], slot_count: u32, tries: Int = patience) -> PerfectHash {
+pub fn PerfectHash.new(
+  items: [Item],
+  slot_count: u32,
+  tries: Int = patience,
+  attempts: Int = max_attempts,
+) -> PerfectHash {
   require items.size <= u32.max_value()
   proved require fit(items, slot_count)
 
   var rng = random.new(0)
-  for _ in 1..max_attempts {
+  for _ in 1..attempts {
     var hash = blank(items.size, edit rng)
     if hash.settle(items, slot_count, tries, edit rng, gives_up: true) { return hash }
   }

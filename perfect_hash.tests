@@ -1,8 +1,8 @@
 // Puts the same keys in two tables.
-fn check_keys(keys: [u64], tries: Int = patience) {
+fn check_keys(keys: [u64], tries: Int = patience, attempts: Int = max_attempts) {
   size = u32(slots_for(keys.size))
   items = [0, size].flat_map(first => keys.map(key => Item { key, range: Range { first, size } }))
-  hash = PerfectHash(items, 2 * size, tries)
+  hash = PerfectHash(items, 2 * size, tries, attempts)
   slots = items.map(item => hash.slot_of(item.key, item.range))
   expect Set.of(slots).size == items.size
   for at, item in items {
@@ -19,13 +19,16 @@ test "so do keys that differ in only a few neighboring bits" {
   check_keys(List.filled_by(each(1, 2, 3, 1024), n => u64(n) << shift))
 }
 
+// With one try for each bucket, about four attempts in five fail, so the usual limit is too few.
 test "an attempt that runs out of tries is followed by another" (first: u32) {
-  check_keys(List.filled_by(4, n => u64(first) + u64(n)), tries: 1)
+  check_keys(List.filled_by(4, n => u64(first) + u64(n)), tries: 1, attempts: 1000)
 }
 
 test "so is a long run of them" {
   // With one try, these keys defeat the first 32 attempts.
-  check_keys(List.filled_by(4, n => 3_414_466_249 + u64(n)), tries: 1)
+  keys = List.filled_by(4, n => 3_414_466_249 + u64(n))
+  check_keys(keys, tries: 1, attempts: 1000)
+  check_keys(keys)
 }
 
 test "keys that no multiplier can separate don't stop the rest from being placed" {
