@@ -46,9 +46,11 @@ fn main() {
 | `product` | The first one to eight digits of an NCM code. A line gives all eight. |
 | `first_day`, `last_day` | When it's in force, including both days. |
 
-All but the first three may be left out. Handle a `Prefix.read` that returns none, as the example does: stored in a rule, none means every product.
+All but the first three may be left out. In a rule, none means that the field is open, so handle a read that returns none, as the example does. Otherwise `Prefix.read("8471 ")` matches every product, `Date.read("31/12/2026")` sets no limit, and `State.from_name("SP")`, which wants lower case, matches every state.
 
-To load a sheet, write `csv.decode<Rule>(text, ',')`, where an empty cell is an open field. demo/ does that, and explains each line of an invoice: `stet build demo/main.stet -o tmp/demo && tmp/demo`.
+To load a sheet, write `csv.decode<Rule>(text, ',')`, where an empty cell is an open field and any other column is ignored. demo/ does that, and explains each line of an invoice: `stet build demo/main.stet -o tmp/demo && tmp/demo`.
+
+Keep a sheet's product column as text. As numbers, 0401 can become 401 and 8471 can become 8471.0, which are valid prefixes of other products.
 
 ## How it works, and how fast
 A line packs into one 64-bit key, and a rule into a mask and a key (packing.stet). Rules with the same mask share a flat hash table, so there are at most 72 tables.
@@ -67,7 +69,7 @@ bench/recheck.stet times a manufacturer's recheck of five million lines, and ben
 | 50,000, with some 40 overridden on each line | 150 ns | 700 ns | 500 µs |
 | 3,650 dated versions of a single key | 1.4 µs | 1.8 µs | 8 µs |
 
-The last row is the worst case. A slot has room for five versions that follow each other, and the rest of a key's rules are read a few at a time.
+A lookup takes time in proportion to the rules that share a key with the line. A slot has room for five versions that follow each other, and the rest are read a few at a time, or one at a time if their dates overlap. If all the rules in the last row overlapped, `decide` would take up to three or four times as long, and `explain` about six.
 
 The recheck's book takes about 3 ms to build and 1.8 MB to hold, most of it for the rules themselves.
 
@@ -88,5 +90,5 @@ Nothing is proved about time, or about running out of memory. A few bounds check
 
 Only tested:
 - That meaning.stet is what the spec means. The tests compare random books with a scan that was written separately, and that matches codes as text. The benchmarks check samples of their answers too.
-- Reading sheets, where a code may have dots, printing codes, and the wording of refusals.
+- Reading sheets, which dotted codes are accepted, printing codes, and the wording of refusals.
 - What makes it fast: that a perfect hash is found, that the filter rules tables out, that weak tables are skipped, and that `explain` doesn't allocate for up to 16 matches.
