@@ -69,7 +69,7 @@ bench/recheck.stet times a manufacturer's recheck of five million lines, and ben
 | 50,000, with some 40 overridden on each line | 150 ns | 700 ns | 500 µs |
 | 3,650 dated versions of a single key | 1.4 µs | 1.8 µs | 8 µs |
 
-A lookup takes time in proportion to the rules that share a key with the line. A slot has room for five versions that follow each other, and the rest are read a few at a time, or one at a time if their dates overlap. If all the rules in the last row overlapped, `decide` would take up to three or four times as long, and `explain` about six.
+Lookups slow down when many rules share one key. A slot has room for five versions that follow each other, and the rest are read a few at a time, or one at a time if their dates overlap. If all the rules in the last row overlapped, `decide` would take up to three or four times as long, and `explain` about six.
 
 The recheck's book takes about 3 ms to build and 1.8 MB to hold, most of it for the rules themselves.
 
