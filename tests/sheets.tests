@@ -63,3 +63,8 @@ test "a prefix that was saved as a number is refused, since it would match other
     ..,
   }
 }
+
+test "milk's prefix is refused once it has lost its zero, and so is one that has gained a zero" {
+  sheet = header + "general,10,18,,,,,,\nmilk,20,0,,,,{each("401", "8471.0")},,"
+  expect csv.decode<Rule>(sheet, ',') fails csv.RecordError { line: 3, column: "product", .. }
+}
