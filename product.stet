@@ -27,6 +27,37 @@ pub spec fn spells(text: [u8], digits: u32, size: PrefixSize) -> Bool {
   }
 }
 
+// The text is one of the NCM's levels. Five or seven digits could be six or eight that have lost a
+// zero, or four or six that have gained one, so those have to be written as the NCM writes them.
+pub spec fn is_level(text: [u8]) -> Bool {
+  size = digit_count(text)
+  has_dots_between_pairs(text) and match size {
+    2 | 4 | 6 | 8 => true
+    5 | 7 => has_dot_after(text, 4) and has_dot_after(text, size - 1) and text[text.size - 1] != '0'
+    else => false
+  }
+}
+
+// Anything that isn't a digit is a single dot, after a pair of digits and before another digit.
+spec fn has_dots_between_pairs(text: [u8]) -> Bool {
+  every at in 0..text.size {
+    text[at].is_digit() or (is_dot_after_pair(text, at) and at < text.size - 1)
+  }
+}
+
+spec fn is_dot_after_pair(text: [u8], at: Int) -> Bool {
+  0 < at < text.size
+    and text[at] == '.'
+    and text[at - 1].is_digit()
+    and digit_count(text[..at]) % 2 == 0
+}
+
+spec fn has_dot_after(text: [u8], count: Int) -> Bool {
+  any at in 0..text.size { text[at] == '.' and digit_count(text[..at]) == count }
+}
+
+spec fn digit_count(text: [u8]) -> Int { text.filter(byte => byte != '.').size }
+
 Product is Equal
 Prefix is Equal
 
@@ -58,6 +89,7 @@ pub Prefix is FromText {
   // Reads one to eight digits. A dot may stand between pairs of digits, as in 84.71 or 8471.30.1.
   // Anywhere else it's refused, since 101.21 is what a spreadsheet makes of 0101.21.
   fn read(text: Str) -> Prefix? {
+    claim (result is not none) == is_level(text.bytes)
     claim if result is some(prefix) {
       prefix.size > 0 and spells(text.bytes, prefix.digits, prefix.size)
     }

@@ -61,3 +61,9 @@ test "a prefix that's saved as a decimal is never read as another" (code: Code) 
   if saved.size == 6 and saved.find('.') == 4 { return }
   expect Prefix.read(saved) is none or Prefix.read(saved) == Prefix.read(cell)
 }
+
+test "a level that's saved as a number is refused, or keeps its meaning" (code: Code) {
+  digits = code.zero_pad(8)[..each(2, 4, 6, 8)]
+  saved = each(Text(digits.trim_start_chars("0")), saved_as_decimal(digits))
+  expect Prefix.read(saved) is none or Prefix.read(saved) == Prefix.read(digits)
+}
