@@ -1,7 +1,6 @@
 # Notes
 
 ## Open questions
-- **Should a prefix have to be one of the NCM's levels?** Any one to eight digits are accepted, so a prefix that a spreadsheet has changed can still be valid. Milk's 0401 becomes 401, and its rate goes to tyres (4011) instead. 8471 becomes 8471.0, and no longer matches 8471.30.12. The alternative is to accept only 2, 4, 6 or 8 digits, and the NCM's dotted forms 8471.4 and 8471.30.1 with a last digit that isn't 0. That would stop both, but refuse some sheets that load today.
 - **Should a rule have to say that a field is open?** None means open, and it's also what a failed read returns. So `product: Prefix.read("8471 ")` compiles, and gives the rate to every product. The alternative is an explicit `:any`, which would change callers' code. Sheets aren't affected, since a bad cell is refused.
 - **Should a sheet's other columns be refused?** They're ignored, which allows for comments. But a rule that a column such as `ex` was meant to narrow then applies to its whole code. The alternative is a loader in this package that refuses columns it wasn't told of.
 - **Is a product code always an NCM code?** The spec doesn't say. It's taken to be the eight-digit code on Brazilian invoices. An "Ex" suffix or a company's own code is refused.
@@ -16,6 +15,9 @@
 4. If no rule matches my line, I get no rate: not zero, and not a near match's.
 5. I'm shown every rule that the winner overrode, once each, and no others.
 6. Reordering my rules never changes a rate, or hides a conflict.
+7. A prefix is accepted exactly when it has one of these forms, and means just the digits that I wrote:
+   - two, four, six or eight digits, with or without dots between their pairs;
+   - five or seven digits, with a dot after the fourth, a dot just before the last, and a last digit other than 0.
 
 ## Other rules
 - Tied rules that agree aren't a conflict. The one listed first wins, and the rest are leaders, not overridden.
@@ -24,6 +26,5 @@
 - `explain` lists rules by priority, highest first, then by rate, lowest first, and then as they were listed.
 - An open origin or destination matches abroad too.
 - A code may have a dot after its second, fourth or sixth digit, as in 84.71 or 8471.30.1, and nowhere else. It's never padded with zeros.
-- A prefix that looks like a number with one decimal place, such as 84.7 or 847130.0, is refused. The NCM's own form 8471.4 is the exception.
 - An id may be empty, and ids that differ only in case or spaces are different.
 - A sheet has to have every column. It writes states in capitals, and dates as 2027-01-08.

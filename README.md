@@ -43,17 +43,19 @@ fn main() {
 | `rate` | A percentage, from 0 up, with four exact decimal places. |
 | `origin`, `destination` | A state, such as `:sp`, or `:ex` for abroad. |
 | `customer` | Your own number for a type of customer, from 0 to 65535. |
-| `product` | The first one to eight digits of an NCM code. A line gives all eight. |
+| `product` | A prefix of an NCM code, at one of the NCM's levels. A line gives all eight digits. |
 | `first_day`, `last_day` | When it's in force, including both days. |
+
+A prefix has two, four, six or eight digits, with or without dots. Five or seven digits have to be written as in 8471.4 and 8471.30.1, with those dots and a last digit other than 0. Anything else is refused.
 
 All but the first three may be left out. In a rule, none means that the field is open, so handle a read that returns none, as the example does. Otherwise `Prefix.read("8471 ")` matches every product, `Date.read("31/12/2026")` sets no limit, and `State.from_name("SP")`, which wants lower case, matches every state.
 
 To load a sheet, write `csv.decode<Rule>(text, ',')`, where an empty cell is an open field and any other column is ignored. demo/ does that, and explains each line of an invoice: `stet build demo/main.stet -o tmp/demo && tmp/demo`.
 
-Keep a sheet's product column as text. As numbers, 0401 can become 401 and 8471 can become 8471.0, which are valid prefixes of other products.
+Keep a sheet's product column as text. As numbers, 0401 can become 401 and 8471 can become 8471.0, which are refused. But not all damage can be seen: 8471.30 can become 8471.3, which is valid and covers more products.
 
 ## How it works, and how fast
-A line packs into one 64-bit key, and a rule into a mask and a key (packing.stet). Rules with the same mask share a flat hash table, so there are at most 72 tables.
+A line packs into one 64-bit key, and a rule into a mask and a key (packing.stet). Rules with the same mask share a flat hash table, so there are at most 56 tables.
 - A vectorized filter rules most tables out for a line, and bounds the priority that each of the rest could give it (filter.stet, marker.stet). `decide` probes the most promising table first, and skips those that can't win or tie (tuple_space.stet).
 - The tables are hashed perfectly, so a probe reads one slot (perfect_hash.stet). The slot holds its key's dated versions (slots.stet, timeline.stet). If 32 attempts find no perfect hash, the rules whose keys collide go in a list that every lookup reads. The answers stay the same.
 - `explain` keeps its matches in order as it finds them (shortlist.stet), and only allocates for a line that matches more than 16 rules.
@@ -65,7 +67,7 @@ bench/recheck.stet times a manufacturer's recheck of five million lines, and ben
 | The recheck: 10,000, with some 4 overridden on each line | 35 ns | 60 ns | |
 | 5 | 13 ns | 10 ns | 32 ns |
 | 5,000, where more specific ones have higher priorities | 75 ns | 75 ns | 27 µs |
-| 5,000, with all 72 masks and random priorities | 125 ns | 100 ns | 25 µs |
+| 5,000, with all 56 masks and random priorities | 125 ns | 100 ns | 25 µs |
 | 50,000, with some 40 overridden on each line | 150 ns | 700 ns | 500 µs |
 | 3,650 dated versions of a single key | 1.4 µs | 1.8 µs | 8 µs |
 
@@ -74,7 +76,7 @@ Lookups slow down when many rules share one key. A slot has room for five versio
 The recheck's book takes about 3 ms to build and 1.8 MB to hold, most of it for the rules themselves.
 
 ## What's proved, and what's tested
-meaning.stet says when a rule applies to a line, with no index. The claims on `RuleBook.new`, `decide` and `explain` are in its words, and proved.stet derives each rule in NOTES.md from them. The proofs cover the code that runs, from packing a line to skipping tables.
+meaning.stet says when a rule applies to a line, with no index. The claims on `RuleBook.new`, `decide` and `explain` are in its words, and proved.stet derives rules 1 to 6 of NOTES.md from them. The proofs cover the code that runs, from packing a line to skipping tables.
 
 Proved, for every line and every list of up to `max_rules` rules:
 - The winner is one of your rules that matches the line and is in force on its date, and no other such rule has a higher priority. Of tied rules that agree, it's the one listed first.
@@ -84,11 +86,11 @@ Proved, for every line and every list of up to `max_rules` rules:
 - Reordering the rules changes no rate, and hides no conflict.
 - A book is built unless it has a repeated id or a rule that ends before it starts, and a refusal names a rule that's at fault.
 - Building a book and looking up a line always end, and never panic. `decide` never allocates memory.
-- A code or a prefix that's read from text has just that text's digits. Plain digits are always accepted: eight for a code, and one to eight for a prefix.
+- A code or a prefix that's read from text has just that text's digits. A prefix is accepted exactly when it has one of the forms above, and eight plain digits are always accepted as a code.
 
 Nothing is proved about time, or about running out of memory. A few bounds checks still run, though they're proved never to fail. The proofs take Stet's own libraries' claims as given.
 
 Only tested:
 - That meaning.stet is what the spec means. The tests compare random books with a scan that was written separately, and that matches codes as text. The benchmarks check samples of their answers too.
-- Reading sheets, which dotted codes are accepted, printing codes, and the wording of refusals.
+- Reading sheets, that a line's code may have dots, printing codes, and the wording of refusals.
 - What makes it fast: that a perfect hash is found, that the filter rules tables out, that weak tables are skipped, and that `explain` doesn't allocate for up to 16 matches.

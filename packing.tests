@@ -19,14 +19,18 @@ fn covers(prefix: Str, code: Str) -> Bool {
 }
 
 test covers {
-  "8", "84713012"        => true
-  "8471", "84713012"     => true
-  "8470", "84713012"     => false
-  "4713", "84713012"     => false
-  "84713012", "84713012" => true
-  "84713013", "84713012" => false
-  "0", "01012100"        => true
-  "00", "01012100"       => false
+  "84", "84713012"        => true
+  "8471", "84713012"      => true
+  "8470", "84713012"      => false
+  "4713", "84713012"      => false
+  "8471.4", "84714900"    => true
+  "8471.4", "84713012"    => false
+  "8471.30.1", "84713012" => true
+  "8471.30.1", "84713090" => false
+  "84713012", "84713012"  => true
+  "84713013", "84713012"  => false
+  "01", "01012100"        => true
+  "00", "01012100"        => false
 }
 
 test "a field that packs as zero isn't taken for an open one" {

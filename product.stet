@@ -84,25 +84,34 @@ pub Product is FromText {
 }
 
 pub Prefix is FromText {
-  misfit = "must be the first digits of an NCM code"
+  misfit =
+    "must be an NCM level, such as 0401 or 8471.4, and a spreadsheet may have changed the code"
 
-  // Reads one to eight digits. A dot may stand between pairs of digits, as in 84.71 or 8471.30.1.
-  // Anywhere else it's refused, since 101.21 is what a spreadsheet makes of 0101.21.
+  // Reads two, four, six or eight digits, or five or seven in the forms 8471.4 and 8471.30.1. A dot
+  // may only stand between pairs of digits, since 101.21 is what a spreadsheet makes of 0101.21.
   fn read(text: Str) -> Prefix? {
     claim (result is not none) == is_level(text.bytes)
     claim if result is some(prefix) {
       prefix.size > 0 and spells(text.bytes, prefix.digits, prefix.size)
     }
 
-    claim if 1 <= text.size <= 8 and text.bytes.all(byte => byte.is_digit()) { result is not none }
+    claim if text.size is 2 | 4 | 6 | 8 and text.bytes.all(byte => byte.is_digit()) {
+      result is not none
+    }
 
     var digits: u32 = 0, size: PrefixSize = 0, needs_digit = true
+    var has_heading_dot = false, has_subheading_dot = false
     for at, byte in text.bytes {
       invariant spells(text.bytes[..at], digits, size) and size <= at
       invariant if at > 0 { needs_digit == (text.bytes[at - 1] == '.') }
+      invariant every k in 0..at { text.bytes[k].is_digit() or is_dot_after_pair(text.bytes, k) }
+      invariant has_heading_dot == has_dot_after(text.bytes[..at], 4)
+      invariant has_subheading_dot == has_dot_after(text.bytes[..at], 6)
 
       if byte == '.' {
         if needs_digit or size % 2 != 0 { return none }
+        if size == 4 { has_heading_dot = true }
+        if size == 6 { has_subheading_dot = true }
         needs_digit = true
       } else {
         if size == code_size { return none }
@@ -113,11 +122,10 @@ pub Prefix is FromText {
     }
 
     if needs_digit { return none }
+    if size % 2 == 0 { return Prefix { digits, size } }
 
-    // A number with one decimal place may have lost or gained a zero, as 84.7 from 84.70 has, and
-    // 847130.0 from 847130. But the NCM itself writes five digits that way, as in 8471.4.
-    has_one_decimal_place = text.bytes.find('.') == text.size - 2
-    if has_one_decimal_place and size != 5 { none } else { Prefix { digits, size } }
+    has_its_dots = has_heading_dot and (size == 5 or has_subheading_dot)
+    if has_its_dots and text.bytes.last() != '0' { Prefix { digits, size } } else { none }
   }
 }
 

@@ -1,13 +1,19 @@
 fn reprinted(text: Str) -> Text? { Prefix.read(text).map(prefix => "{prefix}") }
 
 test reprinted {
-  "0"           => "0"
+  "04"          => "04"
   "84"          => "84"
   "84.71"       => "8471"
-  "84713"       => "8471.3"
+  "8470"        => "8470"
+  "0401.1"      => "0401.1"
   "8471.4"      => "8471.4"
   "84.71.4"     => "8471.4"
   "0101.21"     => "0101.21"
+  "847130"      => "8471.30"
+  "8471.30"     => "8471.30"
+  "84713012"    => "8471.30.12"
+  "8471.30.00"  => "8471.30.00"
+  "84.71.30.1"  => "8471.30.1"
   "847130.12"   => "8471.30.12"
   "8471.30.1"   => "8471.30.1"
   "84.71.30.12" => "8471.30.12"
@@ -18,6 +24,14 @@ test "a malformed prefix is refused" {
   text =
     each("", ".", ".84", "84.", "84..71", "101.21", "847130120", "84a1", " 84", "84*", "-1", "８")
   expect Prefix.read(text) is none
+}
+
+test "so is one that isn't a level of the NCM, or isn't written as the NCM writes it" {
+  texts = [
+    "0", "4", "847", "40110", "84713", "84714", "4011010", "8471301", "8471.0", "8471.30.0",
+    "8471.301", "84.714", "84.7", "847130.1", "84.7130.1", "401.10",
+  ]
+  expect Prefix.read(each(texts)) is none
 }
 
 test "a code that has lost its leading zero is refused" {
@@ -37,7 +51,10 @@ test "every code reads back from what it prints" (number: Number) {
 }
 
 test "so does every prefix" (number: Number) {
-  prefix = try Prefix.read(number.zero_pad(8)[..each(1..=8)])
+  plain = number.zero_pad(8)
+  last = 1 + number % 9
+  text = each(plain[..each(2, 4, 6, 8)], "{plain[..4]}.{last}", "{plain[..4]}.{plain[4..6]}.{last}")
+  prefix = try Prefix.read(text)
   expect Prefix.read("{prefix}") == prefix
 }
 
@@ -58,7 +75,7 @@ test "a prefix that's saved as a decimal is never read as another" (code: Code) 
   saved = saved_as_decimal(cell)
 
   // The NCM writes its own five-digit prefixes like this, so those can't be refused.
-  if saved.size == 6 and saved.find('.') == 4 { return }
+  if saved.size == 6 and saved.find('.') == 4 and not saved.ends_with("0") { return }
   expect Prefix.read(saved) is none or Prefix.read(saved) == Prefix.read(cell)
 }
 

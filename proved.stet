@@ -1,4 +1,4 @@
-// The six rules of NOTES.md, each for any book that's built from a caller's own list of rules.
+// Rules 1 to 6 of NOTES.md, each for any book that's built from a caller's own list of rules.
 
 part proofs/proved
 

@@ -9,7 +9,7 @@ const line_count = 2_000_000
 const sample_size = 2_000
 
 type Shape =
-  // Prefixes end at the NCM's own levels, and a more specific rule has a higher priority.
+  // Prefixes end at the NCM's main levels, and a more specific rule has a higher priority.
   | layered
   // Every pattern is in use, and priorities are random, so few tables can be skipped.
   | scattered
@@ -31,6 +31,15 @@ fn draw_catalog(edit rng: Rng) -> List<Text> {
 
 fn draw_state(edit rng: Rng) -> State { State.all[rng.below(State.all.size)] }
 
+fn prefix_of(code: Str, size: Int) -> Prefix {
+  var text = Text(code[..size])
+  if size > 6 { text.insert(6, ".") }
+  if size > 4 { text.insert(4, ".") }
+
+  // No level of five or seven digits ends in 0, so the level above takes its place.
+  Prefix.read(text.trim_suffix(".0")) else panic("that's a level")
+}
+
 fn draw_rule(edit rng: Rng, shape: Shape, catalog: [Text], number: Int) -> Rule {
   var rule = Rule { id: "r{number}", priority: 0, rate: Rate.units(rng.below(26) * 10_000) }
   if shape is :one_key {
@@ -40,10 +49,11 @@ fn draw_rule(edit rng: Rng, shape: Shape, catalog: [Text], number: Int) -> Rule 
   size = if shape is :layered {
     [0, 2, 4, 4, 4, 6, 6, 8, 8, 8][rng.below(10)]
   } else {
-    rng.below(9)
+    [0, 2, 4, 5, 6, 7, 8][rng.below(7)]
   }
 
-  rule.product = Prefix.read(catalog[rng.below(catalog.size)][..size])
+  code = catalog[rng.below(catalog.size)]
+  if size > 0 { rule.product = prefix_of(code, size) }
 
   // Few rules cover nearly every line.
   chance = if size < 2 { 0.9 } else { 0.5 }

@@ -89,6 +89,17 @@ fn draw_digits(edit rng: Rng, world: World, count: Int) -> Text {
   text
 }
 
+fn draw_prefix(edit rng: Rng, world: World) -> Prefix? {
+  size = pick(edit rng, [0, 2, 4, 5, 6, 7, 8])
+  if size == 0 { return none }
+  var text = draw_digits(edit rng, world, size)
+  if size > 6 { text.insert(6, ".") }
+  if size > 4 { text.insert(4, ".") }
+
+  // No level of five or seven digits ends in 0, so the level above takes its place.
+  Prefix.read(text.trim_suffix(".0")) else panic("that's a level")
+}
+
 fn draw_rule(edit rng: Rng, world: World, number: Int) -> Rule {
   var first_day = pick_or_open(edit rng, world.dates)
   var last_day = pick_or_open(edit rng, world.dates)
@@ -96,7 +107,6 @@ fn draw_rule(edit rng: Rng, world: World, number: Int) -> Rule {
     swap(edit first_day, edit last_day)
   }
 
-  prefix_size = rng.between(0, 8)
   Rule {
     id: "r{number}",
     priority: pick(edit rng, world.priorities),
@@ -104,7 +114,7 @@ fn draw_rule(edit rng: Rng, world: World, number: Int) -> Rule {
     origin: pick_or_open(edit rng, world.states),
     destination: pick_or_open(edit rng, world.states),
     customer: pick_or_open(edit rng, world.customers),
-    product: Prefix.read(draw_digits(edit rng, world, prefix_size)),
+    product: draw_prefix(edit rng, world),
     first_day,
     last_day,
   }

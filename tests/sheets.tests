@@ -68,3 +68,14 @@ test "milk's prefix is refused once it has lost its zero, and so is one that has
   sheet = header + "general,10,18,,,,,,\nmilk,20,0,,,,{each("401", "8471.0")},,"
   expect csv.decode<Rule>(sheet, ',') fails csv.RecordError { line: 3, column: "product", .. }
 }
+
+test "a refused prefix says where it is, and what may have happened to it" {
+  _ = csv.decode<Rule>(header + "milk,20,0,,,,401,,", ',') catch problem {
+    expect "{problem}"
+      == "product: must be an NCM level, such as 0401 or 8471.4, "
+        + "and a spreadsheet may have changed the code, on line 2"
+    return
+  }
+
+  expect false
+}
