@@ -79,3 +79,8 @@ test "a refused prefix says where it is, and what may have happened to it" {
 
   expect false
 }
+
+test "a column that was meant to narrow a rule is refused" {
+  sheet = header.replace("\n", ",ex\n") + "general,10,18,,,,,,,\nbread,20,0,,,,1905.90.90,,,01"
+  expect csv.decode<Rule>(sheet, ',') fails csv.RecordError { column: "ex", .. }
+}
