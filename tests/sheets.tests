@@ -84,3 +84,18 @@ test "a column that was meant to narrow a rule is refused" {
   sheet = header.replace("\n", ",ex\n") + "general,10,18,,,,,,,\nbread,20,0,,,,1905.90.90,,,01"
   expect csv.decode<Rule>(sheet, ',') fails csv.RecordError { column: "ex", .. }
 }
+
+type Place = Int where 0 <= it <= 9
+
+test "any tenth column is refused, wherever it is" (name: Text, cell: Text, place: Place) {
+  var names = header.trim().split(',').map(each => Text(each))
+  var cells: List<Text> = ["a", "1", "18", "SP", "", "", "8471", "", ""]
+  names.insert(place, name)
+  cells.insert(place, cell)
+  var writer = csv.Writer.for_programs(',')
+  writer.write_row(names)
+  writer.write_row(cells)
+  sheet = writer.take_text()
+
+  expect csv.decode<Rule>(sheet, ',') fails csv.RecordError { line: 1, .. }
+}
