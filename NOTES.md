@@ -2,7 +2,6 @@
 
 ## Open questions
 - **Should a rule have to say that a field is open?** None means open, and it's also what a failed read returns. So `product: Prefix.read("8471 ")` compiles, and gives the rate to every product. The alternative is an explicit `:any`, which would change callers' code. Sheets aren't affected, since a bad cell is refused.
-- **Should a sheet's other columns be refused?** They're ignored, which allows for comments. But a rule that a column such as `ex` was meant to narrow then applies to its whole code. The alternative is a loader in this package that refuses columns it wasn't told of.
 - **Is a product code always an NCM code?** The spec doesn't say. It's taken to be the eight-digit code on Brazilian invoices. An "Ex" suffix or a company's own code is refused.
 - **Is a disagreement a conflict when a higher rule overrides both sides?** It's taken not to be, since the highest-priority rule always wins. The two are listed as overridden.
 - **Do rules disagree about anything but the rate?** A rule has one rate and no other outcome, so they don't. Each tax needs a rule book of its own.
@@ -18,6 +17,7 @@
 7. A prefix is accepted exactly when it has one of these forms, and means just the digits that I wrote:
    - two, four, six or eight digits, with or without dots between their pairs;
    - five or seven digits, with a dot after the fourth, a dot just before the last, and a last digit other than 0.
+8. No column of my rule sheet is ignored unless I called it a comment.
 
 ## Other rules
 - Tied rules that agree aren't a conflict. The one listed first wins, and the rest are leaders, not overridden.
@@ -28,3 +28,6 @@
 - A code may have a dot after its second, fourth or sixth digit, as in 84.71 or 8471.30.1, and nowhere else. It's never padded with zeros.
 - An id may be empty, and ids that differ only in case or spaces are different.
 - A sheet has to have every column. It writes states in capitals, and dates as 2027-01-08.
+- An extra column is reported before a missing one, so a misspelled heading is named as it was written.
+- An unnamed column is reported by its number, as in "column 10". Listing "" as a comment allows every column whose heading is empty.
+- No two columns may have the same name, even if it's a comment's.

@@ -50,7 +50,15 @@ A prefix has two, four, six or eight digits, with or without dots. Five or seven
 
 All but the first three may be left out. In a rule, none means that the field is open, so handle a read that returns none, as the example does. Otherwise `Prefix.read("8471 ")` matches every product, `Date.read("31/12/2026")` sets no limit, and `State.from_name("SP")`, which wants lower case, matches every state.
 
-To load a sheet, write `csv.decode<Rule>(text, ',')`, where an empty cell is an open field and any other column is ignored. demo/ does that, and explains each line of an invoice: `stet build demo/main.stet -o tmp/demo && tmp/demo`.
+To load a sheet of rules, use `load_rules`. The sheet has a column for each of a rule's nine fields, and an empty cell is an open field.
+
+```stet
+rules = taxrules.load_rules(text, ';', comments: ["note", "source"], decimal_mark: :comma)
+```
+
+Any other column is refused, even an empty or unnamed one, unless you list its exact name in `comments`. Those are ignored, and may be absent, but one of the nine is always read. You can leave out `comments`, and `decimal_mark` if it's a point. A refusal is a `csv.RecordError`, with the line and the column, or a `csv.ParseError` if the text isn't a well-formed table.
+
+A sheet of invoice lines is loaded by `csv.decode<Line>(text, ',')`, and may have other columns. demo/ loads both kinds, and explains each line of an invoice: `stet build demo/main.stet -o tmp/demo && tmp/demo`.
 
 Keep a sheet's product column as text. As numbers, 0401 can become 401 and 8471 can become 8471.0, which are refused. But not all damage can be seen: 8471.30 can become 8471.3, which is valid and covers more products.
 
@@ -87,6 +95,7 @@ Proved, for every line and every list of up to `max_rules` rules:
 - A book is built unless it has a repeated id or a rule that ends before it starts, and a refusal names a rule that's at fault.
 - Building a book and looking up a line always end, and never panic. `decide` never allocates memory.
 - A code or a prefix that's read from text has just that text's digits. A prefix is accepted exactly when it has one of the forms above, and eight plain digits are always accepted as a code.
+- A sheet of rules only loads if each of its headings is one of the nine or a comment that you listed.
 
 Nothing is proved about time, or about running out of memory. A few bounds checks still run, though they're proved never to fail. The proofs take Stet's own libraries' claims as given.
 

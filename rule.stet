@@ -58,9 +58,6 @@ pub data Rule {
   last_day: Date? = none,
 }
 
-// In a sheet, each field is a column, and an empty cell is an open field.
-pub Rule is Csv
-
 pub data Line {
   origin: State,
   destination: State,

@@ -8,10 +8,12 @@ must be proved
 
 part proofs/taxrules
 
+import csv
 import ./meaning { applies, are_valid, has_days, is_listed_before, is_overridden, leads }
 import ./packing { Day }
 import ./product
 import ./rule as terms
+import ./sheet
 import ./shortlist { Rank, is_ascending, no_rank }
 import ./tuple_space { Entry, TupleSpace }
 
@@ -88,6 +90,18 @@ InvalidRule is Shown {
       :ends_before_it_starts(id) => "the last day of rule {id} is before its first day"
     }
   }
+}
+
+// Reads a sheet that has a column for each field of a rule, where an empty cell is an open field.
+// Any other column is refused, unless its exact name is in `comments`. If no decimal mark is given,
+// it's a point, but a rate such as 1.500 is refused between semicolons, where it may mean 1500.
+pub fn load_rules(
+  text: Str,
+  separator: csv.Separator,
+  comments: [Str] = [],
+  decimal_mark: csv.DecimalMark? = none,
+) -> List<Rule> fails csv.ParseError | csv.RecordError {
+  sheet.load_rules(text, separator, comments, decimal_mark)
 }
 
 pub fn RuleBook.new(take rules: List<Rule>) -> RuleBook fails InvalidRule {

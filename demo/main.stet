@@ -1,7 +1,7 @@
 // Finds the rate for each line of an invoice, and says why. The rates are made up.
 
 import csv
-import taxrules { Explanation, Line, Rate, Rule, RuleBook }
+import taxrules { Explanation, Line, Rate, Rule, RuleBook, load_rules }
 
 const rule_sheet: Str = embed "rules.csv"
 const invoice: Str = embed "lines.csv"
@@ -21,7 +21,7 @@ fn print_explanation(explanation: Explanation) {
 }
 
 fn main() {
-  book = RuleBook(csv.decode<Rule>(rule_sheet, ','))
+  book = RuleBook(load_rules(rule_sheet, ',', comments: ["note"]))
   for line in csv.decode<Line>(invoice, ',') {
     route = "{line.origin.name.upper_ascii()} to {line.destination.name.upper_ascii()}"
     Console.print("{line.product}, {route}, customer type {line.customer}, {line.date}")

@@ -36,4 +36,4 @@ refused() {
 
 # The csv library ignores columns that it doesn't know, so it may read lines but not rules.
 accepted "_ = csv.decode<taxrules.Line>(\"\", ',')"
-refused "Csv" "_ = csv.decode<taxrules.Rule>(\"\", ',')"
+refused "hasn't opted in to CSV" "_ = csv.decode<taxrules.Rule>(\"\", ',')"

@@ -1,12 +1,27 @@
 import csv
-import taxrules { Line, Prefix, Rule }
+import taxrules { Line, Prefix, Product, Rule, RuleBook, load_rules }
 import time { Date }
 
 const header = "id,priority,rate,origin,destination,customer,product,first_day,last_day\n"
 
+// Explains a line for this product, from SP to BA.
+fn explained(rules: [Rule], code: Str) -> Text {
+  product = Product.read(code) else panic("that's a code")
+  date = Date { year: 2027, month: 1, day: 8 }
+  book = RuleBook(rules)
+  explanation = book.explain(Line { origin: :sp, destination: :ba, customer: 1, product, date })
+  :winner(winner) = explanation.decision() else return "no winner"
+  overridden = explanation.overridden().map(rule => ", over {rule.id}").join("")
+  "{winner.rate.text().without_trailing_zeros()}% by {winner.id}{overridden}"
+}
+
+fn refusal(sheet: Str, comments: [Str] = []) -> Text {
+  _ = load_rules(sheet, ',', comments) catch problem { return "{problem}" }
+  "it loaded"
+}
+
 test "each column fills its field, and an empty cell leaves it open" {
-  rules =
-    csv.decode<Rule>(header + "a,5,17.5,SP,BA,0,0101.21,2026-01-01,2026-12-31\nb,-1,0,,,,,,\n", ',')
+  rules = load_rules(header + "a,5,17.5,SP,BA,0,0101.21,2026-01-01,2026-12-31\nb,-1,0,,,,,,\n", ',')
   expect rules == [
     Rule {
       id: "a",
@@ -35,7 +50,7 @@ test "a bad cell is refused, and never read as open or as zero" {
     ("a,1,18,,,,,2027-02-29,", "first_day"),
   )
 
-  _ = csv.decode<Rule>(header + row, ',') catch csv.RecordError(problem) {
+  _ = load_rules(header + row, ',') catch csv.RecordError(problem) {
     expect problem.column == column and problem.line == 2
     return
   }
@@ -45,7 +60,13 @@ test "a bad cell is refused, and never read as open or as zero" {
 
 test "a misspelled column is refused, since its field would be open in every rule" {
   sheet = header.replace("origin", "origem") + "a,1,18,SP,,,,,"
-  expect csv.decode<Rule>(sheet, ',') fails csv.RecordError { column: "origin", .. }
+  expect load_rules(sheet, ',') fails csv.RecordError { column: "origem", .. }
+}
+
+test "so is a missing column, even if it's listed as a comment" {
+  sheet = header.replace("origin", "origem") + "a,1,18,SP,,,,,"
+  expect load_rules(sheet, ',', ["origem", "origin"]) fails csv.RecordError { column: "origin", .. }
+  expect load_rules("", ',') fails csv.RecordError { column: "id", .. }
 }
 
 test "a line has to give every field" {
@@ -58,7 +79,7 @@ test "a line has to give every field" {
 test "a prefix that was saved as a number is refused, since it would match other products" {
   // These were 84.70, 84 and 847130.
   cell = each("84.7", "84.0", "847130.0")
-  expect csv.decode<Rule>(header + "a,1,0,,,,{cell},,", ',') fails csv.RecordError {
+  expect load_rules(header + "a,1,0,,,,{cell},,", ',') fails csv.RecordError {
     column: "product",
     ..,
   }
@@ -66,28 +87,30 @@ test "a prefix that was saved as a number is refused, since it would match other
 
 test "milk's prefix is refused once it has lost its zero, and so is one that has gained a zero" {
   sheet = header + "general,10,18,,,,,,\nmilk,20,0,,,,{each("401", "8471.0")},,"
-  expect csv.decode<Rule>(sheet, ',') fails csv.RecordError { line: 3, column: "product", .. }
+  expect load_rules(sheet, ',') fails csv.RecordError { line: 3, column: "product", .. }
 }
 
 test "a refused prefix says where it is, and what may have happened to it" {
-  _ = csv.decode<Rule>(header + "milk,20,0,,,,401,,", ',') catch problem {
-    expect "{problem}"
-      == "product: must be an NCM level, such as 0401 or 8471.4, "
-        + "and a spreadsheet may have changed the code, on line 2"
-    return
-  }
+  expect refusal(header + "milk,20,0,,,,401,,")
+    == "product: must be an NCM level, such as 0401 or 8471.4, "
+      + "and a spreadsheet may have changed the code, on line 2"
+}
 
-  expect false
+test "with its zero, milk's prefix matches milk and not tyres" {
+  rules = load_rules(header + "general,10,18,,,,,,\nmilk,20,0,,,,{each("0401", "04.01")},,", ',')
+  expect explained(rules, "0401.10.10") == "0% by milk, over general"
+  expect explained(rules, "4011.10.00") == "18% by general"
 }
 
 test "a column that was meant to narrow a rule is refused" {
   sheet = header.replace("\n", ",ex\n") + "general,10,18,,,,,,,\nbread,20,0,,,,1905.90.90,,,01"
-  expect csv.decode<Rule>(sheet, ',') fails csv.RecordError { column: "ex", .. }
+  expect load_rules(sheet, ',') fails csv.RecordError { column: "ex", .. }
 }
 
 type Place = Int where 0 <= it <= 9
 
-test "any tenth column is refused, wherever it is" (name: Text, cell: Text, place: Place) {
+test "any tenth column is refused, unless it's a comment" (drawn: Text, cell: Text, place: Place) {
+  name: Text = each(drawn, "product")
   var names = header.trim().split(',').map(each => Text(each))
   var cells: List<Text> = ["a", "1", "18", "SP", "", "", "8471", "", ""]
   names.insert(place, name)
@@ -97,5 +120,76 @@ test "any tenth column is refused, wherever it is" (name: Text, cell: Text, plac
   writer.write_row(cells)
   sheet = writer.take_text()
 
-  expect csv.decode<Rule>(sheet, ',') fails csv.RecordError { line: 1, .. }
+  expect load_rules(sheet, ',') fails csv.RecordError { line: 1, .. }
+  if names.count(each => each == name) == 1 {
+    expect load_rules(sheet, ',', [name]) == load_rules(header + "a,1,18,SP,,,8471,,", ',')
+  } else {
+    expect load_rules(sheet, ',', [name]) fails csv.RecordError { line: 1, .. }
+  }
+}
+
+fn extra(column: Str, line: Int = 1) -> Text {
+  "{column}: is beyond a rule's nine columns, and isn't a comment, on line {line}"
+}
+
+const bread_header = header.replace("\n", ",note,ex\n")
+
+const bread_sheet =
+  bread_header + "general,10,18,,,,,,,,\nbread,20,0,,,,1905.90.90,,,common bread,01"
+
+test "a refusal names the leftmost column that isn't a comment, even with no rows" {
+  sheet = each(bread_sheet, bread_header)
+  expect refusal(sheet) == extra("note")
+  expect refusal(sheet, ["note"]) == extra("ex")
+  expect refusal(sheet, ["Note", "note ", "not", "", "ex"]) == extra("note")
+}
+
+test "a comment is ignored and may be absent, but one of the nine is always read" {
+  rules = load_rules(bread_sheet, ',', comments: ["note", "ex", "source", "product"])
+  expect explained(rules, "1905.90.90") == "0% by bread, over general"
+  expect explained(rules, "4011.10.00") == "18% by general"
+}
+
+test "an unnamed column is refused by its number, and a repeated one by its name" {
+  (added, column) = each(
+    (",", "column 10"),
+    (",note, ,ex", "column 11"),
+    (",ex,ex", "ex"),
+    (",product,ex", "product"),
+    (",note,note,ex", "ex"),
+  )
+  expect refusal(header.trim() + added, ["note", "product"]) == extra(column)
+}
+
+test "two comments can't have the same name, unless it's empty" {
+  expect refusal(header.trim() + ",note,note", ["note"])
+    == "two columns have the same name, on line 1"
+  expect refusal(header.trim() + ",,", [""]) == "it loaded"
+}
+
+test "a cell with no column is refused" {
+  sheet = header + "a,1,18,,,,,,,{each("", "01")}"
+  expect load_rules(sheet, ',', [""]) fails csv.ParseError { line: 2, kind: :wrong_cell_count }
+}
+
+test "the header is checked after a byte-order mark and blank lines" {
+  expect refusal("\u{feff}\r\n\n" + bread_sheet) == extra("note", 3)
+  expect refusal("\u{feff}\r\n\n" + header) == "it loaded"
+}
+
+test "the caller chooses the separator and the decimal mark" {
+  start = (header + "general,10,18,,,,,,\n").replace(",", ";")
+  rules = load_rules(start + "sp;20;7,5;SP;;;8471;;", ';', decimal_mark: :comma)
+  expect explained(rules, "8471.30.12") == "7.5% by sp, over general"
+
+  unclear = start + "sp;20;1.500;SP;;;8471;;"
+  expect load_rules(unclear, ';') fails csv.RecordError { column: "rate", .. }
+  expect load_rules(unclear, ';', decimal_mark: :point)[1].rate == 1.5
+}
+
+test "a sheet of lines may have other columns" {
+  sheet = "invoice,origin,destination,customer,product,date\n1042,SP,BA,1,8471.30.12,2027-01-08"
+  (product, date) = (try Product.read("84713012"), try Date.of(2027, 1, 8))
+  expect csv.decode<Line>(sheet, ',')
+    == [Line { origin: :sp, destination: :ba, customer: 1, product, date }]
 }
