@@ -7,7 +7,8 @@ mkdir -p tmp/misuse
 check() {
   cat > tmp/misuse/main.stet <<END
 import csv
-import taxrules
+import taxrules { CustomerType, Line, Prefix, Rule, State }
+import time { Date }
 
 fn main() {
 $(printf '  %s\n' "$@")
@@ -35,5 +36,12 @@ refused() {
 }
 
 # The csv library ignores columns that it doesn't know, so it may read lines but not rules.
-accepted "_ = csv.decode<taxrules.Line>(\"\", ',')"
-refused "hasn't opted in to CSV" "_ = csv.decode<taxrules.Rule>(\"\", ',')"
+accepted "_ = csv.decode<Line>(\"\", ',')"
+refused "hasn't opted in to CSV" "_ = csv.decode<Rule>(\"\", ',')"
+
+# A read that may have failed can't go straight into a rule.
+start='id: "computers", priority: 20, rate: 4'
+origin='origin: State.from_name("SP")'
+product='product: Prefix.read("8471 ")'
+last_day='last_day: Date.read("31/12/2026")'
+refused "State?" "_ = Rule { $start, $origin, $product, $last_day }"
