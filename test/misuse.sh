@@ -45,3 +45,12 @@ origin='origin: State.from_name("SP")'
 product='product: Prefix.read("8471 ")'
 last_day='last_day: Date.read("31/12/2026")'
 refused "State?" "_ = Rule { $start, $origin, $product, $last_day }"
+
+for field in "$origin" 'destination: State.from_name("BA")' 'customer: CustomerType.of(65536)' \
+  "$product" 'first_day: Date.of(2027, 2, 29)' "$last_day"; do
+  name=${field%%: *}
+  value=${field#*: }
+  refused "?" "_ = Rule { $start, $name: $value }"
+  refused "?" "var rule = Rule { $start }" "rule.$name = $value" 'Console.print("{rule}")'
+  refused "none" "_ = Rule { $start, $name: none }"
+done
