@@ -1,7 +1,6 @@
 # Notes
 
 ## Open questions
-- **Should a rule have to say that a field is open?** None means open, and it's also what a failed read returns. So `product: Prefix.read("8471 ")` compiles, and gives the rate to every product. The alternative is an explicit `:any`, which would change callers' code. Sheets aren't affected, since a bad cell is refused.
 - **Is a product code always an NCM code?** The spec doesn't say. It's taken to be the eight-digit code on Brazilian invoices. An "Ex" suffix or a company's own code is refused.
 - **Is a disagreement a conflict when a higher rule overrides both sides?** It's taken not to be, since the highest-priority rule always wins. The two are listed as overridden.
 - **Do rules disagree about anything but the rate?** A rule has one rate and no other outcome, so they don't. Each tax needs a rule book of its own.
@@ -18,6 +17,7 @@
    - two, four, six or eight digits, with or without dots between their pairs;
    - five or seven digits, with a dot after the fourth, a dot just before the last, and a last digit other than 0.
 8. No column of my rule sheet is ignored unless I called it a comment.
+9. A field is open only if I left it out, left its cell empty or said that it's open.
 
 ## Other rules
 - Tied rules that agree aren't a conflict. The one listed first wins, and the rest are leaders, not overridden.

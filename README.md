@@ -11,8 +11,8 @@ import tax/taxrules { Line, Prefix, Product, Rule, RuleBook }
 fn main() {
   computers = Prefix.read("8471") else panic("not a prefix")
   book = RuleBook([
-    Rule { id: "sp-to-ba", priority: 10, rate: 7, origin: :sp, destination: :ba },
-    Rule { id: "computers", priority: 20, rate: 4, product: computers },
+    Rule { id: "sp-to-ba", priority: 10, rate: 7, origin: :given(:sp), destination: :given(:ba) },
+    Rule { id: "computers", priority: 20, rate: 4, product: :given(computers) },
   ])
 
   product = Product.read("8471.30.12") else panic("not a product code")
@@ -48,7 +48,7 @@ fn main() {
 
 A prefix has two, four, six or eight digits, with or without dots. Five or seven digits have to be written as in 8471.4 and 8471.30.1, with those dots and a last digit other than 0. Anything else is refused.
 
-All but the first three may be left out. In a rule, none means that the field is open, so handle a read that returns none, as the example does. Otherwise `Prefix.read("8471 ")` matches every product, `Date.read("31/12/2026")` sets no limit, and `State.from_name("SP")`, which wants lower case, matches every state.
+Each field but the first three is a `Condition`, which is either `:given(value)` or `:open`. One that you leave out is open. A read that may return none doesn't compile there until you've dealt with its failure, as the example does. `Prefix.read("8471 ")` fails, and so do `Date.read("31/12/2026")` and `State.from_name("SP")`, which wants lower case. To read a rule's field, match on it, or call its `value()`, which is none if it's open.
 
 To load a sheet of rules, use `load_rules`. The sheet has a column for each of a rule's nine fields, and an empty cell is an open field.
 

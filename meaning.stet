@@ -27,7 +27,11 @@ pub spec fn is_listed_before(a: Rule, b: Rule) -> Bool {
 }
 
 pub spec fn has_days(rule: Rule) -> Bool {
-  if rule.first_day is some(first) and rule.last_day is some(last) { first <= last } else { true }
+  if rule.first_day is :given(first) and rule.last_day is :given(last) {
+    first <= last
+  } else {
+    true
+  }
 }
 
 pub spec fn are_valid(rules: [Rule]) -> Bool {
@@ -37,10 +41,10 @@ pub spec fn are_valid(rules: [Rule]) -> Bool {
 }
 
 pub spec fn has_fields(line: Line, rule: Rule) -> Bool {
-  (rule.origin is none or rule.origin == line.origin)
-    and (rule.destination is none or rule.destination == line.destination)
-    and (rule.customer is none or rule.customer == line.customer)
-    and (if rule.product is some(prefix) { starts_with(line.product, prefix) } else { true })
+  (rule.origin is :open or rule.origin == :given(line.origin))
+    and (rule.destination is :open or rule.destination == :given(line.destination))
+    and (rule.customer is :open or rule.customer == :given(line.customer))
+    and (if rule.product is :given(prefix) { starts_with(line.product, prefix) } else { true })
 }
 
 spec fn starts_with(product: Product, prefix: Prefix) -> Bool {
@@ -50,6 +54,6 @@ spec fn starts_with(product: Product, prefix: Prefix) -> Bool {
 }
 
 pub spec fn is_in_force(rule: Rule, date: Date) -> Bool {
-  (if rule.first_day is some(first) { first <= date } else { true })
-    and (if rule.last_day is some(last) { date <= last } else { true })
+  (if rule.first_day is :given(first) { first <= date } else { true })
+    and (if rule.last_day is :given(last) { date <= last } else { true })
 }

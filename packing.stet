@@ -6,7 +6,7 @@
 import time { Date }
 import ./meaning { has_fields, is_in_force }
 import ./product { Prefix, code_size }
-import ./rule { CustomerType, Line, Rule, State }
+import ./rule { Condition, CustomerType, Line, Rule, State }
 
 const origin_shift = 53
 const destination_shift = 48
@@ -77,16 +77,16 @@ pub fn Pattern.accepts(self, key: u64) -> Bool {
 
 const open = Field { mask: 0, key: 0 }
 
-fn state_pattern(wanted: State?) -> Field {
-  Field { mask: 0x1f, key: u64(Int(wanted else return open)) }
+fn state_pattern(wanted: Condition<State>) -> Field {
+  Field { mask: 0x1f, key: u64(Int(wanted.value() else return open)) }
 }
 
-fn customer_pattern(wanted: CustomerType?) -> Field {
-  Field { mask: 0xffff, key: wanted else return open }
+fn customer_pattern(wanted: Condition<CustomerType>) -> Field {
+  Field { mask: 0xffff, key: wanted.value() else return open }
 }
 
-fn prefix_pattern(wanted: Prefix?) -> Field {
-  prefix = wanted else return open
+fn prefix_pattern(wanted: Condition<Prefix>) -> Field {
+  prefix = wanted.value() else return open
   mask = u64(prefix_masks[prefix.size])
   Field { mask, key: u64(prefix.digits) & mask }
 }
@@ -120,7 +120,7 @@ fn day_after(date: Date) -> u32 {
 inline fn pack_day(year: Int, month: Int, day: Int) -> u32 { u32(year * 512 + month * 32 + day) }
 
 pub fn ends_before_it_starts(rule: Rule) -> Bool {
-  rule.first_day is some(first) and rule.last_day is some(last) and last < first
+  rule.first_day is :given(first) and rule.last_day is :given(last) and last < first
 }
 
 // A period takes in any unused numbers after its last day, so that the next version leaves no gap.
@@ -129,8 +129,8 @@ pub fn period_of(rule: Rule) -> Period {
   claim every date: Date { result.has(day_of(date)) == is_in_force(rule, date) }
 
   Period {
-    first: rule.first_day.map(date => day_of(date)) else 0,
-    last: rule.last_day.map(date => day_after(date) - 1) else u32.max_value(),
+    first: rule.first_day.value().map(date => day_of(date)) else 0,
+    last: rule.last_day.value().map(date => day_after(date) - 1) else u32.max_value(),
   }
 }
 

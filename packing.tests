@@ -13,7 +13,7 @@ const blank = Rule { id: "r", priority: 0, rate: 18 }
 
 fn covers(prefix: Str, code: Str) -> Bool {
   matches(
-    Rule { ..blank, product: Prefix.read(prefix) else panic("that's a prefix") },
+    Rule { ..blank, product: :given(Prefix.read(prefix) else panic("that's a prefix")) },
     line_for(code),
   )
 }
@@ -35,13 +35,18 @@ test covers {
 
 test "a field that packs as zero isn't taken for an open one" {
   line = line_for("84713012")
-  expect matches(blank, line) and matches(Rule { ..blank, origin: :ac }, line)
-  expect not matches(Rule { ..blank, destination: :ac }, line)
-  expect not matches(Rule { ..blank, customer: 0 }, line)
+  expect matches(blank, line) and matches(Rule { ..blank, origin: :given(:ac) }, line)
+  expect not matches(Rule { ..blank, destination: :given(:ac) }, line)
+  expect not matches(Rule { ..blank, customer: :given(0) }, line)
 }
 
 test "a period has both of its ends, and nothing beyond them" {
-  period = period_of(Rule { ..blank, first_day: date("2026-01-01"), last_day: date("2026-12-31") })
+  period = period_of(Rule {
+    ..blank,
+    first_day: :given(date("2026-01-01")),
+    last_day: :given(date("2026-12-31")),
+  })
+
   expect period.has(day_of(date(each("2026-01-01", "2026-12-31"))))
   expect not period.has(day_of(date(each("2025-12-31", "2027-01-01"))))
   expect period_of(blank).has(day_of(date(each("0000-01-01", "9999-12-31"))))
@@ -49,6 +54,7 @@ test "a period has both of its ends, and nothing beyond them" {
 
 test "a period ends where one that starts the next day begins" {
   for last in date("2027-01-01").through(date("2028-12-31")) {
-    expect period_of(Rule { ..blank, last_day: last }).end() == day_of(try last.plus_days(1))
+    expect period_of(Rule { ..blank, last_day: :given(last) }).end()
+      == day_of(try last.plus_days(1))
   }
 }

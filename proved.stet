@@ -29,8 +29,8 @@ pub proof fn no_rule_is_used_out_of_date(rules: [Rule], book: RuleBook, line: Li
   claim every rule in named_by(book.decide(line))
       + explanation.leaders()
       + explanation.overridden() {
-    not (rule.first_day is some(first) and line.date < first)
-      and not (rule.last_day is some(last) and line.date > last)
+    not (rule.first_day is :given(first) and line.date < first)
+      and not (rule.last_day is :given(last) and line.date > last)
   }
 }
 

@@ -43,19 +43,31 @@ pub type CustomerType = u16
 // A percentage. It has no upper limit, since some taxes are over 100%.
 pub type Rate = Decimal(4) where it >= 0
 
-// A field that's none is open, and matches every line.
+// What one field of a rule asks of a line. An open field matches every line.
+//
+// This isn't an optional, since the none from a read that failed would then open the field.
+pub type Condition<T> = open | given(T)
+
+// Returns none if the field is open.
+pub fn Condition.value<T: Copy>(self) -> T? {
+  match self {
+    :open => none
+    :given(value) => value
+  }
+}
+
 pub data Rule {
   id: Text,
   // The larger number wins. A rule gains nothing by being more specific.
   priority: Int,
   rate: Rate,
-  origin: State? = none,
-  destination: State? = none,
-  customer: CustomerType? = none,
-  product: Prefix? = none,
+  origin: Condition<State> = :open,
+  destination: Condition<State> = :open,
+  customer: Condition<CustomerType> = :open,
+  product: Condition<Prefix> = :open,
   // The rule is in force on both of these days.
-  first_day: Date? = none,
-  last_day: Date? = none,
+  first_day: Condition<Date> = :open,
+  last_day: Condition<Date> = :open,
 }
 
 pub data Line {

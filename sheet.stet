@@ -4,9 +4,9 @@
 import csv { Csv, DecimalMark, ParseError, RecordError, RecordOptions, Separator }
 import time { Date }
 import ./product { Prefix }
-import ./rule { CustomerType, Rate, Rule, State }
+import ./rule { Condition, CustomerType, Rate, Rule, State }
 
-// An empty cell is none.
+// A field is none only if its cell is empty, since a cell that can't be read fails the whole sheet.
 data Row is Csv {
   id: Text,
   priority: Int,
@@ -67,11 +67,13 @@ fn Row.rule(self) -> Rule {
     id: @id,
     priority: @priority,
     rate: @rate,
-    origin: @origin,
-    destination: @destination,
-    customer: @customer,
-    product: @product,
-    first_day: @first_day,
-    last_day: @last_day,
+    origin: condition(@origin),
+    destination: condition(@destination),
+    customer: condition(@customer),
+    product: condition(@product),
+    first_day: condition(@first_day),
+    last_day: condition(@last_day),
   }
 }
+
+fn condition<T: Copy>(cell: T?) -> Condition<T> { :given(cell else return :open) }

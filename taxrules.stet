@@ -17,6 +17,7 @@ import ./sheet
 import ./shortlist { Rank, is_ascending, no_rank }
 import ./tuple_space { Entry, TupleSpace }
 
+pub type Condition<T> = terms.Condition<T>
 pub type CustomerType = terms.CustomerType
 pub type Line = terms.Line
 pub type Prefix = product.Prefix

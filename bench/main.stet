@@ -43,7 +43,7 @@ fn prefix_of(code: Str, size: Int) -> Prefix {
 fn draw_rule(edit rng: Rng, shape: Shape, catalog: [Text], number: Int) -> Rule {
   var rule = Rule { id: "r{number}", priority: 0, rate: Rate.units(rng.below(26) * 10_000) }
   if shape is :one_key {
-    return Rule { ..rule, first_day: day(number), last_day: day(number) }
+    return Rule { ..rule, first_day: :given(day(number)), last_day: :given(day(number)) }
   }
 
   size = if shape is :layered {
@@ -53,22 +53,22 @@ fn draw_rule(edit rng: Rng, shape: Shape, catalog: [Text], number: Int) -> Rule 
   }
 
   code = catalog[rng.below(catalog.size)]
-  if size > 0 { rule.product = prefix_of(code, size) }
+  if size > 0 { rule.product = :given(prefix_of(code, size)) }
 
   // Few rules cover nearly every line.
   chance = if size < 2 { 0.9 } else { 0.5 }
-  if rng.chance(chance) { rule.origin = draw_state(edit rng) }
-  if rng.chance(chance) { rule.destination = draw_state(edit rng) }
-  if rng.chance(0.4) { rule.customer = u16(rng.below(8)) }
+  if rng.chance(chance) { rule.origin = :given(draw_state(edit rng)) }
+  if rng.chance(chance) { rule.destination = :given(draw_state(edit rng)) }
+  if rng.chance(0.4) { rule.customer = :given(u16(rng.below(8))) }
   if rng.chance(0.5) {
     first = rng.below(3650)
-    rule.first_day = day(first)
-    rule.last_day = day(first + rng.below(1500))
+    rule.first_day = :given(day(first))
+    rule.last_day = :given(day(first + rng.below(1500)))
   }
 
-  given = Int(rule.origin is not none)
-    + Int(rule.destination is not none)
-    + Int(rule.customer is not none)
+  given = Int(rule.origin is not :open)
+    + Int(rule.destination is not :open)
+    + Int(rule.customer is not :open)
   rule.priority = if shape is :layered {
     size * 100 + given * 10 + rng.below(10)
   } else {

@@ -1,7 +1,7 @@
 // Makes up a manufacturer's products, its rule book, and five years of its invoices.
 
 import random { Rng }
-import taxrules { CustomerType, Line, Prefix, Product, Rate, Rule, State }
+import taxrules { Condition, CustomerType, Line, Prefix, Product, Rate, Rule, State }
 import time { Date }
 
 const product_count = 3_000
@@ -61,23 +61,23 @@ fn add_versions(edit rules: List<Rule>, edit rng: Rng, key: Rule, first: Int, la
       ..key,
       id: "r{rules.size}",
       rate: Rate.units(rng.below(26) * 10_000),
-      first_day: day(edges[at - 1]),
-      last_day: if edges[at] == day_count { none } else { day(edges[at] - 1) },
+      first_day: :given(day(edges[at - 1])),
+      last_day: if edges[at] == day_count { :open } else { :given(day(edges[at] - 1)) },
     })
   }
 }
 
 fn draw_exception(edit rng: Rng, catalog: [Text]) -> Rule {
   size = [2, 4, 6, 8][rng.weighted([0.04, 0.22, 0.34, 0.4]) else panic("there are weights")]
-  product = Prefix.read(catalog[rng.below(catalog.size)][..size])
-  var rule = Rule { id: "", priority: 0, rate: 0, product }
-  if rng.chance(origin_chance) { rule.origin = draw_plant(edit rng) }
-  if rng.chance(destination_chance) { rule.destination = draw_destination(edit rng) }
-  if rng.chance(customer_chance) { rule.customer = draw_customer(edit rng) }
+  product = Prefix.read(catalog[rng.below(catalog.size)][..size]) else panic("that's a level")
+  var rule = Rule { id: "", priority: 0, rate: 0, product: :given(product) }
+  if rng.chance(origin_chance) { rule.origin = :given(draw_plant(edit rng)) }
+  if rng.chance(destination_chance) { rule.destination = :given(draw_destination(edit rng)) }
+  if rng.chance(customer_chance) { rule.customer = :given(draw_customer(edit rng)) }
 
-  given = Int(rule.origin is not none)
-    + Int(rule.destination is not none)
-    + Int(rule.customer is not none)
+  given = Int(rule.origin is not :open)
+    + Int(rule.destination is not :open)
+    + Int(rule.customer is not :open)
   level = if rng.chance(stray_chance) { rng.between(20, 83) } else { size * 10 + given }
   rule.priority = level * 10 + rng.below(priority_steps)
   rule
@@ -89,15 +89,23 @@ pub fn draw_rules(edit rng: Rng, catalog: [Text], rule_count: Size) -> List<Rule
   var rules = List<Rule>()
   for origin in plants {
     for destination in State.all {
-      route = Rule { id: "", priority: 10, rate: 0, origin, destination }
+      route = Rule {
+        id: "",
+        priority: 10,
+        rate: 0,
+        origin: :given(origin),
+        destination: :given(destination),
+      }
+
       add_versions(edit rules, edit rng, route, opened, day_count - 1)
     }
   }
 
-  var seen = Set<(State?, State?, CustomerType?, Text?)>()
+  var seen = Set<(Condition<State>, Condition<State>, Condition<CustomerType>, Text?)>()
   while rules.size < rule_count {
     key = draw_exception(edit rng, catalog)
-    fields = (key.origin, key.destination, key.customer, key.product.map(prefix => "{prefix}"))
+    fields =
+      (key.origin, key.destination, key.customer, key.product.value().map(prefix => "{prefix}"))
     if seen.has(fields) { continue }
     seen.add(fields)
 

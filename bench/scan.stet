@@ -7,7 +7,10 @@ pub type Scanner { rules: [Rule], prefixes: List<Text> }
 pub data WrongAnswer { line: Line }
 
 pub fn Scanner.new(rules: [Rule]) -> Scanner {
-  Scanner { rules, prefixes: rules.map(rule => rule.product.map(prefix => "{prefix}") else "") }
+  Scanner {
+    rules,
+    prefixes: rules.map(rule => rule.product.value().map(prefix => "{prefix}") else ""),
+  }
 }
 
 // Sums up a decision in one number: the rate, or a negative number if there isn't one.
@@ -24,11 +27,13 @@ pub fn Scanner.scan(self, line: Line) -> (Int, Int) {
   code = "{line.product}"
   var matching = List<read Rule>()
   for at, rule in @rules {
-    if (rule.origin else line.origin) == line.origin
-        and (rule.destination else line.destination) == line.destination
-        and (rule.customer else line.customer) == line.customer
+    if (rule.origin.value() else line.origin) == line.origin
+        and (rule.destination.value() else line.destination) == line.destination
+        and (rule.customer.value() else line.customer) == line.customer
         and code.starts_with(@prefixes[at])
-        and (rule.first_day else line.date) <= line.date <= (rule.last_day else line.date) {
+        and (rule.first_day.value() else line.date)
+          <= line.date
+          <= (rule.last_day.value() else line.date) {
       matching.push(rule)
     }
   }

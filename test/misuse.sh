@@ -37,20 +37,22 @@ refused() {
 
 # The csv library ignores columns that it doesn't know, so it may read lines but not rules.
 accepted "_ = csv.decode<Line>(\"\", ',')"
-refused "hasn't opted in to CSV" "_ = csv.decode<Rule>(\"\", ',')"
+refused "error: refused" "_ = csv.decode<Rule>(\"\", ',')"
 
 # A read that may have failed can't go straight into a rule.
 start='id: "computers", priority: 20, rate: 4'
 origin='origin: State.from_name("SP")'
 product='product: Prefix.read("8471 ")'
 last_day='last_day: Date.read("31/12/2026")'
-refused "State?" "_ = Rule { $start, $origin, $product, $last_day }"
+refused type-mismatch "_ = Rule { $start, $origin, $product, $last_day }"
 
 for field in "$origin" 'destination: State.from_name("BA")' 'customer: CustomerType.of(65536)' \
   "$product" 'first_day: Date.of(2027, 2, 29)' "$last_day"; do
   name=${field%%: *}
   value=${field#*: }
-  refused "?" "_ = Rule { $start, $name: $value }"
-  refused "?" "var rule = Rule { $start }" "rule.$name = $value" 'Console.print("{rule}")'
-  refused "none" "_ = Rule { $start, $name: none }"
+  refused type-mismatch "_ = Rule { $start, $name: $value }"
+  refused type-mismatch "var rule = Rule { $start }" "rule.$name = $value" 'Console.print("{rule}")'
+  refused type-mismatch "_ = Rule { $start, $name: none }"
+  refused type-mismatch "_ = Rule { $start, $name: :given($value) }"
+  accepted "_ = Rule { $start, $name: :given($value else return) }"
 done

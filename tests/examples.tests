@@ -1,5 +1,5 @@
 import sim
-import taxrules { Decision, InvalidRule, Line, Prefix, Product, Rule, RuleBook }
+import taxrules { Decision, InvalidRule, Line, Prefix, Product, Rule, RuleBook, State }
 import time { Date }
 
 fn date(text: Str) -> Date { Date.read(text) else panic("that's a date") }
@@ -25,8 +25,16 @@ fn decided(rules: [Rule], line: Line = laptop_on()) -> Text {
 }
 
 const general = Rule { id: "general", priority: 0, rate: 18 }
-const route = Rule { id: "route", priority: 10, rate: 7, origin: :sp, destination: :ba }
-const computers = Rule { id: "computers", priority: 20, rate: 4, product: prefix("8471") }
+
+const route = Rule {
+  id: "route",
+  priority: 10,
+  rate: 7,
+  origin: :given(:sp),
+  destination: :given(:ba),
+}
+
+const computers = Rule { id: "computers", priority: 20, rate: 4, product: :given(prefix("8471")) }
 
 test "the highest priority wins, however general its rule is" {
   expect decided([general, computers, route]) == "computers"
@@ -34,7 +42,14 @@ test "the highest priority wins, however general its rule is" {
 }
 
 test "a rule applies from its first day to its last" {
-  rules = [route, Rule { ..computers, first_day: date("2028-02-01"), last_day: date("2028-02-29") }]
+  rules = [
+    route,
+    Rule {
+      ..computers,
+      first_day: :given(date("2028-02-01")),
+      last_day: :given(date("2028-02-29")),
+    },
+  ]
   expect decided(rules, laptop_on(each("2028-02-01", "2028-02-29"))) == "computers"
   expect decided(rules, laptop_on(each("0000-01-01", "2028-01-31", "2028-03-01", "9999-12-31")))
     == "route"
@@ -50,23 +65,23 @@ test "the smallest difference is a conflict, even if it's listed between two tha
 }
 
 test "of tied rules that agree, the first listed wins" {
-  twin = Rule { ..computers, id: "twin", product: none }
+  twin = Rule { ..computers, id: "twin", product: :open }
   expect decided([computers, twin]) == "computers" and decided([twin, computers]) == "twin"
 }
 
 test "a disagreement is no conflict if it's overridden, or one side has expired" {
   rival = Rule { ..route, id: "rival", rate: 12 }
   expect decided([route, rival, computers]) == "computers"
-  expect decided([route, Rule { ..rival, last_day: date("2027-01-07") }]) == "route"
+  expect decided([route, Rule { ..rival, last_day: :given(date("2027-01-07")) }]) == "route"
 }
 
 test "a near miss gets no rate" {
   expect decided([]) == "no rule"
   expect decided([
-    Rule { ..route, origin: :ba, destination: :sp },
-    Rule { ..computers, product: prefix("8471.30.13") },
-    Rule { ..general, customer: 257 },
-    Rule { ..general, id: "not yet", first_day: date("2027-01-09") },
+    Rule { ..route, origin: :given(:ba), destination: :given(:sp) },
+    Rule { ..computers, product: :given(prefix("8471.30.13")) },
+    Rule { ..general, customer: :given(257) },
+    Rule { ..general, id: "not yet", first_day: :given(date("2027-01-09")) },
   ]) == "no rule"
 }
 
@@ -76,16 +91,21 @@ test "an exemption is a winner like any other" {
 
 test "a book refuses a repeated id, and dates that are the wrong way round" {
   expect RuleBook([route, general, Rule { ..computers, id: "route" }]) fails :duplicate_id("route")
-  one_day = Rule { ..route, first_day: date("2027-01-08"), last_day: date("2027-01-08") }
+  one_day = Rule {
+    ..route,
+    first_day: :given(date("2027-01-08")),
+    last_day: :given(date("2027-01-08")),
+  }
+
   expect decided([one_day]) == "route"
-  expect RuleBook([Rule { ..one_day, last_day: date("2027-01-07") }]) fails :ends_before_it_starts(
-    "route"
-  )
+  expect RuleBook([
+    Rule { ..one_day, last_day: :given(date("2027-01-07")) },
+  ]) fails :ends_before_it_starts("route")
 }
 
 test "an explanation lists what the winner overrode, but not what didn't apply" {
-  expired = Rule { ..route, id: "expired", last_day: date("2026-12-31") }
-  elsewhere = Rule { ..route, id: "elsewhere", destination: :rj }
+  expired = Rule { ..route, id: "expired", last_day: :given(date("2026-12-31")) }
+  elsewhere = Rule { ..route, id: "elsewhere", destination: :given(:rj) }
   book = RuleBook([general, expired, computers, elsewhere, route])
   explanation = book.explain(laptop_on())
   expect describe(explanation.decision()) == "computers"
@@ -126,7 +146,8 @@ test "an explanation's rules outlive it, since they belong to the book" {
 }
 
 test "the highest customer type isn't taken for an open one" {
-  book = RuleBook([general, Rule { ..general, id: "highest", priority: 1, customer: 65535 }])
+  book =
+    RuleBook([general, Rule { ..general, id: "highest", priority: 1, customer: :given(65535) }])
   explanation = book.explain(Line { ..laptop_on(), customer: 65535 })
   expect describe(explanation.decision()) == "highest"
   expect explanation.overridden().map(rule => rule.id) == ["general"]
@@ -140,4 +161,37 @@ test "explaining up to 16 matches allocates nothing" {
   var found = 0
   expect sim.bytes_allocated(() => { found = book.explain(line).leaders().size }) == 0
   expect found == count
+}
+
+test "a rule whose reads were dealt with applies just where it says" {
+  rules = [
+    Rule { ..general, priority: 10 },
+    Rule {
+      id: "computers",
+      priority: 20,
+      rate: 4,
+      origin: :given(try State.from_name("sp")),
+      product: :given(try Prefix.read("8471")),
+      last_day: :given(try Date.read("2026-12-31")),
+    },
+  ]
+  expect decided(rules, laptop_on("2026-12-31")) == "computers"
+  expect decided(rules, laptop_on("2027-01-01")) == "general"
+  expect decided(rules, Line { ..laptop_on("2026-12-31"), origin: :mg }) == "general"
+}
+
+test "a caller can read each field of a returned rule" {
+  book = RuleBook([
+    Rule {
+      ..route,
+      customer: :given(1),
+      product: computers.product,
+      first_day: :given(date("2027-01-01")),
+    },
+  ])
+  :winner(rule) = book.decide(laptop_on()) else panic("it matches")
+  expect rule.origin is :given(:sp) and rule.destination.value() == :ba
+  expect rule.customer.value() == 1 and rule.product.value() == prefix("8471")
+  expect rule.first_day.value() == date("2027-01-01")
+  expect rule.last_day is :open and rule.last_day.value() is none
 }

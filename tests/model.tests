@@ -2,16 +2,18 @@
 // product codes as text.
 
 import random { Rng }
-import taxrules { Decision, Explanation, Line, Prefix, Product, Rate, Rule, RuleBook, State }
+import taxrules {
+  Condition, Decision, Explanation, Line, Prefix, Product, Rate, Rule, RuleBook, State,
+}
 import time { Date }
 
 fn applies(rule: Rule, line: Line) -> Bool {
-  if rule.origin is some(origin) and origin != line.origin { return false }
-  if rule.destination is some(destination) and destination != line.destination { return false }
-  if rule.customer is some(customer) and customer != line.customer { return false }
-  if rule.first_day is some(first) and line.date < first { return false }
-  if rule.last_day is some(last) and line.date > last { return false }
-  prefix = rule.product else return true
+  if rule.origin is :given(origin) and origin != line.origin { return false }
+  if rule.destination is :given(destination) and destination != line.destination { return false }
+  if rule.customer is :given(customer) and customer != line.customer { return false }
+  if rule.first_day is :given(first) and line.date < first { return false }
+  if rule.last_day is :given(last) and line.date > last { return false }
+  :given(prefix) = rule.product else return true
   "{line.product}".starts_with("{prefix}")
 }
 
@@ -53,8 +55,8 @@ fn pick<T: Copy>(edit rng: Rng, values: [T]) -> T {
   rng.choice(values) else panic("a world has some of everything")
 }
 
-fn pick_or_open<T: Copy>(edit rng: Rng, values: [T]) -> T? {
-  if rng.chance(0.4) { none } else { pick(edit rng, values) }
+fn pick_or_open<T: Copy>(edit rng: Rng, values: [T]) -> Condition<T> {
+  if rng.chance(0.4) { :open } else { :given(pick(edit rng, values)) }
 }
 
 fn some_of<T: Copy>(edit rng: Rng, values: [T]) -> List<T> {
@@ -89,21 +91,21 @@ fn draw_digits(edit rng: Rng, world: World, count: Int) -> Text {
   text
 }
 
-fn draw_prefix(edit rng: Rng, world: World) -> Prefix? {
+fn draw_prefix(edit rng: Rng, world: World) -> Condition<Prefix> {
   size = pick(edit rng, [0, 2, 4, 5, 6, 7, 8])
-  if size == 0 { return none }
+  if size == 0 { return :open }
   var text = draw_digits(edit rng, world, size)
   if size > 6 { text.insert(6, ".") }
   if size > 4 { text.insert(4, ".") }
 
   // No level of five or seven digits ends in 0, so the level above takes its place.
-  Prefix.read(text.trim_suffix(".0")) else panic("that's a level")
+  :given(Prefix.read(text.trim_suffix(".0")) else panic("that's a level"))
 }
 
 fn draw_rule(edit rng: Rng, world: World, number: Int) -> Rule {
   var first_day = pick_or_open(edit rng, world.dates)
   var last_day = pick_or_open(edit rng, world.dates)
-  if first_day is some(first) and last_day is some(last) and last < first {
+  if first_day is :given(first) and last_day is :given(last) and last < first {
     swap(edit first_day, edit last_day)
   }
 
@@ -123,7 +125,7 @@ fn draw_rule(edit rng: Rng, world: World, number: Int) -> Rule {
 // Half of the lines start with some rule's prefix, or the long prefixes would seldom match.
 fn draw_line(edit rng: Rng, world: World, rules: [Rule]) -> Line {
   var code = ""
-  if rng.chance(0.5) and rng.choice(rules)?.product is some(prefix) {
+  if rng.chance(0.5) and rng.choice(rules)?.product is :given(prefix) {
     code = "{prefix}".replace(".", "")
   }
 
@@ -177,6 +179,10 @@ fn draw_wide_world(edit rng: Rng) -> World {
   }
 }
 
+fn day_or_open(world: World, at: Int) -> Condition<Date> {
+  if at < world.dates.size { :given(world.dates[at]) } else { :open }
+}
+
 // Draws keys with several dated versions each, which may touch, overlap or leave gaps.
 fn check_versioned_book(seed: u64, key_count: Size) {
   var rng = random.new(seed), rules = List<Rule>()
@@ -191,8 +197,8 @@ fn check_versioned_book(seed: u64, key_count: Size) {
         id: "r{rules.size}",
         priority: key.priority + rng.below(2),
         rate: pick(edit rng, world.rates),
-        first_day: world.dates.get(first),
-        last_day: world.dates.get(last),
+        first_day: day_or_open(world, first),
+        last_day: day_or_open(world, last),
       })
 
       first = last + pick(edit rng, [0, 1, 1, 1, 2])

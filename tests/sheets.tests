@@ -27,15 +27,43 @@ test "each column fills its field, and an empty cell leaves it open" {
       id: "a",
       priority: 5,
       rate: 17.5,
-      origin: :sp,
-      destination: :ba,
-      customer: 0,
-      product: Prefix.read("010121"),
-      first_day: Date.of(2026, 1, 1),
-      last_day: Date.of(2026, 12, 31),
+      origin: :given(:sp),
+      destination: :given(:ba),
+      customer: :given(0),
+      product: :given(try Prefix.read("010121")),
+      first_day: :given(try Date.of(2026, 1, 1)),
+      last_day: :given(try Date.of(2026, 12, 31)),
     },
     Rule { id: "b", priority: -1, rate: 0 },
   ]
+}
+
+test "a field that's left out, one that's said to be open and an empty cell are the same" {
+  rule = Rule { id: "general", priority: 10, rate: 18 }
+  expect rule == Rule {
+    id: "general",
+    priority: 10,
+    rate: 18,
+    origin: :open,
+    destination: :open,
+    customer: :open,
+    product: :open,
+    first_day: :open,
+    last_day: :open,
+  }
+
+  expect load_rules(header + "general,10,18,,,,,,", ',') == [rule]
+}
+
+test "a cell with anything in it never leaves its field open" (drawn: Text) {
+  cell: Text = each(drawn, " ", "NULL", "open")
+  var cells = List.filled(6, Text(""))
+  cells[each(0..6)] = cell
+  var writer = csv.Writer.for_programs(',')
+  writer.write_row(cells)
+
+  rules = load_rules(header + "a,1,18," + writer.take_text(), ',') catch csv.RecordError(_) { [] }
+  expect (rules == [Rule { id: "a", priority: 1, rate: 18 }]) == cell.is_empty()
 }
 
 test "a bad cell is refused, and never read as open or as zero" {
