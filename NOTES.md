@@ -1,10 +1,7 @@
 # Notes
 
 ## Open questions
-- **Is a product code always an NCM code?** The spec doesn't say. It's taken to be the eight-digit code on Brazilian invoices. An "Ex" suffix or a company's own code is refused.
-- **Is a disagreement a conflict when a higher rule overrides both sides?** It's taken not to be, since the highest-priority rule always wins. The two are listed as overridden.
-- **Do rules disagree about anything but the rate?** A rule has one rate and no other outcome, so they don't. Each tax needs a rule book of its own.
-- **Which customer types are there?** The spec lists none, so the caller numbers them.
+None.
 
 ## Rules that must always hold
 1. My line gets the highest-priority rule that matches it, whichever tables were skipped.
@@ -20,6 +17,10 @@
 9. A field is open only if I left it out, left its cell empty or said that it's open.
 
 ## Other rules
+- A product code is an eight-digit NCM code, with no "Ex".
+- A disagreement that a higher rule overrides is no conflict. Both sides are listed as overridden.
+- Rules disagree only about the rate, and each tax has its own book.
+- The caller numbers the customer types.
 - Tied rules that agree aren't a conflict. The one listed first wins, and the rest are leaders, not overridden.
 - A conflict names the tied rules with the lowest and the highest rate. `explain` lists all of them.
 - Conflicts are found line by line. A book that holds conflicting rules is accepted.
@@ -30,4 +31,4 @@
 - A sheet has to have every column. It writes states in capitals, and dates as 2027-01-08.
 - An extra column is reported before a missing one, so a misspelled heading is named as it was written.
 - An unnamed column is reported by its number, as in "column 10". Listing "" as a comment allows every column whose heading is empty.
-- No two columns may have the same name, even if it's a comment's.
+- A heading can't be repeated, even a comment's, unless it's empty.

@@ -97,9 +97,12 @@ Proved, for every line and every list of up to `max_rules` rules:
 - A code or a prefix that's read from text has just that text's digits. A prefix is accepted exactly when it has one of the forms above, and eight plain digits are always accepted as a code.
 - A sheet of rules only loads if each of its headings is one of the nine or a comment that you listed.
 
+A rule's types keep a failed read out of it, and keep the csv library from loading one. test/misuse.sh checks that such programs don't compile.
+
 Nothing is proved about time, or about running out of memory. A few bounds checks still run, though they're proved never to fail. The proofs take Stet's own libraries' claims as given.
 
 Only tested:
 - That meaning.stet is what the spec means. The tests compare random books with a scan that was written separately, and that matches codes as text. The benchmarks check samples of their answers too.
-- Reading sheets, that a line's code may have dots, printing codes, and the wording of refusals.
+- The rest of loading a sheet: that a good one loads, that each of the nine columns fills its field, that only an empty cell leaves a field open, that a repeated heading is refused, and which column a refusal names.
+- That a line's code may have dots, printing codes, and the wording of refusals.
 - What makes it fast: that a perfect hash is found, that the filter rules tables out, that weak tables are skipped, and that `explain` doesn't allocate for up to 16 matches.
