@@ -114,7 +114,6 @@ pub fn Filter.add(edit self, pattern: Pattern, period: Period, strength: Strengt
       strength,
       @marker.wanted(key, day, lane),
     )
-    unfold @promise(table, key, day)
   }
 
   prove every key: u64 {

@@ -115,6 +115,7 @@ proof fn probes_reach_the_spots(
       }
     }
   } by {
+    // This is what Tables proves of one pattern, applied to each entry.
     probes_find_their_matches(tables, homes[rank], entry.pattern, table, key)
   }
 }
