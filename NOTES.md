@@ -15,6 +15,9 @@ None.
    - five or seven digits, with a dot after the fourth, a dot just before the last, and a last digit other than 0.
 8. No column of my rule sheet is ignored unless I called it a comment.
 9. A field is open only if I left it out, left its cell empty or said that it's open.
+10. If an audit finds no conflict and no gap, every line in my scope gets a rate.
+11. Every finding is real: its example is in my scope and shows it, and removing all the dead rules changes no decision in my scope.
+12. Reordering my rules never changes an audit.
 
 ## Other rules
 - A product code is an eight-digit NCM code, with no "Ex".
@@ -23,7 +26,7 @@ None.
 - The caller numbers the customer types.
 - Tied rules that agree aren't a conflict. The one listed first wins, and the rest are leaders, not overridden.
 - A conflict names the tied rules with the lowest and the highest rate. `explain` lists all of them.
-- Conflicts are found line by line. A book that holds conflicting rules is accepted.
+- A book is accepted even if it has conflicts, dead rules or gaps.
 - `explain` lists rules by priority, highest first, then by rate, lowest first, and then as they were listed.
 - An open origin or destination matches abroad too.
 - A code may have a dot after its second, fourth or sixth digit, as in 84.71 or 8471.30.1, and nowhere else. It's never padded with zeros.
@@ -32,3 +35,7 @@ None.
 - An extra column is reported before a missing one, so a misspelled heading is named as it was written.
 - An unnamed column is reported by its number, as in "column 10". Listing "" as a comment allows every column whose heading is empty.
 - A heading can't be repeated, even a comment's, unless it's empty.
+- An audit's scope is every line that can be made from its days and its lists. Order and repeats in a list don't matter.
+- A scope with several faults is refused for the first of them: days, origins, destinations, customer types, then codes.
+- An audit gives each conflicting pair, dead rule and route once, and cuts no list short.
+- Findings with the same example are in order of their rules' ids, byte by byte. A pair goes by its lower-rate rule, and then by the other.
