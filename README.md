@@ -103,6 +103,6 @@ Nothing is proved about time, or about running out of memory. A few bounds check
 
 Only tested:
 - That meaning.stet is what the spec means. The tests compare random books with a scan that was written separately, and that matches codes as text. The benchmarks check samples of their answers too.
-- The rest of loading a sheet: that a good one loads, that each of the nine columns fills its field, that only an empty cell leaves a field open, that a repeated heading is refused, and which column a refusal names.
+- The rest of loading a sheet: that a good one loads, that each of the nine columns fills its field, that only an empty cell leaves a field open, that a repeated heading is refused, and which column a refusal names. The tests also compare its rules and refusals with those of the csv library's decoder.
 - That a line's code may have dots, printing codes, and the wording of refusals.
 - What makes it fast: that a perfect hash is found, that the filter rules tables out, that weak tables are skipped, and that `explain` doesn't allocate for up to 16 matches.

@@ -1,25 +1,25 @@
 // Loads rules from a sheet. Rule has no line for Csv, since a caller could then load rules with the
 // csv library alone, which ignores any column that it doesn't know.
+//
+// This doesn't use `csv.decode` either. That has a guard which only the prover of claims can rule
+// out, so `stet add` would warn every caller of it.
 
-import csv { Csv, DecimalMark, ParseError, RecordError, RecordOptions, Separator }
-import time { Date }
-import ./product { Prefix }
-import ./rule { Condition, CustomerType, Rate, Rule, State }
+import csv { DecimalMark, ParseError, Reader, RecordError, Separator }
+import ./cell { BadCell }
+import ./rule { Condition, Rule }
 
-// A field is none only if its cell is empty, since a cell that can't be read fails the whole sheet.
-data Row is Csv {
-  id: Text,
-  priority: Int,
-  rate: Rate,
-  origin: State?,
-  destination: State?,
-  customer: CustomerType?,
-  product: Prefix?,
-  first_day: Date?,
-  last_day: Date?,
-}
+type Column =
+  | id
+  | priority
+  | rate
+  | origin
+  | destination
+  | customer
+  | product
+  | first_day
+  | last_day
 
-const columns: List<Text> = csv.column_names<Row>()
+const columns: List<Text> = Column.all.map(column => Text(column.name))
 
 pub fn load_rules(
   text: Str,
@@ -35,7 +35,17 @@ pub fn load_rules(
 
   var header = csv.reader(text, separator)
   if header.next() { check_header(header.row, header.line, comments) }
-  csv.decode<Row>(text, separator, RecordOptions { decimal_mark }).map(row => row.rule())
+
+  var reader = csv.named_reader(text, separator), rules = List<Rule>()
+  check_for_missing_columns(reader.names, reader.line)
+  layout = reader.names.map(name => Column.from_name(name))
+  mark: DecimalMark? = if decimal_mark is none and separator != ';' { :point } else { decimal_mark }
+  while reader.next() {
+    // A spreadsheet saves a blank row as a row of empty cells.
+    if reader.row.any(each => not each.is_empty()) { rules.push(read_rule(reader, layout, mark)) }
+  }
+
+  rules
 }
 
 // The cells of a sheet's first row.
@@ -62,18 +72,55 @@ fn check_header(names: [Text], line: Size, comments: [Str]) fails RecordError {
   }
 }
 
-fn Row.rule(self) -> Rule {
-  Rule {
-    id: @id,
-    priority: @priority,
-    rate: @rate,
-    origin: condition(@origin),
-    destination: condition(@destination),
-    customer: condition(@customer),
-    product: condition(@product),
-    first_day: condition(@first_day),
-    last_day: condition(@last_day),
+fn check_for_missing_columns(names: [Text], line: Size) fails RecordError {
+  column = columns.first_where(each => not names.has(each)) else return
+
+  // One of the comments may have been meant as this column, so the first few are shown.
+  comments = names.filter(name => not columns.has(name)).map(name => "'{name.first_bytes(40)}'")
+  var hint = ""
+  if comments.size > 0 {
+    hint = "no field matches {comments.first_items(3).join(" or ")}"
+  }
+
+  if comments.size > 3 { hint += " or some more" }
+  fail RecordError { column, line, message: "there's no column with this name", hint }
+}
+
+// The layout has each cell's column, or none for a comment. It has all nine, so every field is set.
+fn read_rule(reader: Reader, layout: [Column?], mark: DecimalMark?) -> Rule fails RecordError {
+  require reader.row.size <= layout.size
+
+  var rule = Rule { id: "", priority: 0, rate: 0 }
+  for at, text in reader.row {
+    column = layout[at] else continue
+    fill(edit rule, column, text, mark) catch bad {
+      fail RecordError {
+        column: column.name,
+        line: reader.line,
+        message: bad.message,
+        hint: bad.hint,
+      }
+    }
+  }
+
+  rule
+}
+
+fn fill(edit rule: Rule, column: Column, text: Str, mark: DecimalMark?) fails BadCell {
+  match column {
+    :id => rule.id = text
+    :priority => rule.priority = cell.whole_number(text, mark)
+    :rate => rule.rate = cell.rate(text, mark)
+    :origin => rule.origin = condition(text, () => cell.state(text))
+    :destination => rule.destination = condition(text, () => cell.state(text))
+    :customer => rule.customer = condition(text, () => cell.customer(text, mark))
+    :product => rule.product = condition(text, () => cell.prefix(text))
+    :first_day => rule.first_day = condition(text, () => cell.date(text))
+    :last_day => rule.last_day = condition(text, () => cell.date(text))
   }
 }
 
-fn condition<T: Copy>(cell: T?) -> Condition<T> { :given(cell else return :open) }
+// A field is open only if its cell is empty, since a cell that can't be read fails the whole sheet.
+fn condition<T>(text: Str, value: fn() -> T fails BadCell) -> Condition<T> fails BadCell {
+  if text.is_empty() { :open } else { :given(value()) }
+}
