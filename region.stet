@@ -1,0 +1,131 @@
+// Boxes in a grid of five dimensions, and a search for the first point that some boxes leave bare.
+
+pub const axis_count = 5
+
+pub type Coordinate = i32 where it >= 0
+pub type Point = [Coordinate; axis_count]
+
+// On each axis, a region includes its start and leaves out its end. It may be empty.
+pub data Region { start: Point, end: Point }
+
+// A part of the region that's still to be searched, with the covers that reach into it.
+data Piece { region: Region, covers: List<Region> }
+
+type AxisNumber = Int where 0 <= it < axis_count
+
+data Cut { axis: AxisNumber, at: Coordinate }
+
+// Points are in order of their first coordinate, then of their second, and so on.
+pub fn precedes(a: Point, b: Point) -> Bool {
+  (a[0], a[1], a[2], a[3], a[4]) < (b[0], b[1], b[2], b[3], b[4])
+}
+
+pub fn Region.has(self, point: Point) -> Bool {
+  on_every_axis(axis => @start[axis] <= point[axis] < @end[axis])
+}
+
+pub fn Region.is_empty(self) -> Bool { not @has(@start) }
+
+pub fn Region.overlap(self, other: Region) -> Region {
+  Region {
+    start: point_by(axis => max(@start[axis], other.start[axis])),
+    end: point_by(axis => min(@end[axis], other.end[axis])),
+  }
+}
+
+pub fn Region.meets(self, other: Region) -> Bool { not @overlap(other).is_empty() }
+
+inline fn on_every_axis(holds: fn(AxisNumber) -> Bool) -> Bool {
+  holds(4) and holds(3) and holds(2) and holds(1) and holds(0)
+}
+
+inline fn point_by(coordinate: fn(AxisNumber) -> Coordinate) -> Point {
+  [coordinate(0), coordinate(1), coordinate(2), coordinate(3), coordinate(4)]
+}
+
+// Returns the region's first point that's in none of the covers, or none if they cover it all.
+//
+// It cuts the region in two at a cover's edge, and does the same with each half, until a piece lies
+// inside one cover or starts with an uncovered point. So the work depends on the covers, and not on
+// how many points there are.
+pub fn Region.first_uncovered(self, covers: [Region]) -> Point? {
+  if @is_empty() { return none }
+
+  var first: Point? = none
+  var pieces: List<Piece> = [Piece(self, covers)]
+  while pieces.pop() is some(piece) {
+    corner = piece.region.start
+    if first is some(found) and not precedes(corner, found) { continue }
+    cover = piece.largest_cover_at_start() else {
+      first = corner
+      continue
+    }
+
+    cut = piece.choose_cut(cover) else continue
+    (before, after) = piece.region.split(cut)
+    pieces.push(Piece(after, piece.covers))
+    pieces.push(Piece(before, piece.covers))
+  }
+
+  first
+}
+
+fn Piece.new(region: Region, covers: [Region]) -> Piece {
+  Piece { region, covers: covers.filter(cover => cover.meets(region)) }
+}
+
+// Any cover that has the piece's first point would do, but a large one leaves less to search.
+fn Piece.largest_cover_at_start(self) -> Region? {
+  var largest: Region? = none, largest_volume = 0.0
+  for cover in @covers {
+    if not cover.has(@region.start) { continue }
+    volume = cover.overlap(@region).volume()
+    if largest is none or volume > largest_volume { (largest, largest_volume) = (cover, volume) }
+  }
+
+  largest
+}
+
+fn Region.volume(self) -> F64 {
+  var volume = 1.0
+  for axis in 0..axis_count { volume *= F64(@end[axis] - @start[axis]) }
+
+  volume
+}
+
+// Chooses an axis on which the cover ends before the piece does. Returns none if there's none.
+//
+// Cutting at that cover's end would peel a row of covers off one at a time, and copy the rest each
+// time. So this halves the row, which is the covers that span the piece wherever that one does.
+fn Piece.choose_cut(self, cover: Region) -> Cut? {
+  axis = try cutting_order.first_where(each => cover.end[each] < @region.end[each])
+  (start, end) = (@region.start[axis], @region.end[axis])
+  middle = (Int(start) + end) / 2
+
+  var at = cover.end[axis]
+  for other in @covers {
+    edge = other.end[axis]
+    if start < edge < end
+        and (edge - middle).abs() < (at - middle).abs()
+        and on_every_axis(each => other.spans(@region, each) or not cover.spans(@region, each)) {
+      at = edge
+    }
+  }
+
+  Cut { axis, at }
+}
+
+// Any order gives the same answers. Cutting by date comes last, since most rules would be on both
+// sides of such a cut.
+const cutting_order: [AxisNumber; axis_count] = [1, 2, 3, 4, 0]
+
+fn Region.spans(self, other: Region, axis: AxisNumber) -> Bool {
+  @start[axis] <= other.start[axis] and other.end[axis] <= @end[axis]
+}
+
+fn Region.split(self, cut: Cut) -> (Region, Region) {
+  var before = self, after = self
+  before.end[cut.axis] = cut.at
+  after.start[cut.axis] = cut.at
+  (before, after)
+}
