@@ -4,6 +4,7 @@
 // of the bits, which a mask can select.
 
 pub const code_size = 8
+pub const code_count = 100_000_000
 
 pub type PrefixSize = Int where 0 <= it <= code_size
 
@@ -127,6 +128,47 @@ pub Prefix is FromText {
     has_its_dots = has_heading_dot and (size == 5 or has_subheading_dot)
     if has_its_dots and text.bytes.last() != '0' { Prefix { digits, size } } else { none }
   }
+}
+
+// A code as a number, such as 84713012. Unlike their digits' bits, these follow on without gaps.
+pub fn code_number(product: Product) -> Int { decimal_value(product.digits) }
+
+pub fn code_numbered(number: Int) -> Product {
+  require 0 <= number < code_count
+
+  var digits: u32 = 0, rest = number
+  for place in reverse 0..code_size {
+    digits = with_digit(digits, place, u32(rest % 10))
+    rest /= 10
+  }
+
+  Product { digits }
+}
+
+// Returns the numbers of the first and the last code that have this prefix.
+pub fn code_range(prefix: Prefix) -> (Int, Int) {
+  first = decimal_value(prefix.digits)
+  (first, first + codes_in_prefix[prefix.size] - 1)
+}
+
+// How many codes have a prefix, for each of its sizes.
+const codes_in_prefix: [Int; code_size + 1] = [
+  100_000_000,
+  10_000_000,
+  1_000_000,
+  100_000,
+  10_000,
+  1_000,
+  100,
+  10,
+  1,
+]
+
+fn decimal_value(digits: u32) -> Int {
+  var value = 0
+  for place in 0..code_size { value = value * 10 + Int((digits >> (28 - 4 * place)) & 15) }
+
+  value
 }
 
 fn with_digit(digits: u32, place: Int, value: u32) -> u32 {

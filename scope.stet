@@ -1,0 +1,46 @@
+// The lines that an audit looks at.
+
+import time { Date }
+import ./product { Product }
+import ./rule { Condition, CustomerType, State }
+
+// Every line that can be made from these days and values. An open list has every value, and order
+// and repeats in a list don't matter.
+pub data Scope {
+  // Both of these days are included.
+  first_day: Date,
+  last_day: Date,
+  origins: Condition<List<State>> = :open,
+  destinations: Condition<List<State>> = :open,
+  customers: Condition<List<CustomerType>> = :open,
+  products: Condition<List<Product>> = :open,
+}
+
+// The reasons that a scope may have no lines. Its audit would find nothing, and so look clean.
+pub type InvalidScope =
+  | ends_before_it_starts
+  | no_origins
+  | no_destinations
+  | no_customers
+  | no_products
+
+InvalidScope is Shown {
+  fn text(self) -> Text {
+    match self {
+      :ends_before_it_starts => "the scope's last day is before its first day"
+      :no_origins => "the scope's list of origins is empty"
+      :no_destinations => "the scope's list of destinations is empty"
+      :no_customers => "the scope's list of customer types is empty"
+      :no_products => "the scope's list of product codes is empty"
+    }
+  }
+}
+
+internal fn Scope.fault(self) -> InvalidScope? {
+  if @last_day < @first_day { return :ends_before_it_starts }
+  if @origins is :given([]) { return :no_origins }
+  if @destinations is :given([]) { return :no_destinations }
+  if @customers is :given([]) { return :no_customers }
+  if @products is :given([]) { return :no_products }
+  none
+}
