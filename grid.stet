@@ -47,6 +47,20 @@ pub fn Grid.whole(self) -> Region {
   }
 }
 
+pub fn Grid.origin_count(self) -> Coordinate { @origins.size() }
+
+pub fn Grid.destination_count(self) -> Coordinate { @destinations.size() }
+
+// All the lines from one origin to one destination.
+pub fn Grid.route(self, origin: Coordinate, destination: Coordinate) -> Region {
+  require origin < @origin_count(), destination < @destination_count()
+
+  Region {
+    start: [0, origin, destination, 0, 0],
+    end: [@days.size(), origin + 1, destination + 1, @customers.size(), @products.size()],
+  }
+}
+
 pub fn Grid.line_at(self, point: Point) -> Line {
   require @whole().has(point)
 

@@ -9,22 +9,29 @@ must be proved
 part proofs/taxrules
 
 import csv
+import ./audit
+import ./findings
 import ./meaning { applies, are_valid, has_days, is_listed_before, is_overridden, leads }
 import ./packing { Day }
 import ./product
 import ./rule as terms
+import ./scope as scopes
 import ./sheet
 import ./shortlist { Rank, is_ascending, no_rank }
 import ./tuple_space { Entry, TupleSpace }
 
+pub type Audit = findings.Audit
 pub type Condition<T> = terms.Condition<T>
 pub type CustomerType = terms.CustomerType
+pub type Gap = findings.Gap
+pub type InvalidScope = scopes.InvalidScope
 pub type Line = terms.Line
 pub type Prefix = product.Prefix
 pub type PrefixSize = product.PrefixSize
 pub type Product = product.Product
 pub type Rate = terms.Rate
 pub type Rule = terms.Rule
+pub type Scope = scopes.Scope
 pub type State = terms.State
 
 // A set of rules for one tax, indexed for lookups. To change the rules, make a new book.
@@ -279,3 +286,6 @@ pub fn Explanation.overridden(self) -> [read Rule] { @rules()[@leader_count..] }
 fn settle(lowest: Rule, highest: Rule) -> Decision {
   if lowest.rate == highest.rate { :winner(lowest) } else { :conflict(lowest, highest) }
 }
+
+// Finds the book's gaps among all the lines in the scope. It fails if the scope has no lines.
+pub fn RuleBook.audit(self, scope: Scope) -> Audit fails InvalidScope { audit.audit(@rules, scope) }

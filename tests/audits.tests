@@ -1,0 +1,100 @@
+import taxrules { Condition, InvalidScope, Line, Product, Rule, RuleBook, Scope, State, load_rules }
+import time { Date }
+
+const header = "id,priority,rate,origin,destination,customer,product,first_day,last_day\n"
+const general = "general,10,18,,,,,,\n"
+
+fn date(text: Str) -> Date { Date.read(text) else panic("that's a date") }
+
+fn codes(texts: [Str]) -> Condition<List<Product>> {
+  :given(texts.map(text => Product.read(text) else panic("that's a code")))
+}
+
+fn days(first: Str, last: Str) -> Scope { Scope { first_day: date(first), last_day: date(last) } }
+
+const all_of_2027 = days("2027-01-01", "2027-12-31")
+
+fn letters(state: State) -> Text { state.name.upper_ascii() }
+
+fn cells(line: Line) -> Text {
+  "{letters(line.origin)},{letters(line.destination)},{line.customer},{line.product},{line.date}"
+}
+
+// Audits the rules in these rows of a sheet, and describes each finding.
+fn findings(rows: Str, scope: Scope) -> List<Text> {
+  rules = load_rules(header + rows, ',')
+  (book, reversed) = (RuleBook(rules), RuleBook(rules.reversed()))
+  audit = book.audit(scope)
+  expect reversed.audit(scope) == audit
+
+  var found = List<Text>()
+  for gap in audit.gaps {
+    found.push(
+      "gap from {letters(gap.origin)} to {letters(gap.destination)} at {cells(gap.example)}"
+    )
+  }
+
+  found
+}
+
+test "a route has a gap if one customer type, or one day, has no rule" {
+  rows = """
+    ba-1,10,7,SP,BA,,,,2028-02-28
+    ba-2,10,7,SP,BA,,,2028-03-01,
+    rj,10,12,SP,RJ,1,,,
+    exports,90,0,,EX,,,,
+    """
+  scope = Scope {
+    ..days("2028-01-01", "2028-12-31"),
+    origins: :given([:sp]),
+    destinations: :given([:ex, :rj, :ba, :rj]),
+    customers: :given([2, 1]),
+    products: codes(["8471.30.12", "4011.10.00"]),
+  }
+
+  leap_day = "gap from SP to BA at SP,BA,1,4011.10.00,2028-02-29"
+  expect findings(rows, scope) == ["gap from SP to RJ at SP,RJ,2,4011.10.00,2028-01-01", leap_day]
+  expect findings(rows, Scope { ..scope, customers: :given([1]) }) == [leap_day]
+}
+
+test "an empty book has a gap on every route, and one open rule fills them all" {
+  scope = days("0001-01-01", "9999-12-31")
+  found = findings("", scope)
+  expect found.size == 784
+  expect found[0] == "gap from AC to AC at AC,AC,0,0000.00.00,0001-01-01"
+  expect found[783] == "gap from EX to EX at EX,EX,0,0000.00.00,0001-01-01"
+  expect findings(general, scope).is_empty()
+}
+
+test "a gap is found on the first and on the last day of the calendar" {
+  scope = Scope {
+    ..days("0000-01-01", "9999-12-31"),
+    origins: :given([:ex]),
+    destinations: :given([:to, :ex]),
+  }
+
+  expect findings("a,1,1,,TO,,,,9999-12-30\nb,1,1,,EX,,,0000-01-02,9999-12-31", scope) == [
+    "gap from EX to EX at EX,EX,0,0000.00.00,0000-01-01",
+    "gap from EX to TO at EX,TO,0,0000.00.00,9999-12-31",
+  ]
+}
+
+test "a scope with no lines is refused, with the reason" {
+  book = RuleBook(load_rules(header + general, ','))
+  expect book.audit(days("2027-01-02", "2027-01-01")) fails :ends_before_it_starts
+  expect book.audit(Scope { ..all_of_2027, origins: :given([]) }) fails :no_origins
+  expect book.audit(Scope { ..all_of_2027, destinations: :given([]) }) fails :no_destinations
+  expect book.audit(Scope { ..all_of_2027, customers: :given([]) }) fails :no_customers
+  expect book.audit(Scope { ..all_of_2027, products: :given([]) }) fails :no_products
+  expect findings(general, days("2027-01-01", "2027-01-01")).is_empty()
+}
+
+test "a refusal's words say which" {
+  expect InvalidScope.all.map(fault => "{fault}") == [
+    "the scope's last day is before its first day",
+    "the scope's list of origins is empty",
+    "the scope's list of destinations is empty",
+    "the scope's list of customer types is empty",
+    "the scope's list of product codes is empty",
+  ]
+}
