@@ -1,29 +1,58 @@
 // Audits a list of rules over a scope, without trying its lines. Each rule is a region of the
 // scope's grid, and each finding comes from asking what some regions leave uncovered of another.
 
-import ./findings { Audit, Gap, is_earlier }
+import ./findings { Audit, DeadRule, Gap, is_earlier }
 import ./grid { Grid }
 import ./region { Coordinate, Region }
 import ./rule { Rule }
 import ./scope { InvalidScope, Scope }
 
-// The rules and their regions are in the same order.
-type Auditor { rules: [Rule], grid: Grid, regions: List<Region> }
-
+// The rules have to be in a book's order: highest priority first, and then lowest rate first.
 pub fn audit(rules: [Rule], scope: Scope) -> Audit fails InvalidScope {
+  from rules
+
   if scope.fault() is some(fault) { fail fault }
 
   grid = Grid(scope)
-  auditor = Auditor { rules, regions: rules.map(rule => grid.region_of(rule)), grid }
-  Audit { gaps: auditor.gaps() }
+  regions = rules.map(rule => grid.region_of(rule))
+  Audit { dead_rules: find_dead_rules(rules, regions, grid), gaps: find_gaps(regions, grid) }
 }
 
-fn Auditor.gaps(self) -> List<Gap> {
+// Returns the regions of the higher rules that reach into this rule's.
+fn overriders_of(rank: Size, rules: [Rule], regions: [Region]) -> List<Region> {
+  require rank < rules.size, regions.size == rules.size
+
+  var overriders = List<Region>()
+  for other, region in regions {
+    if rules[other].priority <= rules[rank].priority { break }
+    if region.meets(regions[rank]) { overriders.push(region) }
+  }
+
+  overriders
+}
+
+fn find_dead_rules(rules: [Rule], regions: [Region], grid: Grid) -> List<DeadRule> {
+  from rules
+  require regions.size == rules.size
+
+  var dead_rules = List<DeadRule>()
+  for rank, region in regions {
+    if not region.is_empty()
+        and region.first_uncovered(overriders_of(rank, rules, regions)) is none {
+      dead_rules.push(DeadRule { rule: rules[rank], example: grid.line_at(region.start) })
+    }
+  }
+
+  dead_rules.sort_with((a, b) => a.comes_before(b))
+  dead_rules
+}
+
+fn find_gaps(regions: [Region], grid: Grid) -> List<Gap> {
   var gaps = List<Gap>()
-  for origin in 0..@grid.origin_count() {
-    for destination in 0..@grid.destination_count() {
-      route = @grid.route(Coordinate(origin), Coordinate(destination))
-      example = @grid.line_at(route.first_uncovered(@regions) else continue)
+  for origin in 0..grid.origin_count() {
+    for destination in 0..grid.destination_count() {
+      route = grid.route(Coordinate(origin), Coordinate(destination))
+      example = grid.line_at(route.first_uncovered(regions) else continue)
       gaps.push(Gap { origin: example.origin, destination: example.destination, example })
     }
   }

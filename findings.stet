@@ -1,13 +1,21 @@
 // What an audit returns.
 
 import ./product { code_number }
-import ./rule { Line, State }
+import ./rule { Line, Rule, State }
 
-// Each list is in the order of its examples.
-pub data Audit { gaps: List<Gap> }
+// Each list is in the order of its examples, and then of its rules' ids.
+pub data Audit { dead_rules: List<DeadRule>, gaps: List<Gap> }
+
+// A rule that's overridden on every line in the scope that it applies to. The example is the first.
+pub data DeadRule { rule: read Rule, example: Line }
 
 // A route on which some line gets no rule. The example is the first such line.
 pub data Gap { origin: State, destination: State, example: Line }
+
+internal fn DeadRule.comes_before(self, other: DeadRule) -> Bool {
+  if @example != other.example { return is_earlier(@example, other.example) }
+  @rule.id < other.rule.id
+}
 
 // Lines are in order of date, origin, destination, customer type and product code.
 pub fn is_earlier(a: Line, b: Line) -> Bool {

@@ -23,6 +23,7 @@ import ./tuple_space { Entry, TupleSpace }
 pub type Audit = findings.Audit
 pub type Condition<T> = terms.Condition<T>
 pub type CustomerType = terms.CustomerType
+pub type DeadRule = findings.DeadRule
 pub type Gap = findings.Gap
 pub type InvalidScope = scopes.InvalidScope
 pub type Line = terms.Line
@@ -287,5 +288,9 @@ fn settle(lowest: Rule, highest: Rule) -> Decision {
   if lowest.rate == highest.rate { :winner(lowest) } else { :conflict(lowest, highest) }
 }
 
-// Finds the book's gaps among all the lines in the scope. It fails if the scope has no lines.
-pub fn RuleBook.audit(self, scope: Scope) -> Audit fails InvalidScope { audit.audit(@rules, scope) }
+// Finds the dead rules and the gaps over the whole scope. It fails if the scope has no lines.
+pub fn RuleBook.audit(self, scope: Scope) -> Audit fails InvalidScope {
+  from self
+
+  audit.audit(@rules, scope)
+}

@@ -13,6 +13,7 @@ fn codes(texts: [Str]) -> Condition<List<Product>> {
 fn days(first: Str, last: Str) -> Scope { Scope { first_day: date(first), last_day: date(last) } }
 
 const all_of_2027 = days("2027-01-01", "2027-12-31")
+const sp_to_ba = Scope { ..all_of_2027, origins: :given([:sp]), destinations: :given([:ba]) }
 
 fn letters(state: State) -> Text { state.name.upper_ascii() }
 
@@ -28,6 +29,10 @@ fn findings(rows: Str, scope: Scope) -> List<Text> {
   expect reversed.audit(scope) == audit
 
   var found = List<Text>()
+  for dead in audit.dead_rules {
+    found.push("{dead.rule.id} is dead at {cells(dead.example)}")
+  }
+
   for gap in audit.gaps {
     found.push(
       "gap from {letters(gap.origin)} to {letters(gap.destination)} at {cells(gap.example)}"
@@ -35,6 +40,36 @@ fn findings(rows: Str, scope: Scope) -> List<Text> {
   }
 
   found
+}
+
+test "a rule is dead if higher ones cover its days, but not if it's outside the scope" {
+  rows = general + """
+    old,20,12,,,,8471,,
+    h1,30,4,,,,84,,2027-06-30
+    h2,30,7,,,,84,2027-07-01,
+    expired,5,7,,,,,,2026-12-31
+    """
+  expect findings(rows, sp_to_ba) == ["old is dead at SP,BA,0,8471.00.00,2027-01-01"]
+  expect findings(rows.replace("2027-07-01", "2027-07-02"), sp_to_ba).is_empty()
+}
+
+test "a rule is dead if higher ones cover its codes" {
+  var rows = general + "parent,20,12,,,,8471.30.1,,\n"
+  for digit in 0..9 { rows.add("child-{digit},30,4,,,,8471.30.1{digit},,\n") }
+  expect findings(rows, sp_to_ba).is_empty()
+
+  rows.add("child-9,30,4,,,,8471.30.19,,")
+  expect findings(rows, sp_to_ba) == ["parent is dead at SP,BA,0,8471.30.10,2027-01-01"]
+  expect findings(rows, Scope { ..sp_to_ba, products: codes(["8471.30.12"]) }) == [
+    "general is dead at SP,BA,0,8471.30.12,2027-01-01",
+    "parent is dead at SP,BA,0,8471.30.12,2027-01-01",
+  ]
+}
+
+test "ids are put in order byte by byte" {
+  ids: [Str; 6] = ["", "Z", "a", "r10", "r9", "é"]
+  rows = general + ids.reversed().map(id => "{id},1,7,,,,,,\n").join("")
+  expect findings(rows, sp_to_ba) == ids.map(id => "{id} is dead at SP,BA,0,0000.00.00,2027-01-01")
 }
 
 test "a route has a gap if one customer type, or one day, has no rule" {
