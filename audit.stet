@@ -1,7 +1,7 @@
 // Audits a list of rules over a scope, without trying its lines. Each rule is a region of the
 // scope's grid, and each finding comes from asking what some regions leave uncovered of another.
 
-import ./findings { Audit, DeadRule, Gap, is_earlier }
+import ./findings { Audit, Conflict, DeadRule, Gap, is_earlier }
 import ./grid { Grid }
 import ./region { Coordinate, Region }
 import ./rule { Rule }
@@ -15,7 +15,11 @@ pub fn audit(rules: [Rule], scope: Scope) -> Audit fails InvalidScope {
 
   grid = Grid(scope)
   regions = rules.map(rule => grid.region_of(rule))
-  Audit { dead_rules: find_dead_rules(rules, regions, grid), gaps: find_gaps(regions, grid) }
+  Audit {
+    conflicts: find_conflicts(rules, regions, grid),
+    dead_rules: find_dead_rules(rules, regions, grid),
+    gaps: find_gaps(regions, grid),
+  }
 }
 
 // Returns the regions of the higher rules that reach into this rule's.
@@ -29,6 +33,44 @@ fn overriders_of(rank: Size, rules: [Rule], regions: [Region]) -> List<Region> {
   }
 
   overriders
+}
+
+fn find_conflicts(rules: [Rule], regions: [Region], grid: Grid) -> List<Conflict> {
+  from rules
+  require regions.size == rules.size
+
+  var conflicts = List<Conflict>()
+  for low, region in regions {
+    rivals = rivals_of(low, rules, regions)
+    if rivals.is_empty() { continue }
+
+    // One search rules out all of a dead rule's pairs.
+    overriders = overriders_of(low, rules, regions)
+    if region.first_uncovered(overriders) is none { continue }
+
+    for high in rivals {
+      point = region.overlap(regions[high]).first_uncovered(overriders) else continue
+      conflicts.push(Conflict { low: rules[low], high: rules[high], example: grid.line_at(point) })
+    }
+  }
+
+  conflicts.sort_with((a, b) => a.comes_before(b))
+  conflicts
+}
+
+// Returns the ranks of the rules that tie with this one, meet it, and have a higher rate.
+fn rivals_of(rank: Size, rules: [Rule], regions: [Region]) -> List<Size> {
+  require rank < rules.size, regions.size == rules.size
+
+  var rivals = List<Size>()
+  for other in rank + 1..rules.size {
+    if rules[other].priority != rules[rank].priority { break }
+    if regions[other].meets(regions[rank]) and rules[other].rate != rules[rank].rate {
+      rivals.push(other)
+    }
+  }
+
+  rivals
 }
 
 fn find_dead_rules(rules: [Rule], regions: [Region], grid: Grid) -> List<DeadRule> {

@@ -22,6 +22,7 @@ import ./tuple_space { Entry, TupleSpace }
 
 pub type Audit = findings.Audit
 pub type Condition<T> = terms.Condition<T>
+pub type Conflict = findings.Conflict
 pub type CustomerType = terms.CustomerType
 pub type DeadRule = findings.DeadRule
 pub type Gap = findings.Gap
@@ -288,7 +289,7 @@ fn settle(lowest: Rule, highest: Rule) -> Decision {
   if lowest.rate == highest.rate { :winner(lowest) } else { :conflict(lowest, highest) }
 }
 
-// Finds the dead rules and the gaps over the whole scope. It fails if the scope has no lines.
+// Finds every conflict, dead rule and gap in the scope. It fails if the scope has no lines.
 pub fn RuleBook.audit(self, scope: Scope) -> Audit fails InvalidScope {
   from self
 

@@ -3,6 +3,7 @@ import time { Date }
 
 const header = "id,priority,rate,origin,destination,customer,product,first_day,last_day\n"
 const general = "general,10,18,,,,,,\n"
+const health = general + "medicines,30,9.5,,,,3004,,\nhospitals,30,0,,,3,,,\n"
 
 fn date(text: Str) -> Date { Date.read(text) else panic("that's a date") }
 
@@ -29,6 +30,10 @@ fn findings(rows: Str, scope: Scope) -> List<Text> {
   expect reversed.audit(scope) == audit
 
   var found = List<Text>()
+  for pair in audit.conflicts {
+    found.push("{pair.low.id} against {pair.high.id} at {cells(pair.example)}")
+  }
+
   for dead in audit.dead_rules {
     found.push("{dead.rule.id} is dead at {cells(dead.example)}")
   }
@@ -40,6 +45,44 @@ fn findings(rows: Str, scope: Scope) -> List<Text> {
   }
 
   found
+}
+
+test "a conflict's example is the first line in the scope that both rules lead" {
+  expect findings(health, all_of_2027)
+    == ["hospitals against medicines at AC,AC,3,3004.00.00,2027-01-01"]
+
+  listed = Scope {
+    ..all_of_2027,
+    origins: :given([:sp, :mg]),
+    destinations: :given([:ex, :to]),
+    products: codes(["8471.30.12", "3004.90.99"]),
+  }
+
+  expect findings(health, listed)
+    == ["hospitals against medicines at MG,TO,3,3004.90.99,2027-01-01"]
+  expect findings(health, Scope { ..all_of_2027, customers: :given([1, 2]) }).is_empty()
+}
+
+test "a pair is no conflict while it's overridden" {
+  rows = health + "relief,40,0,,,,30,,2027-03-31"
+  expect findings(rows, sp_to_ba)
+    == ["hospitals against medicines at SP,BA,3,3004.00.00,2027-04-01"]
+  expect findings(rows, Scope { ..sp_to_ba, last_day: date("2027-03-31") })
+    == ["medicines is dead at SP,BA,0,3004.00.00,2027-01-01"]
+}
+
+test "every pair that disagrees is listed, and no rule that ties for the lead is dead" {
+  agreeing = general + "a,20,7,,,,,,\nb,20,7,,,,,,\n"
+  example = "SP,BA,0,0000.00.00,2027-01-01"
+  expect findings(agreeing, sp_to_ba) == ["general is dead at {example}"]
+  expect findings(agreeing + "c,20,4,,,,,,\nd,20,12,,,,,,", sp_to_ba) == [
+    "a against d at {example}",
+    "b against d at {example}",
+    "c against a at {example}",
+    "c against b at {example}",
+    "c against d at {example}",
+    "general is dead at {example}",
+  ]
 }
 
 test "a rule is dead if higher ones cover its days, but not if it's outside the scope" {
