@@ -1,7 +1,7 @@
 // Makes up a manufacturer's products, its rule book, and five years of its invoices.
 
 import random { Rng }
-import taxrules { Condition, CustomerType, Line, Prefix, Product, Rate, Rule, State }
+import taxrules { Condition, CustomerType, Line, Prefix, Product, Rate, Rule, Scope, State }
 import time { Date }
 
 const product_count = 3_000
@@ -26,6 +26,8 @@ const priority_steps = 4
 fn day(number: Int) -> Date {
   start.plus_days(number) else panic("that's within a few years")
 }
+
+pub const five_years = Scope { first_day: start, last_day: day(day_count - 1) }
 
 // Draws a number below `count`, and more often a low one.
 fn skewed(edit rng: Rng, count: Int) -> Int { rng.below(rng.below(count) + 1) }
@@ -116,6 +118,33 @@ pub fn draw_rules(edit rng: Rng, catalog: [Text], rule_count: Size) -> List<Rule
   }
 
   rules
+}
+
+// Draws three layers of rules to go beneath a book: one for each product, one for each route, and a
+// general rule. A rule in a lower layer may then be dead because of thousands of others together.
+pub fn draw_fallbacks(edit rng: Rng, catalog: [Text]) -> List<Rule> {
+  general = Rule { id: "general", priority: 0, rate: 18 }
+  var rules: List<Rule> = [general]
+  for origin in State.all {
+    for destination in State.all {
+      route = Rule {
+        ..general,
+        priority: 1,
+        origin: :given(origin),
+        destination: :given(destination),
+      }
+
+      add_versions(edit rules, edit rng, route, 0, day_count - 1)
+    }
+  }
+
+  for code in catalog {
+    product = Prefix.read(code) else panic("that's a level")
+    key = Rule { ..general, priority: 2, product: :given(product) }
+    add_versions(edit rules, edit rng, key, 0, day_count - 1)
+  }
+
+  rules.map(rule => Rule { ..rule, id: "fallback-{rule.id}" })
 }
 
 // The lines are in order of date.

@@ -1,7 +1,9 @@
 #!/bin/sh
-# Runs millions of lines through an optimized build. The program fails on a wrong answer.
+# Runs millions of lines, and large audits, through optimized builds. Each program fails on a wrong answer.
 set -e
 stet build bench/main.stet -o tmp/bench
 tmp/bench
 stet build bench/recheck.stet -o tmp/recheck
 tmp/recheck
+stet build bench/audit.stet -o tmp/audit
+tmp/audit
