@@ -6,6 +6,10 @@ import ./grid { Grid }
 import ./region { Coordinate, Region }
 import ./rule { Rule }
 import ./scope { InvalidScope, Scope }
+import ./union { Union }
+
+// What the first `count` rules cover between them.
+type HigherRules { count: Size = 0, union: Union = Union() }
 
 // The rules have to be in a book's order: highest priority first, and then lowest rate first.
 pub fn audit(rules: [Rule], scope: Scope) -> Audit fails InvalidScope {
@@ -22,30 +26,30 @@ pub fn audit(rules: [Rule], scope: Scope) -> Audit fails InvalidScope {
   }
 }
 
-// Returns the regions of the higher rules that reach into this rule's.
-fn overriders_of(rank: Size, rules: [Rule], regions: [Region]) -> List<Region> {
-  require rank < rules.size, regions.size == rules.size
+// Returns what the higher rules cover in and around this rule's region. The ranks have to ascend
+// from one call to the next.
+fn HigherRules.over(edit self, rank: Size, rules: [Rule], regions: [Region]) -> List<Region> {
+  require @count <= rank < rules.size, regions.size == rules.size
 
-  var overriders = List<Region>()
-  for other, region in regions {
-    if rules[other].priority <= rules[rank].priority { break }
-    if region.meets(regions[rank]) { overriders.push(region) }
-  }
+  var count = @count
+  while count < rank and rules[count].priority > rules[rank].priority { count += 1 }
+  @union.add(regions[@count..count])
+  @count = count
 
-  overriders
+  @union.regions.filter(region => region.meets(regions[rank]))
 }
 
 fn find_conflicts(rules: [Rule], regions: [Region], grid: Grid) -> List<Conflict> {
   from rules
   require regions.size == rules.size
 
-  var conflicts = List<Conflict>()
+  var conflicts = List<Conflict>(), higher = HigherRules {}
   for low, region in regions {
     rivals = rivals_of(low, rules, regions)
     if rivals.is_empty() { continue }
 
     // One search rules out all of a dead rule's pairs.
-    overriders = overriders_of(low, rules, regions)
+    overriders = higher.over(low, rules, regions)
     if region.first_uncovered(overriders) is none { continue }
 
     for high in rivals {
@@ -77,10 +81,9 @@ fn find_dead_rules(rules: [Rule], regions: [Region], grid: Grid) -> List<DeadRul
   from rules
   require regions.size == rules.size
 
-  var dead_rules = List<DeadRule>()
+  var dead_rules = List<DeadRule>(), higher = HigherRules {}
   for rank, region in regions {
-    if not region.is_empty()
-        and region.first_uncovered(overriders_of(rank, rules, regions)) is none {
+    if not region.is_empty() and region.first_uncovered(higher.over(rank, rules, regions)) is none {
       dead_rules.push(DeadRule { rule: rules[rank], example: grid.line_at(region.start) })
     }
   }
@@ -90,11 +93,12 @@ fn find_dead_rules(rules: [Rule], regions: [Region], grid: Grid) -> List<DeadRul
 }
 
 fn find_gaps(regions: [Region], grid: Grid) -> List<Gap> {
-  var gaps = List<Gap>()
+  var gaps = List<Gap>(), all_rules = Union()
+  all_rules.add(regions)
   for origin in 0..grid.origin_count() {
     for destination in 0..grid.destination_count() {
       route = grid.route(Coordinate(origin), Coordinate(destination))
-      example = grid.line_at(route.first_uncovered(regions) else continue)
+      example = grid.line_at(route.first_uncovered(all_rules.regions) else continue)
       gaps.push(Gap { origin: example.origin, destination: example.destination, example })
     }
   }

@@ -2,16 +2,17 @@
 
 pub const axis_count = 5
 
+pub type AxisNumber = Int where 0 <= it < axis_count
 pub type Coordinate = i32 where it >= 0
 pub type Point = [Coordinate; axis_count]
 
 // On each axis, a region includes its start and leaves out its end. It may be empty.
 pub data Region { start: Point, end: Point }
 
+pub Region is Ordered
+
 // A part of the region that's still to be searched, with the covers that reach into it.
 data Piece { region: Region, covers: List<Region> }
-
-type AxisNumber = Int where 0 <= it < axis_count
 
 data Cut { axis: AxisNumber, at: Coordinate }
 
