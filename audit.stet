@@ -36,7 +36,7 @@ fn HigherRules.over(edit self, rank: Size, rules: [Rule], regions: [Region]) -> 
   @union.add(regions[@count..count])
   @count = count
 
-  @union.regions.filter(region => region.meets(regions[rank]))
+  regions[rank].met_by(@union.regions)
 }
 
 fn find_conflicts(rules: [Rule], regions: [Region], grid: Grid) -> List<Conflict> {

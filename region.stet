@@ -1,5 +1,7 @@
 // Boxes in a grid of five dimensions, and a search for the first point that some boxes leave bare.
 
+part proofs/region
+
 pub const axis_count = 5
 
 pub type AxisNumber = Int where 0 <= it < axis_count
@@ -16,6 +18,10 @@ data Piece { region: Region, covers: List<Region> }
 
 data Cut { axis: AxisNumber, at: Coordinate }
 
+pub spec fn is_covered(point: Point, covers: [Region]) -> Bool {
+  any cover in covers { cover.has(point) }
+}
+
 // Points are in order of their first coordinate, then of their second, and so on.
 pub fn precedes(a: Point, b: Point) -> Bool {
   (a[0], a[1], a[2], a[3], a[4]) < (b[0], b[1], b[2], b[3], b[4])
@@ -28,13 +34,30 @@ pub fn Region.has(self, point: Point) -> Bool {
 pub fn Region.is_empty(self) -> Bool { not @has(@start) }
 
 pub fn Region.overlap(self, other: Region) -> Region {
+  claim every point: Point { result.has(point) == (@has(point) and other.has(point)) }
+
   Region {
     start: point_by(axis => max(@start[axis], other.start[axis])),
     end: point_by(axis => min(@end[axis], other.end[axis])),
   }
 }
 
-pub fn Region.meets(self, other: Region) -> Bool { not @overlap(other).is_empty() }
+pub fn Region.meets(self, other: Region) -> Bool {
+  claim every point: Point {
+    if @has(point) and other.has(point) { result }
+  }
+
+  not @overlap(other).is_empty()
+}
+
+// Returns the covers that reach into this region.
+pub fn Region.met_by(self, covers: [Region]) -> List<Region> {
+  claim every point: Point {
+    if @has(point) { is_covered(point, result) == is_covered(point, covers) }
+  }
+
+  covers.filter(cover => cover.meets(self))
+}
 
 inline fn on_every_axis(holds: fn(AxisNumber) -> Bool) -> Bool {
   holds(4) and holds(3) and holds(2) and holds(1) and holds(0)
@@ -50,11 +73,29 @@ inline fn point_by(coordinate: fn(AxisNumber) -> Coordinate) -> Point {
 // inside one cover or starts with an uncovered point. So the work depends on the covers, and not on
 // how many points there are.
 pub fn Region.first_uncovered(self, covers: [Region]) -> Point? {
+  claim if result is some(first) { @has(first) and not is_covered(first, covers) }
+  claim every point: Point {
+    if @has(point) and not is_covered(point, covers) {
+      result is some(first) and not precedes(point, first)
+    }
+  }
+
   if @is_empty() { return none }
 
   var first: Point? = none
   var pieces: List<Piece> = [Piece(self, covers)]
   while pieces.pop() is some(piece) {
+    invariant every each in pieces { each.is_part_of(self, covers) }
+    invariant if first is some(found) { @has(found) and not is_covered(found, covers) }
+    invariant every point: Point {
+      if @has(point) and not is_covered(point, covers) {
+        (first is some(found) and not precedes(point, found))
+          or any each in pieces { each.region.has(point) }
+      }
+    }
+
+    decreases pieces.sum(each => each.region.weight())
+
     corner = piece.region.start
     if first is some(found) and not precedes(corner, found) { continue }
     cover = piece.largest_cover_at_start() else {
@@ -72,11 +113,19 @@ pub fn Region.first_uncovered(self, covers: [Region]) -> Point? {
 }
 
 fn Piece.new(region: Region, covers: [Region]) -> Piece {
-  Piece { region, covers: covers.filter(cover => cover.meets(region)) }
+  claim result.region == region and (region.is_empty() or result.is_part_of(region, covers))
+
+  Piece { region, covers: region.met_by(covers) }
 }
 
 // Any cover that has the piece's first point would do, but a large one leaves less to search.
 fn Piece.largest_cover_at_start(self) -> Region? {
+  claim if result is some(cover) {
+    @covers.has(cover) and cover.has(@region.start)
+  } else {
+    not is_covered(@region.start, @covers)
+  }
+
   var largest: Region? = none, largest_volume = 0.0
   for cover in @covers {
     if not cover.has(@region.start) { continue }
@@ -99,6 +148,14 @@ fn Region.volume(self) -> F64 {
 // Cutting at that cover's end would peel a row of covers off one at a time, and copy the rest each
 // time. So this halves the row, which is the covers that span the piece wherever that one does.
 fn Piece.choose_cut(self, cover: Region) -> Cut? {
+  proved require cover.has(@region.start)
+  claim if result is some(cut) { @region.start[cut.axis] < cut.at < @region.end[cut.axis] }
+  claim if result is none {
+    every point: Point {
+      if @region.has(point) { cover.has(point) }
+    }
+  }
+
   axis = try cutting_order.first_where(each => cover.end[each] < @region.end[each])
   (start, end) = (@region.start[axis], @region.end[axis])
   middle = (Int(start) + end) / 2
@@ -125,8 +182,19 @@ fn Region.spans(self, other: Region, axis: AxisNumber) -> Bool {
 }
 
 fn Region.split(self, cut: Cut) -> (Region, Region) {
+  spec is_inside = @start[cut.axis] < cut.at < @end[cut.axis] and not @is_empty()
+  claim if is_inside { not result.0.is_empty() and not result.1.is_empty() }
+  claim if is_inside { result.0.weight() + result.1.weight() < @weight() }
+  claim if is_inside {
+    every point: Point { @has(point) == (result.0.has(point) or result.1.has(point)) }
+  }
+
   var before = self, after = self
   before.end[cut.axis] = cut.at
   after.start[cut.axis] = cut.at
+  prove if is_inside { before.weight() + after.weight() < @weight() } by {
+    halves_weigh_less(self, before, after)
+  }
+
   (before, after)
 }

@@ -1,7 +1,7 @@
 // A growing set of regions, in which neighbors are joined. A book's dated versions and neighboring
 // products often add up to a few large regions, and those are much quicker to search.
 
-import ./region { AxisNumber, Region }
+import ./region { AxisNumber, Point, Region, is_covered }
 
 // `joined_count` is how many regions there were when they were last joined.
 pub type Union { pub readonly regions: List<Region>, joined_count: Size }
@@ -11,6 +11,10 @@ const joining_order: [AxisNumber; 5] = [0, 4, 3, 2, 1]
 pub fn Union.new() -> Union { Union { regions: [], joined_count: 0 } }
 
 pub fn Union.add(edit self, regions: [Region]) {
+  claim every point: Point {
+    is_covered(point, @regions) == (is_covered(point, old @regions) or is_covered(point, regions))
+  }
+
   @regions.extend(regions)
 
   // Joining sorts all the regions, so it waits until a fair share of them are new.
@@ -21,8 +25,13 @@ pub fn Union.add(edit self, regions: [Region]) {
 }
 
 fn join_along(axis: AxisNumber, regions: [Region]) -> List<Region> {
+  claim every point: Point { is_covered(point, result) == is_covered(point, regions) }
+
+  rows = in_rows(axis, regions)
   var joined = List<Region>()
-  for region in in_rows(axis, regions) {
+  for at, region in rows {
+    invariant every point: Point { is_covered(point, joined) == is_covered(point, rows[..at]) }
+
     if joined.last() is some(last) and runs_into(last, region, axis) {
       joined[joined.size - 1].end[axis] = max(last.end[axis], region.end[axis])
     } else {
@@ -35,6 +44,8 @@ fn join_along(axis: AxisNumber, regions: [Region]) -> List<Region> {
 
 // Brings together the regions that differ only on this axis, in order of where they start.
 fn in_rows(axis: AxisNumber, regions: [Region]) -> List<Region> {
+  claim every point: Point { is_covered(point, result) == is_covered(point, regions) }
+
   regions.sorted_by(region => (flattened(region, axis), region.start[axis]))
 }
 

@@ -1,5 +1,5 @@
 import random { Rng }
-import ./region { Coordinate, Point }
+import ./region { Coordinate }
 
 // Has one origin, destination and customer type.
 fn patch(first_day: Int, day_count: Int, first_code: Int, code_count: Int) -> Region {
