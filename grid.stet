@@ -1,41 +1,106 @@
 // Lays a scope out as a grid, with an axis for each field. Each of its lines is then a point, in
 // the same order, and those that a rule applies to are a region.
 
+part proofs/grid
+
 import time { Date, DayNumber }
-import ./axis { Axis, Number }
-import ./product { Prefix, Product, code_count, code_number, code_numbered, code_range }
-import ./region { Coordinate, Point, Region }
+import ./axis { Axis, Number, coordinates_keep_order }
+import ./findings { is_earlier }
+import ./meaning { applies, is_in_force, starts_with }
+import ./product {
+  Prefix, Product, code_count, code_number, code_numbered, code_range, numbers_tell_codes_apart,
+}
+import ./region { Coordinate, Point, Region, precedes }
 import ./rule { Condition, CustomerType, Line, Rule, State }
 import ./scope { Scope }
 
 pub type Grid { days: Axis, origins: Axis, destinations: Axis, customers: Axis, products: Axis }
+  claim is_within(@days, -719_528, 2_932_896)  // These are the numbers that a Date can have.
+  claim is_within(@origins, 0, State.all.size - 1)
+    and is_within(@destinations, 0, State.all.size - 1)
+  claim is_within(@customers, 0, CustomerType.max_value())
+    and is_within(@products, 0, code_count - 1)
 
 // What a region has of one axis.
 data Side { start: Coordinate, end: Coordinate }
 
+// The line is in the grid, at this point.
+pub spec fn Grid.has_at(self, point: Point, line: Line) -> Bool {
+  opaque
+
+  claim if result { @whole().has(point) }
+
+  @days.has_at(point[0], line.date.day_number())
+    and @origins.has_at(point[1], Int(line.origin))
+    and @destinations.has_at(point[2], Int(line.destination))
+    and @customers.has_at(point[3], line.customer)
+    and @products.has_at(point[4], code_number(line.product))
+}
+
+// The grid has the scope's lines, and no others.
+pub spec fn Grid.lays_out(self, scope: Scope) -> Bool {
+  (every line: Line {
+    if scope.has(line) { @has_at(@point_of(line), line) }
+  })
+    and every point: Point {
+      every line: Line {
+        if @has_at(point, line) { scope.has(line) }
+      }
+    }
+}
+
 pub fn Grid.new(scope: Scope) -> Grid {
   require scope.first_day <= scope.last_day
+  claim result.lays_out(scope)
 
-  Grid {
+  grid = Grid {
     days: Axis.from_to(scope.first_day.day_number(), scope.last_day.day_number()),
     origins: state_axis(scope.origins),
     destinations: state_axis(scope.destinations),
     customers: customer_axis(scope.customers),
     products: product_axis(scope.products),
   }
+
+  prove every line: Line { grid.has_values_of(line) == scope.has(line) } by {
+    time.epoch_day_is_monotonic(line.date, scope.first_day)
+    time.epoch_day_is_monotonic(scope.last_day, line.date)
+  }
+
+  grid
 }
 
 fn state_axis(states: Condition<List<State>>) -> Axis {
+  claim is_within(result, 0, State.all.size - 1)
+  claim every state: State {
+    result.has(Int(state)) == if states is :given(list) { list.has(state) } else { true }
+  }
+
   :given(list) = states else return Axis.from_to(0, State.all.size - 1)
   Axis.of(list.map(state => Number(Int(state))))
 }
 
 fn customer_axis(customers: Condition<List<CustomerType>>) -> Axis {
+  claim is_within(result, 0, CustomerType.max_value())
+  claim every customer: CustomerType {
+    result.has(customer) == if customers is :given(list) { list.has(customer) } else { true }
+  }
+
   :given(list) = customers else return Axis.from_to(0, CustomerType.max_value())
   Axis.of(list.map(customer => Number(customer)))
 }
 
 fn product_axis(products: Condition<List<Product>>) -> Axis {
+  claim is_within(result, 0, code_count - 1)
+  claim every code: Product {
+    result.has(code_number(code)) == if products is :given(list) { list.has(code) } else { true }
+  }
+
+  prove every a: Product {
+    every b: Product { (code_number(a) == code_number(b)) == (a == b) }
+  } by {
+    numbers_tell_codes_apart(a, b)
+  }
+
   :given(list) = products else return Axis.from_to(0, code_count - 1)
   Axis.of(list.map(code => Number(code_number(code))))
 }
@@ -54,6 +119,9 @@ pub fn Grid.destination_count(self) -> Coordinate { @destinations.size() }
 // All the lines from one origin to one destination.
 pub fn Grid.route(self, origin: Coordinate, destination: Coordinate) -> Region {
   require origin < @origin_count(), destination < @destination_count()
+  claim every point: Point {
+    result.has(point) == (@whole().has(point) and point[1] == origin and point[2] == destination)
+  }
 
   Region {
     start: [0, origin, destination, 0, 0],
@@ -63,7 +131,9 @@ pub fn Grid.route(self, origin: Coordinate, destination: Coordinate) -> Region {
 
 pub fn Grid.line_at(self, point: Point) -> Line {
   require @whole().has(point)
+  claim @has_at(point, result)
 
+  proof time.date_round_trip_from_day(@days.number_at(point[0]))
   Line {
     date: Date.from_day_number(DayNumber(@days.number_at(point[0]))),
     origin: State.all[@origins.number_at(point[1])],
@@ -75,6 +145,16 @@ pub fn Grid.line_at(self, point: Point) -> Line {
 
 // The region is empty if the rule lies outside the scope.
 pub fn Grid.region_of(self, rule: Rule) -> Region {
+  claim every point: Point {
+    if result.has(point) { @whole().has(point) }
+  }
+
+  claim every point: Point {
+    every line: Line {
+      if @has_at(point, line) { result.has(point) == applies(rule, line) }
+    }
+  }
+
   days = day_side(@days, rule)
   origins = state_side(@origins, rule.origin)
   destinations = state_side(@destinations, rule.destination)
@@ -87,6 +167,19 @@ pub fn Grid.region_of(self, rule: Rule) -> Region {
 }
 
 fn day_side(axis: Axis, rule: Rule) -> Side {
+  claim result.end <= axis.size()
+  claim every at: Coordinate {
+    every date: Date {
+      if axis.has_at(at, date.day_number()) { result.has(at) == is_in_force(rule, date) }
+    }
+  }
+
+  prove every a: Date {
+    every b: Date { (a.day_number() < b.day_number()) == (a < b) }
+  } by {
+    time.epoch_day_is_monotonic(a, b)
+  }
+
   var side = whole_side(axis)
   if rule.first_day is :given(first) { side.start = axis.count_below(first.day_number()) }
   if rule.last_day is :given(last) { side.end = axis.count_below(last.day_number() + 1) }
@@ -94,16 +187,43 @@ fn day_side(axis: Axis, rule: Rule) -> Side {
 }
 
 fn state_side(axis: Axis, wanted: Condition<State>) -> Side {
+  claim result.end <= axis.size()
+  claim every at: Coordinate {
+    every each: State {
+      if axis.has_at(at, Int(each)) {
+        result.has(at) == (wanted is :open or wanted == :given(each))
+      }
+    }
+  }
+
   :given(state) = wanted else return whole_side(axis)
   side_from_to(axis, Int(state), Int(state))
 }
 
 fn customer_side(axis: Axis, wanted: Condition<CustomerType>) -> Side {
+  claim result.end <= axis.size()
+  claim every at: Coordinate {
+    every each: CustomerType {
+      if axis.has_at(at, each) {
+        result.has(at) == (wanted is :open or wanted == :given(each))
+      }
+    }
+  }
+
   :given(customer) = wanted else return whole_side(axis)
   side_from_to(axis, customer, customer)
 }
 
 fn product_side(axis: Axis, wanted: Condition<Prefix>) -> Side {
+  claim result.end <= axis.size()
+  claim every at: Coordinate {
+    every code: Product {
+      if axis.has_at(at, code_number(code)) {
+        result.has(at) == if wanted is :given(prefix) { starts_with(code, prefix) } else { true }
+      }
+    }
+  }
+
   :given(prefix) = wanted else return whole_side(axis)
   (first, last) = code_range(prefix)
   side_from_to(axis, first, last)

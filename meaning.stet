@@ -47,7 +47,7 @@ pub spec fn has_fields(line: Line, rule: Rule) -> Bool {
     and (if rule.product is :given(prefix) { starts_with(line.product, prefix) } else { true })
 }
 
-spec fn starts_with(product: Product, prefix: Prefix) -> Bool {
+pub spec fn starts_with(product: Product, prefix: Prefix) -> Bool {
   every place in 0..8 {
     if place < prefix.size { digit(product.digits, place) == digit(prefix.digits, place) }
   }

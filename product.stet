@@ -3,6 +3,8 @@
 // Each digit takes four bits, with the first digit highest. A prefix of the digits is then a prefix
 // of the bits, which a mask can select.
 
+import ./meaning { starts_with }
+
 pub const code_size = 8
 pub const code_count = 100_000_000
 
@@ -10,14 +12,23 @@ pub type PrefixSize = Int where 0 <= it <= code_size
 
 // A whole code, such as 8471.30.12.
 pub type Product { internal readonly digits: u32 }
+  claim is_decimal(@digits, code_size)
 
 // The first digits of a code, such as 8471. The places after them hold zeros.
 pub type Prefix { internal readonly digits: u32, pub readonly size: PrefixSize }
+  claim is_decimal(@digits, @size)
 
 pub spec fn digit(digits: u32, place: Int) -> u32 {
   require 0 <= place < 8
 
   (digits >> (28 - 4 * place)) & 15
+}
+
+// The first `size` places hold decimal digits, and the rest hold zeros.
+spec fn is_decimal(digits: u32, size: PrefixSize) -> Bool {
+  every place in 0..8 {
+    digit(digits, place) <= if place < size { 9 } else { 0 }
+  }
 }
 
 // The first `size` digits are those of the text, less its dots, and the rest are zeros.
@@ -131,13 +142,29 @@ pub Prefix is FromText {
 }
 
 // A code as a number, such as 84713012. Unlike their digits' bits, these follow on without gaps.
-pub fn code_number(product: Product) -> Int { decimal_value(product.digits) }
+pub fn code_number(product: Product) -> Int {
+  claim 0 <= result < code_count
+
+  decimal_value(product.digits)
+}
+
+pub proof fn numbers_tell_codes_apart(a: Product, b: Product) {
+  claim (code_number(a) == code_number(b)) == (a == b)
+
+  prove if code_number(a) == code_number(b) {
+    every place in 0..8 { digit(a.digits, place) == digit(b.digits, place) }
+  }
+}
 
 pub fn code_numbered(number: Int) -> Product {
   require 0 <= number < code_count
+  claim code_number(result) == number
 
   var digits: u32 = 0, rest = number
   for place in reverse 0..code_size {
+    invariant is_decimal(digits, code_size) and every k in 0..place { digit(digits, k) == 0 }
+    invariant rest >= 0 and rest * codes_in_prefix[place] + value_of(digits) == number
+
     digits = with_digit(digits, place, u32(rest % 10))
     rest /= 10
   }
@@ -147,6 +174,13 @@ pub fn code_numbered(number: Int) -> Product {
 
 // Returns the numbers of the first and the last code that have this prefix.
 pub fn code_range(prefix: Prefix) -> (Int, Int) {
+  claim 0 <= result.0 <= result.1 < code_count
+  claim every product: Product {
+    (result.0 <= code_number(product) <= result.1) == starts_with(product, prefix)
+  } by {
+    cases prefix.size
+  }
+
   first = decimal_value(prefix.digits)
   (first, first + codes_in_prefix[prefix.size] - 1)
 }
@@ -164,7 +198,20 @@ const codes_in_prefix: [Int; code_size + 1] = [
   1,
 ]
 
+spec fn value_of(digits: u32) -> Int {
+  10_000_000 * Int(digit(digits, 0))
+    + 1_000_000 * Int(digit(digits, 1))
+    + 100_000 * Int(digit(digits, 2))
+    + 10_000 * Int(digit(digits, 3))
+    + 1_000 * Int(digit(digits, 4))
+    + 100 * Int(digit(digits, 5))
+    + 10 * Int(digit(digits, 6))
+    + Int(digit(digits, 7))
+}
+
 fn decimal_value(digits: u32) -> Int {
+  claim result == value_of(digits)
+
   var value = 0
   for place in 0..code_size { value = value * 10 + Int((digits >> (28 - 4 * place)) & 15) }
 

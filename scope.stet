@@ -2,7 +2,7 @@
 
 import time { Date }
 import ./product { Product }
-import ./rule { Condition, CustomerType, State }
+import ./rule { Condition, CustomerType, Line, State }
 
 // Every line that can be made from these days and values. An open list has every value, and order
 // and repeats in a list don't matter.
@@ -14,6 +14,16 @@ pub data Scope {
   destinations: Condition<List<State>> = :open,
   customers: Condition<List<CustomerType>> = :open,
   products: Condition<List<Product>> = :open,
+}
+
+pub spec fn Scope.has(self, line: Line) -> Bool {
+  opaque
+
+  @first_day <= line.date <= @last_day
+    and (if @origins is :given(list) { list.has(line.origin) } else { true })
+    and (if @destinations is :given(list) { list.has(line.destination) } else { true })
+    and (if @customers is :given(list) { list.has(line.customer) } else { true })
+    and (if @products is :given(list) { list.has(line.product) } else { true })
 }
 
 // The reasons that a scope may have no lines. Its audit would find nothing, and so look clean.
