@@ -1,10 +1,18 @@
 // Audits a list of rules over a scope, without trying its lines. Each rule is a region of the
 // scope's grid, and each finding comes from asking what some regions leave uncovered of another.
 
-import ./findings { Audit, Conflict, DeadRule, Gap, is_earlier }
-import ./grid { Grid }
-import ./region { Coordinate, Region }
-import ./rule { Rule }
+part proofs/audit
+
+import ./findings {
+  Audit, Conflict, DeadRule, Gap, are_the_conflicts, are_the_dead_rules, are_the_gaps,
+  has_no_pair_twice, has_no_route_twice, has_no_rule, has_no_rule_twice, is_dead, is_earlier,
+  is_listed_if_it_clashes, never_clash,
+}
+import ./grid { Grid, points_are_ordered_as_lines }
+import ./meaning { applies, are_valid, is_listed_before, leads }
+import ./product { numbers_tell_codes_apart }
+import ./region { Coordinate, Point, Region, is_covered, precedes }
+import ./rule { Line, Rule }
 import ./scope { InvalidScope, Scope }
 import ./union { Union }
 
@@ -14,6 +22,9 @@ type HigherRules { count: Size = 0, union: Union = Union() }
 // The rules have to be in a book's order: highest priority first, and then lowest rate first.
 pub fn audit(rules: [Rule], scope: Scope) -> Audit fails InvalidScope {
   from rules
+  proved require are_in_book_order(rules)
+  claim succeeds == (scope.fault() is none)
+  claim if succeeds { result.is_right(rules, scope) }
 
   if scope.fault() is some(fault) { fail fault }
 
@@ -22,7 +33,7 @@ pub fn audit(rules: [Rule], scope: Scope) -> Audit fails InvalidScope {
   Audit {
     conflicts: find_conflicts(rules, regions, grid),
     dead_rules: find_dead_rules(rules, regions, grid),
-    gaps: find_gaps(regions, grid),
+    gaps: find_gaps(proof_only(rules), regions, grid),
   }
 }
 
@@ -30,6 +41,9 @@ pub fn audit(rules: [Rule], scope: Scope) -> Audit fails InvalidScope {
 // from one call to the next.
 fn HigherRules.over(edit self, rank: Size, rules: [Rule], regions: [Region]) -> List<Region> {
   require @count <= rank < rules.size, regions.size == rules.size
+  proved require are_in_book_order(rules), @are_above(rank, rules, regions)
+  claim @are_above(rank, rules, regions)
+  claim override(result, rank, rules, regions)
 
   var count = @count
   while count < rank and rules[count].priority > rules[rank].priority { count += 1 }
@@ -42,22 +56,56 @@ fn HigherRules.over(edit self, rank: Size, rules: [Rule], regions: [Region]) -> 
 fn find_conflicts(rules: [Rule], regions: [Region], grid: Grid) -> List<Conflict> {
   from rules
   require regions.size == rules.size
+  proved require are_in_book_order(rules), are_laid_out(rules, regions, grid)
+  claim are_the_conflicts(result, rules, grid.scope)
 
   var conflicts = List<Conflict>(), higher = HigherRules {}
   for low, region in regions {
+    invariant higher.count <= low and (low == rules.size or higher.are_above(low, rules, regions))
+    invariant every pair in conflicts { pair.is_right(rules, grid.scope) }
+    invariant every pair in conflicts {
+      every rank in low..rules.size { pair.low.id != rules[rank].id }
+    }
+
+    invariant every rank in 0..low {
+      every high in rules {
+        is_listed_if_it_clashes(rules[rank], high, conflicts, rules, grid.scope)
+      }
+    }
+
+    invariant has_no_pair_twice(conflicts)
+
     rivals = rivals_of(low, rules, regions)
+    proof only_rivals_clash(low, rivals, rules, regions, grid)
     if rivals.is_empty() { continue }
 
     // One search rules out all of a dead rule's pairs.
     overriders = higher.over(low, rules, regions)
+    proof the_search_finds_a_dead_rule(low, overriders, rules, regions, grid)
     if region.first_uncovered(overriders) is none { continue }
 
-    for high in rivals {
+    spec earlier = conflicts
+    for at, high in rivals {
+      invariant earlier.is_prefix_of(conflicts)
+      invariant every pair in conflicts { pair.is_right(rules, grid.scope) }
+      invariant every k in earlier.size..conflicts.size {
+        conflicts[k].low == rules[low]
+          and every later in at..rivals.size { conflicts[k].high.id != rules[rivals[later]].id }
+      }
+
+      invariant every k in 0..at {
+        is_listed_if_it_clashes(rules[low], rules[rivals[k]], conflicts, rules, grid.scope)
+      }
+
+      invariant has_no_pair_twice(conflicts)
+
+      proof the_search_finds_a_conflict(low, high, overriders, rules, regions, grid)
       point = region.overlap(regions[high]).first_uncovered(overriders) else continue
       conflicts.push(Conflict { low: rules[low], high: rules[high], example: grid.line_at(point) })
     }
   }
 
+  proof lines_are_ordered()
   conflicts.sort_with((a, b) => a.comes_before(b))
   conflicts
 }
@@ -65,6 +113,7 @@ fn find_conflicts(rules: [Rule], regions: [Region], grid: Grid) -> List<Conflict
 // Returns the ranks of the rules that tie with this one, meet it, and have a higher rate.
 fn rivals_of(rank: Size, rules: [Rule], regions: [Region]) -> List<Size> {
   require rank < rules.size, regions.size == rules.size
+  claim are_the_rivals(result, rank, rules, regions)
 
   var rivals = List<Size>()
   for other in rank + 1..rules.size {
@@ -80,23 +129,58 @@ fn rivals_of(rank: Size, rules: [Rule], regions: [Region]) -> List<Size> {
 fn find_dead_rules(rules: [Rule], regions: [Region], grid: Grid) -> List<DeadRule> {
   from rules
   require regions.size == rules.size
+  proved require are_in_book_order(rules), are_laid_out(rules, regions, grid)
+  claim are_the_dead_rules(result, rules, grid.scope)
 
   var dead_rules = List<DeadRule>(), higher = HigherRules {}
   for rank, region in regions {
-    if not region.is_empty() and region.first_uncovered(higher.over(rank, rules, regions)) is none {
+    invariant higher.count <= rank
+      and (rank == rules.size or higher.are_above(rank, rules, regions))
+    invariant every dead in dead_rules { dead.is_right(rules, grid.scope) }
+    invariant every dead in dead_rules {
+      every later in rank..rules.size { dead.rule.id != rules[later].id }
+    }
+
+    invariant every k in 0..rank {
+      if is_dead(rules[k], rules, grid.scope) {
+        any dead in dead_rules { dead.rule == rules[k] }
+      }
+    }
+
+    invariant has_no_rule_twice(dead_rules)
+
+    overriders = higher.over(rank, rules, regions)
+    proof the_search_finds_a_dead_rule(rank, overriders, rules, regions, grid)
+    if not region.is_empty() and region.first_uncovered(overriders) is none {
       dead_rules.push(DeadRule { rule: rules[rank], example: grid.line_at(region.start) })
     }
   }
 
+  proof lines_are_ordered()
   dead_rules.sort_with((a, b) => a.comes_before(b))
   dead_rules
 }
 
-fn find_gaps(regions: [Region], grid: Grid) -> List<Gap> {
+fn find_gaps(rules: ProofOnly<List<Rule>>, regions: [Region], grid: Grid) -> List<Gap> {
+  proved require are_laid_out(rules, regions, grid)
+  claim are_the_gaps(result, rules, grid.scope)
+
   var gaps = List<Gap>(), all_rules = Union()
   all_rules.add(regions)
   for origin in 0..grid.origin_count() {
+    invariant are_the_gaps_before(origin, 0, gaps, rules, grid)
+
     for destination in 0..grid.destination_count() {
+      invariant are_the_gaps_before(origin, destination, gaps, rules, grid)
+
+      proof the_search_finds_a_gap(
+        Coordinate(origin),
+        Coordinate(destination),
+        all_rules.regions,
+        rules,
+        regions,
+        grid,
+      )
       route = grid.route(Coordinate(origin), Coordinate(destination))
       example = grid.line_at(route.first_uncovered(all_rules.regions) else continue)
       gaps.push(Gap { origin: example.origin, destination: example.destination, example })

@@ -14,7 +14,14 @@ import ./region { Coordinate, Point, Region, precedes }
 import ./rule { Condition, CustomerType, Line, Rule, State }
 import ./scope { Scope }
 
-pub type Grid { days: Axis, origins: Axis, destinations: Axis, customers: Axis, products: Axis }
+pub type Grid {
+  days: Axis,
+  origins: Axis,
+  destinations: Axis,
+  customers: Axis,
+  products: Axis,
+  pub readonly scope: ProofOnly<Scope>,
+}
   claim is_within(@days, -719_528, 2_932_896)  // These are the numbers that a Date can have.
   claim is_within(@origins, 0, State.all.size - 1)
     and is_within(@destinations, 0, State.all.size - 1)
@@ -51,7 +58,7 @@ pub spec fn Grid.lays_out(self, scope: Scope) -> Bool {
 
 pub fn Grid.new(scope: Scope) -> Grid {
   require scope.first_day <= scope.last_day
-  claim result.lays_out(scope)
+  claim result.scope == scope and result.lays_out(scope)
 
   grid = Grid {
     days: Axis.from_to(scope.first_day.day_number(), scope.last_day.day_number()),
@@ -59,6 +66,7 @@ pub fn Grid.new(scope: Scope) -> Grid {
     destinations: state_axis(scope.destinations),
     customers: customer_axis(scope.customers),
     products: product_axis(scope.products),
+    scope: proof_only(scope),
   }
 
   prove every line: Line { grid.has_values_of(line) == scope.has(line) } by {

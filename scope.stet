@@ -1,7 +1,7 @@
 // The lines that an audit looks at.
 
 import time { Date }
-import ./product { Product }
+import ./product { Product, code_numbered }
 import ./rule { Condition, CustomerType, Line, State }
 
 // Every line that can be made from these days and values. An open list has every value, and order
@@ -53,4 +53,18 @@ internal fn Scope.fault(self) -> InvalidScope? {
   if @customers is :given([]) { return :no_customers }
   if @products is :given([]) { return :no_products }
   none
+}
+
+pub proof fn only_an_empty_scope_has_a_fault(scope: Scope) {
+  claim (scope.fault() is none) == any line: Line { scope.has(line) }
+
+  if scope.fault() is none {
+    prove scope.has(Line {
+      origin: if scope.origins is :given(list) { list[0] } else { :ac },
+      destination: if scope.destinations is :given(list) { list[0] } else { :ac },
+      customer: if scope.customers is :given(list) { list[0] } else { 0 },
+      product: if scope.products is :given(list) { list[0] } else { code_numbered(0) },
+      date: scope.first_day,
+    })
+  }
 }

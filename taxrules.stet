@@ -41,6 +41,7 @@ pub type State = terms.State
 // A rule's position in `rules` is its rank in `space`.
 pub type RuleBook { rules: List<Rule>, space: TupleSpace } where space.size() == rules.size
   claim @rules.sorted((a, b) => is_listed_before(a, b))
+  claim are_valid(@rules)
   claim @space.entries.size == @rules.size
     and every rank, rule in @rules { stands_for(@space.entries[rank], rule) }
 
@@ -292,6 +293,10 @@ fn settle(lowest: Rule, highest: Rule) -> Decision {
 // Finds every conflict, dead rule and gap in the scope. It fails if the scope has no lines.
 pub fn RuleBook.audit(self, scope: Scope) -> Audit fails InvalidScope {
   from self
+  claim succeeds == any line: Line { scope.has(line) }
+  claim if succeeds { result.is_right(@contents(), scope) }
+  claim terminates
 
+  proof scopes.only_an_empty_scope_has_a_fault(scope)
   audit.audit(@rules, scope)
 }
