@@ -1,9 +1,14 @@
-// Rules 1 to 6 of NOTES.md, each for any book that's built from a caller's own list of rules.
+// Rules 1 to 6 and 10 to 12 of NOTES.md, each for any book that's built from a caller's own list.
 
 part proofs/proved
 
-import ./meaning { applies, leads }
-import ./taxrules { Decision, Line, Rate, Rule, RuleBook }
+import ./audit { lines_are_ordered }
+import ./findings {
+  Audit, Conflict, DeadRule, Gap, are_the_conflicts, are_the_dead_rules, are_the_gaps, clash,
+  has_no_rule, is_dead, is_earlier, never_clash,
+}
+import ./meaning { applies, are_valid, is_listed_before, leads }
+import ./taxrules { Decision, Explanation, Line, Rate, Rule, RuleBook, Scope }
 
 // Rule 1. A line gets the highest-priority rule that matches it.
 pub proof fn the_highest_priority_wins(rules: [Rule], book: RuleBook, line: Line) {
@@ -101,9 +106,101 @@ pub proof fn the_first_listed_wins(rules: [Rule], book: RuleBook, line: Line) {
     prove every j in first + 1..contents.size {
       if leads(contents[j], contents, line) { appears_before(rules, winner, contents[j]) }
     } by {
-      tied_items_kept_order(contents, rules, first, j, (a, b) => meaning.is_listed_before(a, b))
+      tied_items_kept_order(contents, rules, first, j, (a, b) => is_listed_before(a, b))
     }
   }
+}
+
+// Rule 10. If an audit finds no conflict and no gap, every line in the scope gets a rate.
+pub proof fn a_clean_audit_means_a_rate(rules: [Rule], book: RuleBook, scope: Scope, line: Line) {
+  require book.is_built_from(rules), scope.has(line)
+  claim if book.audit(scope).conflicts.is_empty() and book.audit(scope).gaps.is_empty() {
+    book.decide(line) is :winner(_)
+  }
+
+  if book.decide(line) is :conflict(low, high) {
+    prove not never_clash(low, high, book.contents(), scope)
+  }
+}
+
+// Rule 11. Each finding's example is in the scope, and its explanation shows the finding.
+pub proof fn every_example_shows_its_finding(book: RuleBook, scope: Scope) {
+  require book.audit(scope) succeeds
+  claim every pair in book.audit(scope).conflicts {
+    leaders = book.explain(pair.example).leaders()
+    scope.has(pair.example)
+      and leaders.has(pair.low)
+      and leaders.has(pair.high)
+      and pair.low.rate < pair.high.rate
+  } by {
+    prove pair.is_right(book.contents(), scope)
+    a_rule_is_explained(book, pair.example, pair.low)
+    a_rule_is_explained(book, pair.example, pair.high)
+  }
+
+  claim every dead in book.audit(scope).dead_rules {
+    scope.has(dead.example) and book.explain(dead.example).overridden().has(dead.rule)
+  } by {
+    prove dead.is_right(book.contents(), scope)
+    a_rule_is_explained(book, dead.example, dead.rule)
+  }
+
+  claim every gap in book.audit(scope).gaps {
+    scope.has(gap.example) and gap.is_route_of(gap.example) and book.decide(gap.example) is :no_rule
+  } by {
+    prove gap.is_right(book.contents(), scope)
+  }
+}
+
+// Rule 11. Removing all the dead rules changes no decision in the scope.
+pub proof fn dead_rules_can_go(
+  rules: [Rule],
+  book: RuleBook,
+  scope: Scope,
+  pruned: RuleBook,
+  line: Line,
+) {
+  require book.is_built_from(rules), scope.has(line)
+
+  spec dead_rules = book.audit(scope).dead_rules
+
+  require pruned.is_built_from(without(rules, dead_rules))
+
+  claim pruned.decide(line) == book.decide(line)
+
+  the_audit_is_right(rules, book, scope)
+  dead_rules_never_led(rules, dead_rules, scope, line)
+  removing_keeps_order(rules, dead_rules)
+  the_same_leaders_decide_alike(rules, book, without(rules, dead_rules), pruned, line)
+}
+
+// Rule 12. Reordering the rules never changes an audit.
+pub proof fn order_changes_no_audit(
+  rules: [Rule],
+  book: RuleBook,
+  reordered: [Rule],
+  other_book: RuleBook,
+  scope: Scope,
+) {
+  require book.is_built_from(rules), other_book.is_built_from(reordered)
+  require is_permutation(rules, reordered), book.audit(scope) succeeds
+  claim other_book.audit(scope) == book.audit(scope)
+
+  (one, other) = (book.audit(scope), other_book.audit(scope))
+  the_audit_is_right(rules, book, scope)
+  the_audit_is_right(reordered, other_book, scope)
+  an_audit_fits_any_order(other, reordered, rules, scope)
+  only_one_list_has_the_conflicts(one.conflicts, other.conflicts, rules, scope)
+  only_one_list_has_the_dead_rules(one.dead_rules, other.dead_rules, rules, scope)
+  only_one_list_has_the_gaps(one.gaps, other.gaps, rules, scope)
+}
+
+pub spec fn without(rules: [Rule], dead_rules: [DeadRule]) -> [Rule] {
+  rules.filter(rule => not is_reported(rule, dead_rules))
+}
+
+spec fn is_reported(rule: Rule, dead_rules: [DeadRule]) -> Bool {
+  any dead in dead_rules { dead.rule == rule }
 }
 
 pub spec fn leaders_disagree(rules: [Rule], line: Line) -> Bool {
