@@ -168,8 +168,6 @@ fn find_gaps(rules: ProofOnly<List<Rule>>, regions: [Region], grid: Grid) -> Lis
   var gaps = List<Gap>(), all_rules = Union()
   all_rules.add(regions)
   for origin in 0..grid.origin_count() {
-    invariant are_the_gaps_before(origin, 0, gaps, rules, grid)
-
     for destination in 0..grid.destination_count() {
       invariant are_the_gaps_before(origin, destination, gaps, rules, grid)
 

@@ -69,10 +69,7 @@ pub fn Grid.new(scope: Scope) -> Grid {
     scope: proof_only(scope),
   }
 
-  prove every line: Line { grid.has_values_of(line) == scope.has(line) } by {
-    time.epoch_day_is_monotonic(line.date, scope.first_day)
-    time.epoch_day_is_monotonic(scope.last_day, line.date)
-  }
+  prove every line: Line { grid.has_values_of(line) == scope.has(line) }
 
   grid
 }
@@ -180,12 +177,6 @@ fn day_side(axis: Axis, rule: Rule) -> Side {
     every date: Date {
       if axis.has_at(at, date.day_number()) { result.has(at) == is_in_force(rule, date) }
     }
-  }
-
-  prove every a: Date {
-    every b: Date { (a.day_number() < b.day_number()) == (a < b) }
-  } by {
-    time.epoch_day_is_monotonic(a, b)
   }
 
   var side = whole_side(axis)

@@ -170,7 +170,6 @@ pub proof fn dead_rules_can_go(
 
   the_audit_is_right(rules, book, scope)
   dead_rules_never_led(rules, dead_rules, scope, line)
-  removing_keeps_order(rules, dead_rules)
   the_same_leaders_decide_alike(rules, book, without(rules, dead_rules), pruned, line)
 }
 
@@ -186,6 +185,7 @@ pub proof fn order_changes_no_audit(
   require is_permutation(rules, reordered), book.audit(scope) succeeds
   claim other_book.audit(scope) == book.audit(scope)
 
+  // Both audits are right, and only one audit can be.
   (one, other) = (book.audit(scope), other_book.audit(scope))
   the_audit_is_right(rules, book, scope)
   the_audit_is_right(reordered, other_book, scope)

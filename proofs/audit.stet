@@ -129,10 +129,6 @@ proof fn only_rivals_clash(
   claim every high in rules {
     never_clash(rules[low], high, rules, grid.scope) or any rival in rivals { rules[rival] == high }
   }
-
-  prove every high in 0..rules.size {
-    is_rival(high, low, rules, regions) or never_clash(rules[low], rules[high], rules, grid.scope)
-  }
 }
 
 proof fn the_search_finds_a_conflict(
@@ -187,21 +183,6 @@ proof fn the_search_finds_a_gap(
   }
 
   a_line_has_a_rule_where_its_covered(covers, rules, regions, grid)
-  if route.first_uncovered(covers) is some(point) {
-    example = grid.line_at(point)
-    prove grid.scope.has(example) and has_no_rule(example, rules)
-    prove every line: Line {
-      if grid.scope.has(line)
-          and line.origin == example.origin
-          and line.destination == example.destination
-          and has_no_rule(line, rules) {
-        not is_earlier(line, example)
-      }
-    } by {
-      points_are_ordered_as_lines(grid, grid.point_of(line), line, point, example)
-      prove route.has(grid.point_of(line))
-    }
-  }
 }
 
 proof fn a_line_has_a_rule_where_its_covered(

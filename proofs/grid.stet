@@ -40,11 +40,10 @@ pub proof fn points_are_ordered_as_lines(grid: Grid, p: Point, a: Line, q: Point
   claim (p[1] == q[1]) == (a.origin == b.origin)
     and (p[2] == q[2]) == (a.destination == b.destination)
 
+  // Each axis is in the order of its field.
   coordinates_keep_order(grid.days, p[0], a.date.day_number(), q[0], b.date.day_number())
   coordinates_keep_order(grid.origins, p[1], Int(a.origin), q[1], Int(b.origin))
   coordinates_keep_order(grid.destinations, p[2], Int(a.destination), q[2], Int(b.destination))
   coordinates_keep_order(grid.customers, p[3], a.customer, q[3], b.customer)
   coordinates_keep_order(grid.products, p[4], code_number(a.product), q[4], code_number(b.product))
-  time.epoch_day_is_monotonic(a.date, b.date)
-  time.epoch_day_is_monotonic(b.date, a.date)
 }

@@ -31,10 +31,6 @@ proof fn a_rule_is_explained(book: RuleBook, line: Line, rule: Rule) {
   } else {
     book.explain(line).overridden().has(rule)
   }
-
-  spec contents = book.contents()
-  count_after_filter(contents, each => leads(each, contents, line), rule)
-  count_after_filter(contents, each => meaning.is_overridden(each, contents, line), rule)
 }
 
 proof fn the_audit_is_right(rules: [Rule], book: RuleBook, scope: Scope) {
@@ -50,8 +46,6 @@ proof fn an_audit_fits_any_order(found: Audit, rules: [Rule], reordered: [Rule],
 
   prove every line: Line {
     every rule: Rule { leads(rule, rules, line) == leads(rule, reordered, line) }
-  } by {
-    the_same_rules_lead(reordered, rules, line)
   }
 
   prove every rule: Rule { rules.has(rule) == reordered.has(rule) }
@@ -68,7 +62,6 @@ proof fn an_audit_fits_any_order(found: Audit, rules: [Rule], reordered: [Rule],
 
   prove are_the_conflicts(found.conflicts, reordered, scope)
   prove are_the_dead_rules(found.dead_rules, reordered, scope)
-  prove are_the_gaps(found.gaps, reordered, scope)
 }
 
 proof fn only_one_list_has_the_conflicts(
@@ -96,11 +89,6 @@ proof fn the_other_has_the_conflicts(
   claim every each in one { other.has(each) }
 
   lines_are_ordered()
-  prove every a in one {
-    every b in other {
-      if a.low == b.low and a.high == b.high { a == b }
-    }
-  }
 
   prove every pair in one {
     rules.has(pair.low)
@@ -120,7 +108,6 @@ proof fn only_one_list_has_the_dead_rules(
 
   lines_are_ordered()
   the_other_has_the_dead_rules(one, other, rules, scope)
-  the_other_has_the_dead_rules(other, one, rules, scope)
   same_members_sorted(one, other, (a, b) => a.comes_before(b))
 }
 
@@ -146,21 +133,7 @@ proof fn only_one_list_has_the_gaps(one: [Gap], other: [Gap], rules: [Rule], sco
   claim one == other
 
   lines_are_ordered()
-  the_other_has_the_gaps(one, other, rules, scope)
-  the_other_has_the_gaps(other, one, rules, scope)
   same_members_sorted(one, other, (a, b) => is_earlier(a.example, b.example))
-}
-
-proof fn the_other_has_the_gaps(one: [Gap], other: [Gap], rules: [Rule], scope: Scope) {
-  require are_the_gaps(one, rules, scope), are_the_gaps(other, rules, scope)
-  claim every each in one { other.has(each) }
-
-  lines_are_ordered()
-  prove every a in one {
-    every b in other {
-      if a.is_route_of(b.example) { a == b }
-    }
-  }
 }
 
 proof fn some_rule_leads(rules: [Rule], line: Line) {
@@ -178,27 +151,11 @@ proof fn dead_rules_never_led(rules: [Rule], dead_rules: [DeadRule], scope: Scop
   prove every rule in rules {
     if leads(rule, rules, line) { not is_reported(rule, dead_rules) }
   }
-
-  prove every rule: Rule {
-    without(rules, dead_rules).has(rule) == (rules.has(rule) and not is_reported(rule, dead_rules))
-  }
 }
 
 spec fn have_the_same_leaders(rules: [Rule], kept: [Rule], line: Line) -> Bool {
   every rule: Rule {
     (rules.has(rule) and leads(rule, rules, line)) == (kept.has(rule) and leads(rule, kept, line))
-  }
-}
-
-proof fn a_filter_keeps_order(rules: [Rule], passes: fn(Rule) -> Bool, a: Rule, b: Rule) {
-  claim if appears_before(rules.filter(passes), a, b) { appears_before(rules, a, b) }
-  decreases rules.size
-
-  if rules.last() is some(last) {
-    rest = rules[..rules.size - 1]
-    a_filter_keeps_order(rest, passes, a, b)
-    prove rules.filter(passes) == rest.filter(passes) + if passes(last) { [last] } else { [] }
-    prove if rest.filter(passes).has(a) { rest.has(a) }
   }
 }
 
@@ -217,31 +174,9 @@ spec fn is_in_order_of(kept: [Rule], rules: [Rule]) -> Bool {
   }
 }
 
-proof fn removing_keeps_order(rules: [Rule], dead_rules: [DeadRule]) {
-  claim is_in_order_of(without(rules, dead_rules), rules)
-
-  prove every a: Rule {
-    every b: Rule {
-      if appears_before(without(rules, dead_rules), a, b) { appears_before(rules, a, b) }
-    }
-  } by {
-    a_filter_keeps_order(rules, rule => not is_reported(rule, dead_rules), a, b)
-  }
-}
-
 proof fn a_book_is_in_explained_order(rules: [Rule], kept: [Rule], book: RuleBook) {
   require are_valid(rules), is_in_order_of(kept, rules), book.is_built_from(kept)
   claim book.contents().strictly_sorted((a, b) => is_explained_before(a, b, rules))
-
-  spec contents = book.contents()
-  prove every j in 0..contents.size {
-    every i in 0..j {
-      is_explained_before(contents[i], contents[j], rules)
-        and not is_explained_before(contents[j], contents[i], rules)
-    }
-  } by {
-    tied_items_kept_order(contents, kept, i, j, (a, b) => is_listed_before(a, b))
-  }
 }
 
 proof fn the_same_leaders_decide_alike(
@@ -258,7 +193,6 @@ proof fn the_same_leaders_decide_alike(
   the_same_rules_lead(rules, book.contents(), line)
   the_same_rules_lead(kept, pruned.contents(), line)
   a_book_is_in_explained_order(rules, rules, book)
-  a_book_is_in_explained_order(rules, kept, pruned)
   a_decision_names_the_outer_leaders(rules, book, line)
   a_decision_names_the_outer_leaders(rules, pruned, line)
   prove have_the_same_leaders(book.contents(), pruned.contents(), line)
