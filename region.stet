@@ -1,7 +1,5 @@
 // Boxes in a grid of five dimensions, and a search for the first point that some boxes leave bare.
 
-part proofs/region
-
 pub const axis_count = 5
 
 pub type AxisNumber = Int where 0 <= it < axis_count
@@ -84,33 +82,58 @@ pub fn Region.first_uncovered(self, covers: [Region]) -> Point? {
 
   var first: Point? = none
   var pieces: List<Piece> = [Piece(self, covers)]
-  while pieces.pop() is some(piece) {
-    invariant every each in pieces { each.is_part_of(self, covers) }
+
+  // Each round's pieces are shorter than the last's, so none is left after this many rounds.
+  for round in 0..@extent() {
+    invariant every piece in pieces {
+      piece.is_part_of(self, covers) and piece.region.extent() <= @extent() - round
+    }
+
     invariant if first is some(found) { @has(found) and not is_covered(found, covers) }
     invariant every point: Point {
-      if @has(point) and not is_covered(point, covers) {
-        (first is some(found) and not precedes(point, found))
-          or any each in pieces { each.region.has(point) }
+      if @has(point) and not is_covered(point, covers) { is_accounted_for(point, first, pieces) }
+    }
+
+    if pieces.is_empty() { break }
+    var halves = List<Piece>()
+    for at, piece in pieces {
+      invariant every half in halves {
+        half.is_part_of(self, covers) and half.region.extent() < @extent() - round
       }
+
+      invariant if first is some(found) { @has(found) and not is_covered(found, covers) }
+      invariant every point: Point {
+        if @has(point) and not is_covered(point, covers) {
+          is_accounted_for(point, first, halves)
+            or any k in at..pieces.size { pieces[k].region.has(point) }
+        }
+      }
+
+      corner = piece.region.start
+      if first is some(found) and not precedes(corner, found) { continue }
+      cover = piece.largest_cover_at_start() else {
+        first = corner
+        continue
+      }
+
+      cut = piece.choose_cut(cover) else continue
+      (before, after) = piece.region.split(cut)
+      halves.push(Piece(before, piece.covers))
+      halves.push(Piece(after, piece.covers))
     }
 
-    decreases pieces.sum(each => each.region.weight())
-
-    corner = piece.region.start
-    if first is some(found) and not precedes(corner, found) { continue }
-    cover = piece.largest_cover_at_start() else {
-      first = corner
-      continue
-    }
-
-    cut = piece.choose_cut(cover) else continue
-    (before, after) = piece.region.split(cut)
-    pieces.push(Piece(after, piece.covers))
-    pieces.push(Piece(before, piece.covers))
+    pieces = halves
   }
 
   first
 }
+
+// The total length of its sides.
+fn Region.extent(self) -> Int {
+  @length(0) + @length(1) + @length(2) + @length(3) + @length(4)
+}
+
+fn Region.length(self, axis: AxisNumber) -> Int { Int(@end[axis]) - @start[axis] }
 
 fn Piece.new(region: Region, covers: [Region]) -> Piece {
   claim result.region == region and (region.is_empty() or result.is_part_of(region, covers))
@@ -138,7 +161,7 @@ fn Piece.largest_cover_at_start(self) -> Region? {
 
 fn Region.volume(self) -> F64 {
   var volume = 1.0
-  for axis in 0..axis_count { volume *= F64(@end[axis] - @start[axis]) }
+  for axis in 0..axis_count { volume *= F64(@length(axis)) }
 
   volume
 }
@@ -184,7 +207,10 @@ fn Region.spans(self, other: Region, axis: AxisNumber) -> Bool {
 fn Region.split(self, cut: Cut) -> (Region, Region) {
   spec is_inside = @start[cut.axis] < cut.at < @end[cut.axis] and not @is_empty()
   claim if is_inside { not result.0.is_empty() and not result.1.is_empty() }
-  claim if is_inside { result.0.weight() + result.1.weight() < @weight() }
+  claim if is_inside {
+    result.0.extent() < @extent() and result.1.extent() < @extent()
+  }
+
   claim if is_inside {
     every point: Point { @has(point) == (result.0.has(point) or result.1.has(point)) }
   }
@@ -192,9 +218,20 @@ fn Region.split(self, cut: Cut) -> (Region, Region) {
   var before = self, after = self
   before.end[cut.axis] = cut.at
   after.start[cut.axis] = cut.at
-  prove if is_inside { before.weight() + after.weight() < @weight() } by {
-    halves_weigh_less(self, before, after)
-  }
-
   (before, after)
+}
+
+// The piece is a part of the region, and has dropped no cover that matters there.
+spec fn Piece.is_part_of(self, whole: Region, covers: [Region]) -> Bool {
+  not @region.is_empty() and every point: Point {
+    if @region.has(point) {
+      whole.has(point) and is_covered(point, @covers) == is_covered(point, covers)
+    }
+  }
+}
+
+// The point is no earlier than the first that was found, or it's still to be searched.
+spec fn is_accounted_for(point: Point, first: Point?, pieces: [Piece]) -> Bool {
+  (first is some(found) and not precedes(point, found))
+    or any piece in pieces { piece.region.has(point) }
 }
