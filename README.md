@@ -1,6 +1,6 @@
 # taxrules
 
-A Stet package that finds the tax rule for an invoice line. Rules are keyed by origin, destination, customer type and product code prefix, and may leave any of those open. The winner is the highest-priority rule that matches and is in force on the invoice date. If the top rules disagree you get a conflict, and if none matches you get no rate.
+A Stet package that finds the tax rule for an invoice line. Rules are keyed by origin, destination, customer type and product code prefix, and may leave any of those open. The winner is the highest-priority rule that matches and is in force on the invoice date. If the top rules disagree you get a conflict, and if none matches you get no rate. An audit finds such lines before an invoice does, and also the rules that never take effect.
 
 Add it with `stet add PATH/TO/THIS/FOLDER tax/taxrules`.
 
@@ -35,6 +35,7 @@ fn main() {
 | `RuleBook(rules)` | Indexes the rules for one tax. It fails on a repeated id, or a rule that ends before it starts. It panics if given more than `max_rules`, which is 2³¹ − 1. |
 | `book.decide(line)` | Returns the winner, a conflict or no rule, and skips the tables that can't win. |
 | `book.explain(line)` | Returns that `decision()`, the `leaders()` that share the top priority, and the rules `overridden()`. |
+| `book.audit(scope)` | Returns every conflict, dead rule and gap in the scope. It fails if the scope has no lines. |
 
 | A rule's field | What it holds |
 |-|-|
@@ -62,6 +63,51 @@ A sheet of invoice lines is loaded by `csv.decode<Line>(text, ',')`, and may hav
 
 Keep a sheet's product column as text. As numbers, 0401 can become 401 and 8471 can become 8471.0, which are refused. But not all damage can be seen: 8471.30 can become 8471.3, which is valid and covers more products.
 
+## Auditing a book
+An audit covers every line that can be made from a scope's days and values. With `Scope` imported too, this goes on from the first example:
+
+```stet
+scope = Scope {
+  first_day: Date { year: 2027, month: 1, day: 1 },
+  last_day: Date { year: 2027, month: 12, day: 31 },
+  origins: :given([:sp]),
+  destinations: :given([:ba, :rj]),
+}
+
+audit = book.audit(scope)
+for pair in audit.conflicts { Console.print("{pair.low.id} and {pair.high.id} disagree") }
+for dead in audit.dead_rules { Console.print("{dead.rule.id} is always overridden") }
+for gap in audit.gaps {
+  // sp to rj has no rule for 0000.00.00
+  Console.print("{gap.origin} to {gap.destination} has no rule for {gap.example.product}")
+}
+```
+
+Both days are included. You may list `origins`, `destinations`, `customers` and `products`, which are whole codes. A list that's left out has every value: every state and abroad, types 0 to 65535, or every eight-digit code, even those that the NCM doesn't use. A last day before the first, or an empty list, fails with an `InvalidScope` that says which.
+
+A rule *leads* a line if it matches, is in force, and no such rule has a higher priority.
+
+| List | What it holds | A finding's `example` is the first line in the scope |
+|-|-|-|
+| `conflicts` | Each pair of rules with different rates that both lead some line. `low` has the lower rate. | that both rules lead |
+| `dead_rules` | Each rule that matches and is in force for some line, but leads none. | that the rule is overridden on |
+| `gaps` | Each origin and destination for which some line gets no rule. | that has no rule on that route |
+
+An example is an ordinary line, so you can pass it to `explain`. Lines are ordered by date, origin, destination, customer type and code, and states go by their two letters, with abroad last. Each list is in the order of its examples, and then of its rules' ids. A rule is only dead within the scope, so audit every line that you may invoice before you delete one.
+
+bench/audit.stet times audits of five years. These are rough times, on one core.
+
+| Rules | Findings | No lists | 3,000 codes listed |
+|-|-:|-:|-:|
+| A manufacturer's 10,000 | 1,800 | 0.2 s | 0.2 s |
+| The same, all with one priority | 570,000 | 0.6 s | 0.6 s |
+| 11,000, with dated versions for each of the codes and for each route | up to 2,400 | 0.3 s | 0.2 s |
+
+An audit never tries the lines one by one, so a wide scope isn't slow in itself. Each rule is a box in a grid of the scope's lines (grid.stet), and a search finds the first point of a box that others leave uncovered (region.stet). These make it slow:
+- **More rules.** Each is compared with those that tie with it or outrank it, so the time can grow with the square of their number. A manufacturer's 50,000 rules take 3 s, and 200,000 take 30 s.
+- **Many tied rules that overlap and disagree.** Every such pair is searched, and listed if it's a conflict. 10,000 open rules with one priority and two rates make 25 million conflicts, which take 7 s and 1.6 GB.
+- **A rule or a route that's only covered by a patchwork** of many rules that give different fields, since the search cuts it at their edges. 10,000 rules with random fields take 0.5 s, but 200,000 take minutes.
+
 ## How it works, and how fast
 A line packs into one 64-bit key, and a rule into a mask and a key (packing.stet). Rules with the same mask share a flat hash table, so there are at most 56 tables.
 - A vectorized filter rules most tables out for a line, and bounds the priority that each of the rest could give it (filter.stet, marker.stet). `decide` probes the most promising table first, and skips those that can't win or tie (tuple_space.stet).
@@ -84,7 +130,7 @@ Lookups slow down when many rules share one key. A slot has room for five versio
 The recheck's book takes about 3 ms to build and 1.8 MB to hold, most of it for the rules themselves.
 
 ## What's proved, and what's tested
-meaning.stet says when a rule applies to a line, with no index. The claims on `RuleBook.new`, `decide` and `explain` are in its words, and proved.stet derives rules 1 to 6 of NOTES.md from them. The proofs cover the code that runs, from packing a line to skipping tables.
+meaning.stet says when a rule applies to a line, with no index. The claims on `RuleBook.new`, `decide` and `explain` are in its words, and proved.stet derives rules 1 to 6 of NOTES.md from them. findings.stet says in the same words what an audit has to find, and rules 10 to 12 follow from that. The proofs cover the code that runs, from packing a line to skipping tables.
 
 Proved, for every line and every list of up to `max_rules` rules:
 - The winner is one of your rules that matches the line and is in force on its date, and no other such rule has a higher priority. Of tied rules that agree, it's the one listed first.
@@ -93,16 +139,21 @@ Proved, for every line and every list of up to `max_rules` rules:
 - `explain` makes the same decision as `decide`. It lists just the rules that share the top priority, and each overridden rule once, with no others.
 - Reordering the rules changes no rate, and hides no conflict.
 - A book is built unless it has a repeated id or a rule that ends before it starts, and a refusal names a rule that's at fault.
-- Building a book and looking up a line always end, and never panic. `decide` never allocates memory.
+- An audit lists every conflicting pair, dead rule and route with a gap in the scope, once each, and no others. Each example is the first line in the scope that shows its finding, and each list is in the order of its examples.
+- If an audit finds no conflict and no gap, every line in the scope gets a rate. Removing all the dead rules changes no decision in the scope. Reordering the rules changes nothing in an audit.
+- A scope is refused exactly when it has no lines.
+- Building a book, looking up a line and auditing always end, and never panic. `decide` never allocates memory.
 - A code or a prefix that's read from text has just that text's digits. A prefix is accepted exactly when it has one of the forms above, and eight plain digits are always accepted as a code.
 - A sheet of rules only loads if each of its headings is one of the nine or a comment that you listed.
 
-A rule's types keep a failed read out of it, and keep the csv library from loading one. test/misuse.sh checks that such programs don't compile.
+A rule's types keep a failed read out of it, and keep the csv library from loading one. test/misuse.sh checks that such programs don't compile. test/add.sh checks that adding the package warns of no unproved guard or loop.
 
 Nothing is proved about time, or about running out of memory. A few bounds checks still run, though they're proved never to fail. The proofs take Stet's own libraries' claims as given.
 
 Only tested:
 - That meaning.stet is what the spec means. The tests compare random books with a scan that was written separately, and that matches codes as text. The benchmarks check samples of their answers too.
+- That findings.stet is what an audit should find. The tests compare random audits with one that explains the scope's lines one by one.
+- That states are in alphabetical order, that findings with the same example go by their ids' bytes, and which fault a refused scope names.
 - The rest of loading a sheet: that a good one loads, that each of the nine columns fills its field, that only an empty cell leaves a field open, that a repeated heading is refused, and which column a refusal names. The tests also compare its rules and refusals with those of the csv library's decoder.
 - That a line's code may have dots, printing codes, and the wording of refusals.
 - What makes it fast: that a perfect hash is found, that the filter rules tables out, that weak tables are skipped, and that `explain` doesn't allocate for up to 16 matches.

@@ -39,6 +39,8 @@ pub fn load_rules(
   var reader = csv.named_reader(text, separator), rules = List<Rule>()
   check_for_missing_columns(reader.names, reader.line)
   layout = reader.names.map(name => Column.from_name(name))
+
+  // A sheet with semicolons often has decimal commas, so its mark stays unknown unless it's given.
   mark: DecimalMark? = if decimal_mark is none and separator != ';' { :point } else { decimal_mark }
   while reader.next() {
     // A spreadsheet saves a blank row as a row of empty cells.
