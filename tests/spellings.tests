@@ -57,12 +57,21 @@ const awkward_cells: List<Text> = [
   " MG",
   "2027-01-08 00:00:00",
   "08/01/2027",
+  "2027-01-08T00:00:00.000",
+  "2027-01-08T00:00:00Z",
+  "2027-01-08-03:00",
+  "2027-01-08+24:00",
+  "5.000",
+  "1e+05",
+  "1.23456e+06",
+  "1e+15",
 ]
 
 // The parts of numbers, dates and states, as various programs write them.
 const fragments: List<Text> = [
   "", "0", "1", "84", "000", "500", "65536", "9223372036854775808", ".", ".", ",", ",", "-", "+",
-  "e", "E-", " ", "\t", "\n", "%", "é", "SP", "sp", "2027-01-08", "2027-02-29", " 00:00:00", "Z",
+  "e", "e+", "E-", " ", "\t", "\n", "%", "é", "SP", "sp", "2027-01-08", "2027-02-29", " 00:00:00",
+  "Z",
 ]
 
 fn row_of(rule: Rule) -> Row {
