@@ -146,7 +146,7 @@ Proved, for every line and every list of up to `max_rules` rules:
 - A code or a prefix that's read from text has just that text's digits. A prefix is accepted exactly when it has one of the forms above, and eight plain digits are always accepted as a code.
 - A sheet of rules only loads if each of its headings is one of the nine or a comment that you listed.
 
-A rule's types keep a failed read out of it, and keep the csv library from loading one. test/misuse.sh checks that such programs don't compile. test/add.sh checks that adding the package warns of no unproved guard or loop.
+A rule's types keep a failed read out of it, and keep the csv library from loading one. test/misuse.sh checks that such programs don't compile. slow/add.sh, which the gate doesn't run, checks that adding the package warns of no unproved guard or loop.
 
 Nothing is proved about time, or about running out of memory. A few bounds checks still run, though they're proved never to fail. The proofs take Stet's own libraries' claims as given.
 

@@ -1,5 +1,6 @@
 #!/bin/sh
 # Checks that adding the package to a program warns of no guard, and no loop that may not end.
+# Run it from the package's folder. It takes about two minutes if Stet's cache is empty.
 set -e
 package=$(pwd)
 scratch=$(mktemp -d)
