@@ -1,7 +1,7 @@
 # Notes
 
 ## Open questions
-None.
+- Should a book accept two *different* rules with the same id? "Accept a rule that's listed twice" says to keep the first rule with an id. But if one sheet has `general` at 18% and another at 17%, the order of the sheets would then pick the rate and hide the conflict, against rules 3 and 6. A difference in another field can likewise lose a rule that matches, or change an audit (rules 1, 5 and 12). So such a book is still refused, and the refusal names the id. Accepting it would mean loosening those rules.
 
 ## Rules that must always hold
 1. My line gets the highest-priority rule that matches it, whichever tables were skipped.
@@ -18,19 +18,24 @@ None.
 10. If an audit finds no conflict and no gap, every line in my scope gets a rate.
 11. Every finding is real: its example is in my scope and shows it, and removing all the dead rules changes no decision in my scope.
 12. Reordering my rules never changes an audit.
+13. Listing a rule again, later in my list, changes no decision, explanation or audit.
+14. A book reports an id as repeated exactly when I listed it more than once.
 
 ## Other rules
 - A product code is an eight-digit NCM code, with no "Ex".
 - A disagreement that a higher rule overrides is no conflict. Both sides are listed as overridden.
 - Rules disagree only about the rate, and each tax has its own book.
 - The caller numbers the customer types.
-- Tied rules that agree aren't a conflict. The one listed first wins, and the rest are leaders, not overridden.
+- Tied rules that agree aren't a conflict. The one listed first wins, going by where each id first appears, and the rest are leaders, not overridden.
 - A conflict names the tied rules with the lowest and the highest rate. `explain` lists all of them.
 - A book is accepted even if it has conflicts, dead rules or gaps.
-- `explain` lists rules by priority, highest first, then by rate, lowest first, and then as they were listed.
+- `explain` lists rules by priority, highest first, then by rate, lowest first, and then as they were first listed.
 - An open origin or destination matches abroad too.
 - A code may have a dot after its second, fourth or sixth digit, as in 84.71 or 8471.30.1, and nowhere else. It's never padded with zeros.
 - An id may be empty, and ids that differ only in case or spaces are different.
+- Rules with the same id have to be equal in every field, however their cells were spelled. An open day isn't equal to any date, even 9999-12-31.
+- Rules with different ids are all kept, even if they're alike in every other way.
+- A list with several faults is refused for the first rule that's at fault. A rule that differs from an earlier one with its id is refused for that, whatever its days.
 - A sheet has to have every column. It writes states in capitals, and dates as 2027-01-08.
 - An extra column is reported before a missing one, so a misspelled heading is named as it was written.
 - An unnamed column is reported by its number, as in "column 10". Listing "" as a comment allows every column whose heading is empty.
