@@ -34,6 +34,27 @@ pub spec fn has_days(rule: Rule) -> Bool {
   }
 }
 
+// What a caller may list: a rule may be repeated, but an id always stands for the same rule.
+pub spec fn are_acceptable(rules: [Rule]) -> Bool {
+  every rule in rules {
+    has_days(rule) and every other in rules {
+      if other.id == rule.id { other == rule }
+    }
+  }
+}
+
+// The first rule with each id, in the order that they're listed.
+pub spec fn first_listings(rules: [Rule]) -> [Rule] {
+  last = rules.last() else return []
+  earlier = rules[..rules.size - 1]
+  if has_id(earlier, last.id) { first_listings(earlier) } else { first_listings(earlier) + [last] }
+}
+
+pub spec fn has_id(rules: [Rule], id: Text) -> Bool {
+  any rule in rules { rule.id == id }
+}
+
+// What a book holds: no id is repeated.
 pub spec fn are_valid(rules: [Rule]) -> Bool {
   every j, rule in rules {
     has_days(rule) and every i in 0..j { rules[i].id != rule.id }

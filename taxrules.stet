@@ -11,7 +11,10 @@ part proofs/taxrules
 import csv
 import ./audit
 import ./findings
-import ./meaning { applies, are_valid, has_days, is_listed_before, is_overridden, leads }
+import ./meaning {
+  applies, are_acceptable, are_valid, first_listings, has_days, has_id, is_listed_before,
+  is_overridden, leads,
+}
 import ./packing { Day }
 import ./product
 import ./rule as terms
@@ -91,7 +94,7 @@ const longest_shortlist = 64
 // Takes the unused places, and is never shown to a caller.
 const filler = Rule { id: "", priority: 0, rate: 0 }
 
-// Each case holds the id of the rule at fault.
+// Each case holds the id of the rule at fault. A duplicate id is one that two different rules have.
 pub type InvalidRule = duplicate_id(Text) | ends_before_it_starts(Text)
 
 InvalidRule is Shown {
@@ -115,10 +118,17 @@ pub fn load_rules(
   sheet.load_rules(text, separator, comments, decimal_mark)
 }
 
+// A rule that's listed more than once is kept in its first place. Different rules can't share an
+// id.
 pub fn RuleBook.new(take rules: List<Rule>) -> RuleBook fails InvalidRule {
   require rules.size <= max_rules
-  claim succeeds == are_valid(rules)
-  claim if fails :duplicate_id(id) { rules.count(rule => rule.id == id) > 1 }
+  claim succeeds == are_acceptable(rules)
+  claim if fails :duplicate_id(id) {
+    any a in rules {
+      any b in rules { a.id == id and b.id == id and a != b }
+    }
+  }
+
   claim if fails :ends_before_it_starts(id) {
     rules.any(rule => rule.id == id and not has_days(rule))
   }
@@ -127,6 +137,7 @@ pub fn RuleBook.new(take rules: List<Rule>) -> RuleBook fails InvalidRule {
   claim terminates
 
   validate(rules)
+  rules = without_repeats(rules)
   rules.sort_with((a, b) => comes_before(a, b))
   space = TupleSpace(rules.map(rule => entry_for(rule)))
   RuleBook { rules, space }
@@ -140,31 +151,39 @@ fn comes_before(a: Rule, b: Rule) -> Bool {
 // The book's rules, in the order that `explain` lists them.
 pub spec fn RuleBook.contents(self) -> [Rule] { @rules }
 
-// The book has just these rules, and those that tie are still in the order they were given.
+// The book has just these rules, once each, and those that tie are in the order they first appear.
 pub spec fn RuleBook.is_built_from(self, rules: [Rule]) -> Bool {
-  are_valid(rules)
-    and is_permutation(@rules, rules)
-    and keeps_ties(@rules, rules, (a, b) => is_listed_before(a, b))
+  are_acceptable(rules)
+    and is_permutation(@rules, first_listings(rules))
+    and keeps_ties(@rules, first_listings(rules), (a, b) => is_listed_before(a, b))
 }
 
 fn validate(rules: [Rule]) fails InvalidRule {
   require rules.size <= max_rules
-  claim succeeds == are_valid(rules)
+  claim succeeds == are_acceptable(rules)
 
-  var ids = Set<Str>()
+  var first_places = Map<Str, Size>()
   for at, rule in rules {
-    invariant are_valid(rules[..at]) and ids.size <= at
-    invariant every id: Text {
-      ids.has(id) == any i in 0..at { rules[i].id == id }
-    }
+    first = first_places.get_or_insert(rule.id, at)
 
-    // A report couldn't say which of the two had won.
-    if ids.has(rule.id) { fail :duplicate_id(rule.id) }
-    ids.add(rule.id)
+    // Keeping just one of the two would let the list's order pick a rate, or hide a conflict.
+    if rules[first] != rule { fail :duplicate_id(rule.id) }
 
     // The rule would never apply, and its lines would silently get another's rate.
     if packing.ends_before_it_starts(rule) { fail :ends_before_it_starts(rule.id) }
   }
+}
+
+fn without_repeats(rules: [Rule]) -> List<Rule> {
+  require rules.size <= max_rules
+  claim result == first_listings(rules)
+
+  var ids = Set<Str>(), kept = List<Rule>()
+  for rule in rules {
+    if ids.add(rule.id) { kept.push(rule) }
+  }
+
+  kept
 }
 
 fn entry_for(rule: Rule) -> Entry {

@@ -89,7 +89,7 @@ test "an exemption is a winner like any other" {
   expect decided([general, Rule { ..computers, rate: 0 }]) == "computers"
 }
 
-test "a book refuses a repeated id, and dates that are the wrong way round" {
+test "a book refuses different rules with one id, and dates that are the wrong way round" {
   expect RuleBook([route, general, Rule { ..computers, id: "route" }]) fails :duplicate_id("route")
   one_day = Rule {
     ..route,

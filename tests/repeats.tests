@@ -1,0 +1,118 @@
+import taxrules { Line, Product, Rule, RuleBook, Scope, load_rules }
+import time { Date }
+
+const columns = "id,priority,rate,origin,destination,customer,product,first_day,last_day"
+const general = "general,10,18,,,,,,"
+const exports = "exports,90,0,,EX,,,,"
+
+fn date(text: Str) -> Date { Date.read(text) else panic("that's a date") }
+
+fn code(text: Str) -> Product { Product.read(text) else panic("that's a code") }
+
+const laptop = Line {
+  origin: :sp,
+  destination: :ba,
+  customer: 1,
+  product: code("8471.30.12"),
+  date: date("2027-01-08"),
+}
+
+fn sheet(rows: [Str]) -> List<Rule> { load_rules("{columns}\n{rows.join("\n")}", ',') }
+
+fn ids(rules: [read Rule]) -> List<Text> { rules.map(rule => rule.id) }
+
+fn explained(book: RuleBook, line: Line = laptop) -> Text {
+  explanation = book.explain(line)
+  expect explanation.decision() == book.decide(line)
+  decision = match explanation.decision() {
+    :winner(rule) => "{rule.rate.text().without_trailing_zeros()}% by {rule.id}"
+    :conflict(_, _) => "conflict"
+    :no_rule => "no rule"
+  }
+
+  "{decision}; led by {ids(explanation.leaders()).join(" ")}; over {ids(explanation.overridden()).join(" ")}"
+}
+
+test "sheets that share some rows can be joined" {
+  sp = sheet([general, exports, "sp-ba,20,7,SP,BA,,,,"])
+  mg = sheet([general, exports, "mg-ba,20,7,MG,BA,,,,"])
+  book = RuleBook(sp + mg)
+  expect explained(book, Line { ..laptop, destination: :ex })
+    == "0% by exports; led by exports; over general"
+  expect explained(book, Line { ..laptop, origin: :mg })
+    == "7% by mg-ba; led by mg-ba; over general"
+}
+
+test "a repeat may be spelled another way, and have another comment" {
+  text = """
+    {columns},note
+    pc,30,4,,,,8471.30,,,from the decree
+    {general},
+    pc,30,4.00,,,,847130,,,copied from MG
+    """
+  rules = load_rules(text, ',', comments: ["note"])
+  expect rules.size == 3
+  book = RuleBook(rules)
+  expect explained(book) == "4% by pc; led by pc; over general"
+}
+
+test "tied rules go by where each first appears" {
+  (a, b) = ("a,20,7,,,,,,", "b,20,7,SP,,,,,")
+  expect explained(RuleBook(sheet([a, b, a]))) == "7% by a; led by a b; over "
+  book = RuleBook(sheet([b, a, a, b]))
+  expect explained(book) == "7% by b; led by b a; over "
+}
+
+test "a conflict and an audit name a repeated rule once" {
+  rules =
+    sheet([general, "medicines,30,9.5,,,,3004,,", "hospitals,30,0,,,3,,,", "old,20,12,,,,3004,,"])
+  book = RuleBook(rules + rules)
+  expect explained(book, Line { ..laptop, customer: 3, product: code("3004.90.99") })
+    == "conflict; led by hospitals medicines; over old general"
+
+  audit = book.audit(Scope {
+    first_day: date("2027-01-01"),
+    last_day: date("2027-12-31"),
+    origins: :given([:sp]),
+    destinations: :given([:ba]),
+  })
+
+  first = Line { ..laptop, customer: 0, product: code("3004.00.00"), date: date("2027-01-01") }
+  expect audit.conflicts.map(pair => (pair.low.id, pair.high.id, pair.example))
+    == [("hospitals", "medicines", Line { ..first, customer: 3 })]
+  expect audit.dead_rules.map(dead => (dead.rule.id, dead.example)) == [("old", first)]
+  expect audit.gaps.is_empty()
+}
+
+test "ids are compared exactly, and rules that only differ in id are all kept" {
+  listed: List<Text> = ["b", "B", "a", "b", "B", "b"]
+  book = RuleBook(listed.map(id => Rule { id, priority: 20, rate: 7 }))
+  expect explained(book) == "7% by b; led by b B a; over "
+}
+
+test "a rule that ends before it starts is refused, however often it's listed" {
+  late = "late,20,4,,,,,2027-02-01,2027-01-31"
+  expect RuleBook(sheet([late, late])) fails :ends_before_it_starts("late")
+  expect RuleBook(sheet([general, general, late])) fails :ends_before_it_starts("late")
+}
+
+test "rules that share an id are refused if any field differs, whichever comes first" {
+  edited = each(
+    "general,11,18,,,,,,",
+    "general,10,18.0001,,,,,,",
+    "general,10,18,SP,,,,,",
+    "general,10,18,,BA,,,,",
+    "general,10,18,,,0,,,",
+    "general,10,18,,,,00,,",
+    "general,10,18,,,,,2027-01-01,",
+    "general,10,18,,,,,,9999-12-31",
+  )
+  expect RuleBook(sheet([general, exports, general, edited])) fails :duplicate_id("general")
+  expect RuleBook(sheet([edited, exports, general])) fails :duplicate_id("general")
+}
+
+test "a rule that ends before it starts can't hide behind an earlier rule's id" {
+  late = "general,10,18,,,,,2027-02-01,2027-01-31"
+  expect RuleBook(sheet([general, late])) fails :duplicate_id("general")
+  expect RuleBook(sheet([late, general])) fails :ends_before_it_starts("general")
+}
