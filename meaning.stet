@@ -54,6 +54,12 @@ pub spec fn has_id(rules: [Rule], id: Text) -> Bool {
   any rule in rules { rule.id == id }
 }
 
+// These are just the ids that are listed more than once. They're in order, and none is given twice.
+pub spec fn are_the_repeated_ids(ids: [Text], rules: [Rule]) -> Bool {
+  ids.strictly_sorted((a, b) => a < b)
+    and every id: Text { ids.has(id) == (rules.count(rule => rule.id == id) > 1) }
+}
+
 // What a book holds: no id is repeated.
 pub spec fn are_valid(rules: [Rule]) -> Bool {
   every j, rule in rules {

@@ -12,8 +12,8 @@ import csv
 import ./audit
 import ./findings
 import ./meaning {
-  applies, are_acceptable, are_valid, first_listings, has_days, has_id, is_listed_before,
-  is_overridden, leads,
+  applies, are_acceptable, are_the_repeated_ids, are_valid, first_listings, has_days, has_id,
+  is_listed_before, is_overridden, leads,
 }
 import ./packing { Day }
 import ./product
@@ -42,7 +42,12 @@ pub type State = terms.State
 // A set of rules for one tax, indexed for lookups. To change the rules, make a new book.
 //
 // A rule's position in `rules` is its rank in `space`.
-pub type RuleBook { rules: List<Rule>, space: TupleSpace } where space.size() == rules.size
+pub type RuleBook {
+  rules: List<Rule>,
+  space: TupleSpace,
+  // Each id that was listed more than once, in order byte by byte.
+  pub readonly repeated_ids: List<Text>,
+} where space.size() == rules.size
   claim @rules.sorted((a, b) => is_listed_before(a, b))
   claim are_valid(@rules)
   claim @space.entries.size == @rules.size
@@ -136,11 +141,11 @@ pub fn RuleBook.new(take rules: List<Rule>) -> RuleBook fails InvalidRule {
   claim if succeeds { result.is_built_from(rules) }
   claim terminates
 
-  validate(rules)
-  rules = without_repeats(rules)
+  repeated_ids = validate(rules)
+  if not repeated_ids.is_empty() { rules = without_repeats(rules) }
   rules.sort_with((a, b) => comes_before(a, b))
   space = TupleSpace(rules.map(rule => entry_for(rule)))
-  RuleBook { rules, space }
+  RuleBook { rules, space, repeated_ids }
 }
 
 // With equal priorities in order of rate, tied rules all agree if the first and the last do.
@@ -156,13 +161,16 @@ pub spec fn RuleBook.is_built_from(self, rules: [Rule]) -> Bool {
   are_acceptable(rules)
     and is_permutation(@rules, first_listings(rules))
     and keeps_ties(@rules, first_listings(rules), (a, b) => is_listed_before(a, b))
+    and are_the_repeated_ids(@repeated_ids, rules)
 }
 
-fn validate(rules: [Rule]) fails InvalidRule {
+// Returns the ids that are repeated.
+fn validate(rules: [Rule]) -> List<Text> fails InvalidRule {
   require rules.size <= max_rules
   claim succeeds == are_acceptable(rules)
+  claim if succeeds { are_the_repeated_ids(result, rules) }
 
-  var first_places = Map<Str, Size>()
+  var first_places = Map<Str, Size>(), repeated_ids = List<Text>()
   for at, rule in rules {
     first = first_places.get_or_insert(rule.id, at)
 
@@ -171,7 +179,12 @@ fn validate(rules: [Rule]) fails InvalidRule {
 
     // The rule would never apply, and its lines would silently get another's rate.
     if packing.ends_before_it_starts(rule) { fail :ends_before_it_starts(rule.id) }
+    if first < at { repeated_ids.push(rule.id) }
   }
+
+  repeated_ids.sort()
+  repeated_ids.dedup()
+  repeated_ids
 }
 
 fn without_repeats(rules: [Rule]) -> List<Rule> {

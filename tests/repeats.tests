@@ -41,6 +41,8 @@ test "sheets that share some rows can be joined" {
     == "0% by exports; led by exports; over general"
   expect explained(book, Line { ..laptop, origin: :mg })
     == "7% by mg-ba; led by mg-ba; over general"
+  expect book.repeated_ids == ["exports", "general"]
+  expect RuleBook(each(sp, mg, [])).repeated_ids.is_empty()
 }
 
 test "a repeat may be spelled another way, and have another comment" {
@@ -54,6 +56,7 @@ test "a repeat may be spelled another way, and have another comment" {
   expect rules.size == 3
   book = RuleBook(rules)
   expect explained(book) == "4% by pc; led by pc; over general"
+  expect book.repeated_ids == ["pc"]
 }
 
 test "tied rules go by where each first appears" {
@@ -61,6 +64,7 @@ test "tied rules go by where each first appears" {
   expect explained(RuleBook(sheet([a, b, a]))) == "7% by a; led by a b; over "
   book = RuleBook(sheet([b, a, a, b]))
   expect explained(book) == "7% by b; led by b a; over "
+  expect book.repeated_ids == ["a", "b"]
 }
 
 test "a conflict and an audit name a repeated rule once" {
@@ -88,6 +92,13 @@ test "ids are compared exactly, and rules that only differ in id are all kept" {
   listed: List<Text> = ["b", "B", "a", "b", "B", "b"]
   book = RuleBook(listed.map(id => Rule { id, priority: 20, rate: 7 }))
   expect explained(book) == "7% by b; led by b B a; over "
+  expect book.repeated_ids == ["B", "b"]
+}
+
+test "repeated ids go byte by byte, and may be empty" {
+  listed: List<Text> = ["é", "r9", "a ", "z", "", "r10", "a", "Z"]
+  rules = listed.map(id => Rule { id, priority: 20, rate: 7 })
+  expect RuleBook(rules + rules).repeated_ids == ["", "Z", "a", "a ", "r10", "r9", "z", "é"]
 }
 
 test "a rule that ends before it starts is refused, however often it's listed" {
