@@ -7,3 +7,5 @@ stet build bench/recheck.stet -o tmp/recheck
 tmp/recheck
 stet build bench/audit.stet -o tmp/audit
 tmp/audit
+stet build bench/repeats.stet -o tmp/repeats
+tmp/repeats

@@ -164,3 +164,15 @@ test "reordering the rules doesn't change an audit" (seed: u64) {
   (book, other_book) = (RuleBook(rules), RuleBook(shuffled))
   expect book.audit(scope) == other_book.audit(scope)
 }
+
+test "listing some rules again doesn't change an audit" (seed: u64) {
+  (rules, scope) = draw(seed)
+  var rng = random.new(seed), listed = List<Rule>()
+  for at, rule in rules {
+    listed.push(rule)
+    while rng.chance(0.4) { listed.push(rules[rng.below(at + 1)]) }
+  }
+
+  (book, other_book) = (RuleBook(rules), RuleBook(listed))
+  expect book.audit(scope) == other_book.audit(scope)
+}

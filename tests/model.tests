@@ -146,8 +146,18 @@ fn check_random_book(seed: u64, rule_count: Size) {
   check_book(edit rng, world, rules)
 }
 
-fn check_book(edit rng: Rng, world: World, rules: [Rule]) {
-  book = RuleBook(rules)
+fn check_book(edit rng: Rng, world: World, listed: [Rule]) {
+  book = RuleBook(listed)
+  var rules = List<Rule>(), repeated_ids = List<Text>()
+  for rule in listed {
+    if rules.any(kept => kept.id == rule.id) {
+      repeated_ids.push_unique(rule.id)
+    } else {
+      rules.push(rule)
+    }
+  }
+
+  expect book.repeated_ids == repeated_ids.sorted_by(id => id.bytes)
   for _ in 0..40 {
     line = draw_line(edit rng, world, rules)
     matching = rules.filter(rule => applies(rule, line))
@@ -163,6 +173,14 @@ test "a book agrees with a scan of its rules" (seed: u64, rule_count: u8) {
 
 test "so does a book with enough rules to use every table" {
   check_random_book(u64(each(0..12)), 1500)
+}
+
+test "so does a book that lists some rules again" (seed: u64, rule_count: u8) {
+  var rng = random.new(seed)
+  world = draw_world(edit rng)
+  rules = List.filled_by(rule_count / 4 + 1, number => draw_rule(edit rng, world, number))
+  listed = List.filled_by(rng.below(3 * rules.size), _ => pick(edit rng, rules))
+  check_book(edit rng, world, listed)
 }
 
 // Has more states, customer types, dates and priorities than the filter can tell apart. The dates
