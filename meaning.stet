@@ -45,6 +45,11 @@ pub spec fn are_acceptable(rules: [Rule]) -> Bool {
 
 // The first rule with each id, in the order that they're listed.
 pub spec fn first_listings(rules: [Rule]) -> [Rule] {
+  claim result.size <= rules.size
+  claim every rule in result { rules.has(rule) }
+  claim every rule in rules { has_id(result, rule.id) }
+  claim result.all_distinct(rule => rule.id)
+
   last = rules.last() else return []
   earlier = rules[..rules.size - 1]
   if has_id(earlier, last.id) { first_listings(earlier) } else { first_listings(earlier) + [last] }
@@ -56,8 +61,15 @@ pub spec fn has_id(rules: [Rule], id: Text) -> Bool {
 
 // These are just the ids that are listed more than once. They're in order, and none is given twice.
 pub spec fn are_the_repeated_ids(ids: [Text], rules: [Rule]) -> Bool {
-  ids.strictly_sorted((a, b) => a < b)
-    and every id: Text { ids.has(id) == (rules.count(rule => rule.id == id) > 1) }
+  ids.strictly_sorted((a, b) => a < b) and every id: Text { ids.has(id) == is_repeated(id, rules) }
+}
+
+pub spec fn is_repeated(id: Text, rules: [Rule]) -> Bool { rules.count(rule => rule.id == id) > 1 }
+
+pub spec fn is_ambiguous(id: Text, rules: [Rule]) -> Bool {
+  any a in rules {
+    any b in rules { a.id == id and b.id == id and a != b }
+  }
 }
 
 // What a book holds: no id is repeated.

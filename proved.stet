@@ -1,4 +1,4 @@
-// Rules 1 to 6 and 10 to 12 of NOTES.md, each for any book that's built from a caller's own list.
+// Rules 1 to 6 and 10 to 14 of NOTES.md, each for any book that's built from a caller's own list.
 
 part proofs/proved
 
@@ -7,7 +7,9 @@ import ./findings {
   Audit, Conflict, DeadRule, Gap, are_the_conflicts, are_the_dead_rules, are_the_gaps, clash,
   has_no_rule, is_dead, is_earlier, never_clash,
 }
-import ./meaning { applies, are_valid, is_listed_before, leads }
+import ./meaning {
+  applies, are_acceptable, are_valid, first_listings, has_id, is_listed_before, leads,
+}
 import ./taxrules { Decision, Explanation, Line, Rate, Rule, RuleBook, Scope }
 
 // Rule 1. A line gets the highest-priority rule that matches it.
@@ -68,8 +70,9 @@ pub proof fn overridden_rules_are_shown_once(
   claim book.explain(line).overridden().count_of(rule) == Int(lost)
 
   spec contents = book.contents()
+  a_book_has_the_listed_rules(rules, book)
   the_same_rules_lead(rules, contents, line)
-  no_rule_is_repeated(rules, rule)
+  no_rule_is_repeated(contents, rule)
   count_after_filter(contents, each => meaning.is_overridden(each, contents, line), rule)
 }
 
@@ -90,23 +93,27 @@ pub proof fn order_changes_no_rate(
   the_same_rules_lead(reordered, rules, line)
 }
 
-// Of tied rules that agree, the one that was listed first wins.
+// Of tied rules that agree, the one that was listed first wins, going by where each first appears.
 pub proof fn the_first_listed_wins(rules: [Rule], book: RuleBook, line: Line) {
   require book.is_built_from(rules)
   claim if book.decide(line) is :winner(winner) {
     every rule in rules {
-      if leads(rule, rules, line) { rule == winner or appears_before(rules, winner, rule) }
+      if leads(rule, rules, line) { rule == winner or first_appears_before(rules, winner, rule) }
     }
   }
 
   spec contents = book.contents()
+  spec firsts = first_listings(rules)
+  a_book_has_the_listed_rules(rules, book)
+  the_same_rules_lead(rules, contents, line)
+  first_listings_keep_their_order(rules)
   if book.decide(line) is :winner(winner) {
     first = contents.find_where(rule => leads(rule, contents, line)) else never
     prove contents[first] == winner
     prove every j in first + 1..contents.size {
-      if leads(contents[j], contents, line) { appears_before(rules, winner, contents[j]) }
+      if leads(contents[j], contents, line) { appears_before(firsts, winner, contents[j]) }
     } by {
-      tied_items_kept_order(contents, rules, first, j, (a, b) => is_listed_before(a, b))
+      tied_items_kept_order(contents, firsts, first, j, (a, b) => is_listed_before(a, b))
     }
   }
 }
@@ -170,6 +177,8 @@ pub proof fn dead_rules_can_go(
 
   the_audit_is_right(rules, book, scope)
   dead_rules_never_led(rules, dead_rules, scope, line)
+  first_listings_keep_their_order(without(rules, dead_rules))
+  pruning_keeps_first_appearances(rules, dead_rules)
   the_same_leaders_decide_alike(rules, book, without(rules, dead_rules), pruned, line)
 }
 
@@ -190,9 +199,61 @@ pub proof fn order_changes_no_audit(
   the_audit_is_right(rules, book, scope)
   the_audit_is_right(reordered, other_book, scope)
   an_audit_fits_any_order(other, reordered, rules, scope)
-  only_one_list_has_the_conflicts(one.conflicts, other.conflicts, rules, scope)
-  only_one_list_has_the_dead_rules(one.dead_rules, other.dead_rules, rules, scope)
-  only_one_list_has_the_gaps(one.gaps, other.gaps, rules, scope)
+  only_one_audit_is_right(one, other, rules, scope)
+}
+
+// Rule 13. Listing a rule again, later in the list, changes no decision, explanation or audit.
+pub proof fn a_repeat_changes_nothing(
+  rules: [Rule],
+  book: RuleBook,
+  at: Int,
+  rule: Rule,
+  other_book: RuleBook,
+  line: Line,
+  scope: Scope,
+) {
+  require 0 <= at <= rules.size, rules[..at].has(rule)
+
+  spec longer = rules[..at] + [rule] + rules[at..]
+
+  require book.is_built_from(rules), other_book.is_built_from(longer)
+
+  claim other_book.decide(line) == book.decide(line)
+  claim other_book.explain(line).leaders() == book.explain(line).leaders()
+  claim other_book.explain(line).overridden() == book.explain(line).overridden()
+  claim if book.audit(scope) succeeds { other_book.audit(scope) == book.audit(scope) }
+
+  a_repeat_is_passed_over(rules[..at], rule, rules[at..])
+  prove rules[..at] + rules[at..] == rules
+  stable_sorts_agree(
+    book.contents(),
+    other_book.contents(),
+    first_listings(rules),
+    (a, b) => is_listed_before(a, b),
+  )
+  the_same_contents_decide_alike(book, other_book, line)
+  if book.audit(scope) succeeds {
+    only_one_audit_is_right(book.audit(scope), other_book.audit(scope), book.contents(), scope)
+  }
+}
+
+// Rule 13. Nor does listing a rule again change whether the list is accepted.
+pub proof fn a_repeat_is_accepted(rules: [Rule], at: Int, rule: Rule) {
+  require 0 <= at <= rules.size, rules.has(rule)
+  claim are_acceptable(rules[..at] + [rule] + rules[at..]) == are_acceptable(rules)
+}
+
+// Rule 14. An id is reported, once, exactly when it was listed more than once.
+pub proof fn just_the_repeated_ids_are_reported(rules: [Rule], book: RuleBook, id: Text) {
+  require book.is_built_from(rules)
+  claim book.repeated_ids.count_of(id) == Int(rules.count(rule => rule.id == id) > 1)
+}
+
+// Some listing of `a` comes before every listing of `b`.
+pub spec fn first_appears_before(rules: [Rule], a: Rule, b: Rule) -> Bool {
+  any i in 0..rules.size {
+    rules[i] == a and every j in 0..i + 1 { rules[j] != b }
+  }
 }
 
 pub spec fn without(rules: [Rule], dead_rules: [DeadRule]) -> [Rule] {

@@ -13,7 +13,7 @@ import ./audit
 import ./findings
 import ./meaning {
   applies, are_acceptable, are_the_repeated_ids, are_valid, first_listings, has_days, has_id,
-  is_listed_before, is_overridden, leads,
+  is_ambiguous, is_repeated, is_listed_before, is_overridden, leads,
 }
 import ./packing { Day }
 import ./product
@@ -128,12 +128,7 @@ pub fn load_rules(
 pub fn RuleBook.new(take rules: List<Rule>) -> RuleBook fails InvalidRule {
   require rules.size <= max_rules
   claim succeeds == are_acceptable(rules)
-  claim if fails :duplicate_id(id) {
-    any a in rules {
-      any b in rules { a.id == id and b.id == id and a != b }
-    }
-  }
-
+  claim if fails :duplicate_id(id) { is_ambiguous(id, rules) }
   claim if fails :ends_before_it_starts(id) {
     rules.any(rule => rule.id == id and not has_days(rule))
   }
@@ -142,6 +137,8 @@ pub fn RuleBook.new(take rules: List<Rule>) -> RuleBook fails InvalidRule {
   claim terminates
 
   repeated_ids = validate(rules)
+  proof the_first_listings_are_valid(rules)
+  proof only_repeats_are_passed_over(rules)
   if not repeated_ids.is_empty() { rules = without_repeats(rules) }
   rules.sort_with((a, b) => comes_before(a, b))
   space = TupleSpace(rules.map(rule => entry_for(rule)))
@@ -168,10 +165,29 @@ pub spec fn RuleBook.is_built_from(self, rules: [Rule]) -> Bool {
 fn validate(rules: [Rule]) -> List<Text> fails InvalidRule {
   require rules.size <= max_rules
   claim succeeds == are_acceptable(rules)
+  claim if fails :duplicate_id(id) { is_ambiguous(id, rules) }
+  claim if fails :ends_before_it_starts(id) {
+    rules.any(rule => rule.id == id and not has_days(rule))
+  }
+
   claim if succeeds { are_the_repeated_ids(result, rules) }
 
   var first_places = Map<Str, Size>(), repeated_ids = List<Text>()
   for at, rule in rules {
+    invariant first_places.size <= at and repeated_ids.size <= at
+    invariant every id: Text {
+      if first_places.get(id) is some(place) { place < at and rules[place].id == id }
+    }
+
+    invariant every i in 0..at {
+      has_days(rules[i])
+        and first_places.get(rules[i].id) is some(place)
+        and rules[place] == rules[i]
+    }
+
+    invariant every id: Text { repeated_ids.has(id) == is_repeated(id, rules[..at]) }
+
+    proof a_repeat_has_an_earlier_listing(rules, at)
     first = first_places.get_or_insert(rule.id, at)
 
     // Keeping just one of the two would let the list's order pick a rate, or hide a conflict.
@@ -192,7 +208,10 @@ fn without_repeats(rules: [Rule]) -> List<Rule> {
   claim result == first_listings(rules)
 
   var ids = Set<Str>(), kept = List<Rule>()
-  for rule in rules {
+  for at, rule in rules {
+    invariant kept == first_listings(rules[..at]) and ids.size <= at
+    invariant every id: Text { ids.has(id) == has_id(rules[..at], id) }
+
     if ids.add(rule.id) { kept.push(rule) }
   }
 

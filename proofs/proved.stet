@@ -2,16 +2,73 @@
 
 part of proved
 
+spec fn have_the_same_rules(rules: [Rule], others: [Rule]) -> Bool {
+  every rule: Rule { rules.has(rule) == others.has(rule) }
+}
+
+proof fn a_book_has_the_listed_rules(rules: [Rule], book: RuleBook) {
+  require book.is_built_from(rules)
+  claim have_the_same_rules(rules, book.contents())
+
+  no_rule_is_lost(rules)
+}
+
+proof fn no_rule_is_lost(rules: [Rule]) {
+  require are_acceptable(rules)
+  claim have_the_same_rules(rules, first_listings(rules))
+}
+
+proof fn first_listings_keep_their_order(rules: [Rule]) {
+  claim is_in_order_of(first_listings(rules), rules)
+  decreases rules.size
+
+  if rules.size > 0 { first_listings_keep_their_order(rules[..rules.size - 1]) }
+}
+
+proof fn pruning_keeps_first_appearances(rules: [Rule], dead_rules: [DeadRule]) {
+  claim every a: Rule {
+    every b: Rule {
+      if not is_reported(b, dead_rules) and first_appears_before(without(rules, dead_rules), a, b) {
+        first_appears_before(rules, a, b)
+      }
+    }
+  }
+
+  decreases rules.size
+
+  if rules.size > 0 {
+    pruning_keeps_first_appearances(rules[..rules.size - 1], dead_rules)
+  }
+}
+
+proof fn a_repeat_is_passed_over(earlier: [Rule], rule: Rule, later: [Rule]) {
+  require earlier.has(rule)
+  claim first_listings(earlier + [rule] + later) == first_listings(earlier + later)
+  decreases later.size
+
+  if later.size > 0 {
+    a_repeat_is_passed_over(earlier, rule, later[..later.size - 1])
+  }
+}
+
+proof fn the_same_contents_decide_alike(book: RuleBook, other: RuleBook, line: Line) {
+  require book.contents() == other.contents()
+  claim book.decide(line) == other.decide(line)
+
+  prove book.explain(line).leaders() == other.explain(line).leaders()
+  prove book.explain(line).decision() == other.explain(line).decision()
+}
+
 proof fn the_decision_is_right(rules: [Rule], book: RuleBook, line: Line) {
   require book.is_built_from(rules)
   claim book.decide(line).is_right(rules, line)
 
+  a_book_has_the_listed_rules(rules, book)
   the_same_rules_lead(rules, book.contents(), line)
 }
 
 proof fn the_same_rules_lead(rules: [Rule], reordered: [Rule], line: Line) {
-  require is_permutation(reordered, rules)
-  claim every rule: Rule { rules.has(rule) == reordered.has(rule) }
+  require have_the_same_rules(rules, reordered)
   claim every rule: Rule { leads(rule, rules, line) == leads(rule, reordered, line) }
 }
 
@@ -37,11 +94,12 @@ proof fn the_audit_is_right(rules: [Rule], book: RuleBook, scope: Scope) {
   require book.is_built_from(rules), book.audit(scope) succeeds
   claim book.audit(scope).is_right(rules, scope)
 
+  a_book_has_the_listed_rules(rules, book)
   an_audit_fits_any_order(book.audit(scope), book.contents(), rules, scope)
 }
 
 proof fn an_audit_fits_any_order(found: Audit, rules: [Rule], reordered: [Rule], scope: Scope) {
-  require is_permutation(rules, reordered), found.is_right(rules, scope)
+  require have_the_same_rules(rules, reordered), found.is_right(rules, scope)
   claim found.is_right(reordered, scope)
 
   prove every line: Line {
@@ -62,6 +120,15 @@ proof fn an_audit_fits_any_order(found: Audit, rules: [Rule], reordered: [Rule],
 
   prove are_the_conflicts(found.conflicts, reordered, scope)
   prove are_the_dead_rules(found.dead_rules, reordered, scope)
+}
+
+proof fn only_one_audit_is_right(one: Audit, other: Audit, rules: [Rule], scope: Scope) {
+  require one.is_right(rules, scope), other.is_right(rules, scope)
+  claim one == other
+
+  only_one_list_has_the_conflicts(one.conflicts, other.conflicts, rules, scope)
+  only_one_list_has_the_dead_rules(one.dead_rules, other.dead_rules, rules, scope)
+  only_one_list_has_the_gaps(one.gaps, other.gaps, rules, scope)
 }
 
 proof fn only_one_list_has_the_conflicts(
@@ -163,19 +230,19 @@ spec fn have_the_same_leaders(rules: [Rule], kept: [Rule], line: Line) -> Bool {
 spec fn is_explained_before(a: Rule, b: Rule, rules: [Rule]) -> Bool {
   opaque
 
-  is_listed_before(a, b) or (not is_listed_before(b, a) and appears_before(rules, a, b))
+  is_listed_before(a, b) or (not is_listed_before(b, a) and first_appears_before(rules, a, b))
 }
 
 spec fn is_in_order_of(kept: [Rule], rules: [Rule]) -> Bool {
   every a: Rule {
     every b: Rule {
-      if appears_before(kept, a, b) { appears_before(rules, a, b) }
+      if appears_before(kept, a, b) { first_appears_before(rules, a, b) }
     }
   }
 }
 
 proof fn a_book_is_in_explained_order(rules: [Rule], kept: [Rule], book: RuleBook) {
-  require are_valid(rules), is_in_order_of(kept, rules), book.is_built_from(kept)
+  require is_in_order_of(first_listings(kept), rules), book.is_built_from(kept)
   claim book.contents().strictly_sorted((a, b) => is_explained_before(a, b, rules))
 }
 
@@ -187,9 +254,12 @@ proof fn the_same_leaders_decide_alike(
   line: Line,
 ) {
   require book.is_built_from(rules), pruned.is_built_from(kept)
-  require is_in_order_of(kept, rules), have_the_same_leaders(rules, kept, line)
+  require is_in_order_of(first_listings(kept), rules), have_the_same_leaders(rules, kept, line)
   claim pruned.decide(line) == book.decide(line)
 
+  a_book_has_the_listed_rules(rules, book)
+  a_book_has_the_listed_rules(kept, pruned)
+  first_listings_keep_their_order(rules)
   the_same_rules_lead(rules, book.contents(), line)
   the_same_rules_lead(kept, pruned.contents(), line)
   a_book_is_in_explained_order(rules, rules, book)

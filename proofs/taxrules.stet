@@ -92,3 +92,26 @@ proof fn both_searches_agree(book: RuleBook, key: u64, day: Day, explanation: Ex
 
   leaders_outrank_the_rest(book, ranks, explanation)
 }
+
+proof fn a_repeat_has_an_earlier_listing(rules: [Rule], at: Int) {
+  require 0 <= at < rules.size
+  claim every id: Text {
+    is_repeated(id, rules[..at + 1])
+      == (is_repeated(id, rules[..at]) or (id == rules[at].id and has_id(rules[..at], id)))
+  }
+}
+
+proof fn the_first_listings_are_valid(rules: [Rule]) {
+  require are_acceptable(rules)
+  claim are_valid(first_listings(rules))
+}
+
+proof fn only_repeats_are_passed_over(rules: [Rule]) {
+  claim (any id: Text { is_repeated(id, rules) }) or first_listings(rules) == rules
+  decreases rules.size
+
+  if rules.size > 0 {
+    a_repeat_has_an_earlier_listing(rules, rules.size - 1)
+    only_repeats_are_passed_over(rules[..rules.size - 1])
+  }
+}
