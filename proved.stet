@@ -104,7 +104,6 @@ pub proof fn the_first_listed_wins(rules: [Rule], book: RuleBook, line: Line) {
 
   spec contents = book.contents()
   spec firsts = first_listings(rules)
-  a_book_has_the_listed_rules(rules, book)
   the_same_rules_lead(rules, contents, line)
   first_listings_keep_their_order(rules)
   if book.decide(line) is :winner(winner) {
@@ -223,8 +222,8 @@ pub proof fn a_repeat_changes_nothing(
   claim other_book.explain(line).overridden() == book.explain(line).overridden()
   claim if book.audit(scope) succeeds { other_book.audit(scope) == book.audit(scope) }
 
+  // The books hold the same rules in the same order, and only one answer is right for those.
   a_repeat_is_passed_over(rules[..at], rule, rules[at..])
-  prove rules[..at] + rules[at..] == rules
   stable_sorts_agree(
     book.contents(),
     other_book.contents(),

@@ -13,7 +13,7 @@ import ./audit
 import ./findings
 import ./meaning {
   applies, are_acceptable, are_the_repeated_ids, are_valid, first_listings, has_days, has_id,
-  is_ambiguous, is_repeated, is_listed_before, is_overridden, leads,
+  is_ambiguous, is_listed_before, is_overridden, is_repeated, leads,
 }
 import ./packing { Day }
 import ./product
@@ -123,8 +123,8 @@ pub fn load_rules(
   sheet.load_rules(text, separator, comments, decimal_mark)
 }
 
-// A rule that's listed more than once is kept in its first place. Different rules can't share an
-// id.
+// A rule that's listed more than once is kept in its first place.
+// Two different rules can't share an id.
 pub fn RuleBook.new(take rules: List<Rule>) -> RuleBook fails InvalidRule {
   require rules.size <= max_rules
   claim succeeds == are_acceptable(rules)
@@ -141,6 +141,9 @@ pub fn RuleBook.new(take rules: List<Rule>) -> RuleBook fails InvalidRule {
   proof only_repeats_are_passed_over(rules)
   if not repeated_ids.is_empty() { rules = without_repeats(rules) }
   rules.sort_with((a, b) => comes_before(a, b))
+
+  // Each rule that's left was validated, which `entry_for` relies on.
+  prove every rule in rules { not packing.ends_before_it_starts(rule) }
   space = TupleSpace(rules.map(rule => entry_for(rule)))
   RuleBook { rules, space, repeated_ids }
 }
@@ -174,7 +177,6 @@ fn validate(rules: [Rule]) -> List<Text> fails InvalidRule {
 
   var first_places = Map<Str, Size>(), repeated_ids = List<Text>()
   for at, rule in rules {
-    invariant first_places.size <= at and repeated_ids.size <= at
     invariant every id: Text {
       if first_places.get(id) is some(place) { place < at and rules[place].id == id }
     }
@@ -187,7 +189,6 @@ fn validate(rules: [Rule]) -> List<Text> fails InvalidRule {
 
     invariant every id: Text { repeated_ids.has(id) == is_repeated(id, rules[..at]) }
 
-    proof a_repeat_has_an_earlier_listing(rules, at)
     first = first_places.get_or_insert(rule.id, at)
 
     // Keeping just one of the two would let the list's order pick a rate, or hide a conflict.
@@ -209,6 +210,7 @@ fn without_repeats(rules: [Rule]) -> List<Rule> {
 
   var ids = Set<Str>(), kept = List<Rule>()
   for at, rule in rules {
+    // What's kept is the first listing of each id that's been seen.
     invariant kept == first_listings(rules[..at]) and ids.size <= at
     invariant every id: Text { ids.has(id) == has_id(rules[..at], id) }
 

@@ -9,13 +9,6 @@ spec fn have_the_same_rules(rules: [Rule], others: [Rule]) -> Bool {
 proof fn a_book_has_the_listed_rules(rules: [Rule], book: RuleBook) {
   require book.is_built_from(rules)
   claim have_the_same_rules(rules, book.contents())
-
-  no_rule_is_lost(rules)
-}
-
-proof fn no_rule_is_lost(rules: [Rule]) {
-  require are_acceptable(rules)
-  claim have_the_same_rules(rules, first_listings(rules))
 }
 
 proof fn first_listings_keep_their_order(rules: [Rule]) {
@@ -54,16 +47,12 @@ proof fn a_repeat_is_passed_over(earlier: [Rule], rule: Rule, later: [Rule]) {
 proof fn the_same_contents_decide_alike(book: RuleBook, other: RuleBook, line: Line) {
   require book.contents() == other.contents()
   claim book.decide(line) == other.decide(line)
-
-  prove book.explain(line).leaders() == other.explain(line).leaders()
-  prove book.explain(line).decision() == other.explain(line).decision()
 }
 
 proof fn the_decision_is_right(rules: [Rule], book: RuleBook, line: Line) {
   require book.is_built_from(rules)
   claim book.decide(line).is_right(rules, line)
 
-  a_book_has_the_listed_rules(rules, book)
   the_same_rules_lead(rules, book.contents(), line)
 }
 
@@ -94,7 +83,6 @@ proof fn the_audit_is_right(rules: [Rule], book: RuleBook, scope: Scope) {
   require book.is_built_from(rules), book.audit(scope) succeeds
   claim book.audit(scope).is_right(rules, scope)
 
-  a_book_has_the_listed_rules(rules, book)
   an_audit_fits_any_order(book.audit(scope), book.contents(), rules, scope)
 }
 
@@ -257,11 +245,13 @@ proof fn the_same_leaders_decide_alike(
   require is_in_order_of(first_listings(kept), rules), have_the_same_leaders(rules, kept, line)
   claim pruned.decide(line) == book.decide(line)
 
+  // Each book has the same leaders as its list.
   a_book_has_the_listed_rules(rules, book)
   a_book_has_the_listed_rules(kept, pruned)
-  first_listings_keep_their_order(rules)
   the_same_rules_lead(rules, book.contents(), line)
   the_same_rules_lead(kept, pruned.contents(), line)
+
+  first_listings_keep_their_order(rules)
   a_book_is_in_explained_order(rules, rules, book)
   a_decision_names_the_outer_leaders(rules, book, line)
   a_decision_names_the_outer_leaders(rules, pruned, line)

@@ -93,6 +93,8 @@ proof fn both_searches_agree(book: RuleBook, key: u64, day: Day, explanation: Ex
   leaders_outrank_the_rest(book, ranks, explanation)
 }
 
+// These relate the caller's list to the rules that a book keeps of it.
+
 proof fn a_repeat_has_an_earlier_listing(rules: [Rule], at: Int) {
   require 0 <= at < rules.size
   claim every id: Text {
