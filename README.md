@@ -32,7 +32,8 @@ fn main() {
 
 | Call | What it does |
 |-|-|
-| `RuleBook(rules)` | Indexes the rules for one tax. It fails on a repeated id, or a rule that ends before it starts. It panics if given more than `max_rules`, which is 2³¹ − 1. |
+| `RuleBook(rules)` | Indexes the rules for one tax. A rule may be listed more than once. It fails on two different rules with the same id, or a rule that ends before it starts. It panics if the list is longer than `max_rules`, which is 2³¹ − 1. |
+| `book.repeated_ids` | Each id that was listed more than once, in order byte by byte. |
 | `book.decide(line)` | Returns the winner, a conflict or no rule, and skips the tables that can't win. |
 | `book.explain(line)` | Returns that `decision()`, the `leaders()` that share the top priority, and the rules `overridden()`. |
 | `book.audit(scope)` | Returns every conflict, dead rule and gap in the scope. It fails if the scope has no lines. |
@@ -62,6 +63,21 @@ Any other column is refused, even an empty or unnamed one, unless you list its e
 A sheet of invoice lines is loaded by `csv.decode<Line>(text, ',')`, and may have other columns. demo/ loads both kinds, and explains each line of an invoice: `stet build demo/main.stet -o tmp/demo && tmp/demo`.
 
 Keep a sheet's product column as text. As numbers, 0401 can become 401 and 8471 can become 8471.0, which are refused. But not all damage can be seen: 8471.30 can become 8471.3, which is valid and covers more products.
+
+## Joining sheets
+Sheets that share some rows can be joined into one book. It keeps each rule in the place where it's first listed, and tells you which ids were repeated.
+
+```stet
+header = "id,priority,rate,origin,destination,customer,product,first_day,last_day\n"
+company = "general,10,18,,,,,,\nexports,90,0,,EX,,,,\n"
+sp_rules = taxrules.load_rules(header + company + "sp-ba,20,7,SP,BA,,,,\n", ',')
+mg_rules = taxrules.load_rules(header + company + "mg-ba,20,7,MG,BA,,,,\n", ',')
+
+book = RuleBook(sp_rules + mg_rules)
+Console.print(book.repeated_ids.join(", "))  // exports, general
+```
+
+A repeat has to be the same rule in all nine fields. Its comments may differ, and so may its spelling, as with 4 and 4.00, or 8471.30 and 847130. If one sheet has `general` at 18% and another at 17%, the book fails with `:duplicate_id("general")`, since the order of the sheets would otherwise pick the rate. Make the rows agree, or give them different ids.
 
 ## Auditing a book
 An audit covers every line that can be made from a scope's days and values. With `Scope` imported too, this goes on from the first example:
@@ -127,18 +143,20 @@ bench/recheck.stet times a manufacturer's recheck of five million lines, and ben
 
 Lookups slow down when many rules share one key. A slot has room for five versions that follow each other, and the rest are read a few at a time, or one at a time if their dates overlap. If all the rules in the last row overlapped, `decide` would take up to three or four times as long, and `explain` about six.
 
-The recheck's book takes about 3 ms to build and 1.8 MB to hold, most of it for the rules themselves.
+The recheck's book takes about 3 ms to build and 1.8 MB to hold, most of it for the rules themselves. Listing each rule three times makes it two or three times as slow to build (bench/repeats.stet), and lookups and audits never see the repeats.
 
 ## What's proved, and what's tested
-meaning.stet says when a rule applies to a line, with no index. The claims on `RuleBook.new`, `decide` and `explain` are in its words, and proved.stet derives rules 1 to 6 of NOTES.md from them. findings.stet says in the same words what an audit has to find, and rules 10 to 12 follow from that. The proofs cover the code that runs, from packing a line to skipping tables.
+meaning.stet says when a rule applies to a line, with no index. The claims on `RuleBook.new`, `decide` and `explain` are in its words, and proved.stet derives rules 1 to 6 of NOTES.md from them. findings.stet says in the same words what an audit has to find, and rules 10 to 12 follow from that. Rules 13 and 14, about repeats, are in proved.stet too. The proofs cover the code that runs, from packing a line to skipping tables.
 
-Proved, for every line and every list of up to `max_rules` rules:
-- The winner is one of your rules that matches the line and is in force on its date, and no other such rule has a higher priority. Of tied rules that agree, it's the one listed first.
+Proved, for every line and every list of up to `max_rules` rules, with or without repeats:
+- The winner is one of your rules that matches the line and is in force on its date, and no other such rule has a higher priority. Of tied rules that agree, it's the one that first appears in your list.
 - No rule is returned or listed for a date before its first day or after its last.
 - You get a conflict exactly when the highest-priority rules differ in rate, and it names the lowest rate and the highest. You get "no rule" exactly when none applies. Otherwise you get a winner.
 - `explain` makes the same decision as `decide`. It lists just the rules that share the top priority, and each overridden rule once, with no others.
 - Reordering the rules changes no rate, and hides no conflict.
-- A book is built unless it has a repeated id or a rule that ends before it starts, and a refusal names a rule that's at fault.
+- A book is built exactly when no two different rules have the same id, and no rule ends before it starts. A refusal names a rule that's at fault.
+- Listing a rule again, later in the list, changes no decision, explanation or audit, nor whether the book is built.
+- An id is reported as repeated exactly when you listed it more than once. Each is given once, and they're in order.
 - An audit lists every conflicting pair, dead rule and route with a gap in the scope, once each, and no others. Each example is the first line in the scope that shows its finding, and each list is in the order of its examples.
 - If an audit finds no conflict and no gap, every line in the scope gets a rate. Removing all the dead rules changes no decision in the scope. Reordering the rules changes nothing in an audit.
 - A scope is refused exactly when it has no lines.
@@ -153,7 +171,7 @@ Nothing is proved about time, or about running out of memory. A few bounds check
 Only tested:
 - That meaning.stet is what the spec means. The tests compare random books with a scan that was written separately, and that matches codes as text. The benchmarks check samples of their answers too.
 - That findings.stet is what an audit should find. The tests compare random audits with one that explains the scope's lines one by one.
-- That states are in alphabetical order, that findings with the same example go by their ids' bytes, and which fault a refused scope names.
-- The rest of loading a sheet: that a good one loads, that each of the nine columns fills its field, that only an empty cell leaves a field open, that a repeated heading is refused, and which column a refusal names. The tests also compare its rules and refusals with those of the csv library's decoder.
+- That states are in alphabetical order, that the order of ids is byte by byte, both in an audit and among the repeated ids, and which fault is named if a scope or a list of rules has several.
+- The rest of loading a sheet: that a good one loads, that each of the nine columns fills its field, that only an empty cell leaves a field open, that two spellings of a rule load as the same rule, that a repeated heading is refused, and which column a refusal names. The tests also compare its rules and refusals with those of the csv library's decoder.
 - That a line's code may have dots, printing codes, and the wording of refusals.
 - What makes it fast: that a perfect hash is found, that the filter rules tables out, that weak tables are skipped, and that `explain` doesn't allocate for up to 16 matches.
