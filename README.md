@@ -146,32 +146,42 @@ Lookups slow down when many rules share one key. A slot has room for five versio
 The recheck's book takes about 3 ms to build and 1.8 MB to hold, most of it for the rules themselves. Listing each rule three times makes it two or three times as slow to build (bench/repeats.stet), and lookups and audits never see the repeats.
 
 ## What's proved, and what's tested
-meaning.stet says when a rule applies to a line, with no index. The claims on `RuleBook.new`, `decide` and `explain` are in its words, and proved.stet derives rules 1 to 6 of NOTES.md from them. findings.stet says in the same words what an audit has to find, and rules 10 to 12 follow from that. Rules 13 and 14, about repeats, are in proved.stet too. The proofs cover the code that runs, from packing a line to skipping tables.
+These are proved of the code that runs, for every line and every list of up to `max_rules` rules. A rule *applies* to a line if it matches the line and is in force on its date.
 
-Proved, for every line and every list of up to `max_rules` rules, with or without repeats:
-- The winner is one of your rules that matches the line and is in force on its date, and no other such rule has a higher priority. Of tied rules that agree, it's the one that first appears in your list.
-- No rule is returned or listed for a date before its first day or after its last.
-- You get a conflict exactly when the highest-priority rules differ in rate, and it names the lowest rate and the highest. You get "no rule" exactly when none applies. Otherwise you get a winner.
-- `explain` makes the same decision as `decide`. It lists just the rules that share the top priority, and each overridden rule once, with no others.
+Looking up a line:
+- The winner is one of your rules that applies, and none that applies has a higher priority. Of tied rules that agree, it's the one that first appears in your list.
+- A lookup never returns or lists a rule for a date before its first day or after its last.
+- You get a conflict exactly when the highest-priority rules that apply differ in rate, and it names the lowest rate and the highest. You get "no rule" exactly when none applies. Otherwise you get a winner.
+- `explain` makes the same decision as `decide`. It lists the rules that share the top priority and those that they overrode, once each, and no others.
 - Reordering the rules changes no rate, and hides no conflict.
+- `decide` never allocates memory.
+
+Building a book:
 - A book is built exactly when no two different rules have the same id, and no rule ends before it starts. A refusal names a rule that's at fault.
-- Listing a rule again, later in the list, changes no decision, explanation or audit, nor whether the book is built.
-- An id is reported as repeated exactly when you listed it more than once. Each is given once, and they're in order.
-- An audit lists every conflicting pair, dead rule and route with a gap in the scope, once each, and no others. Each example is the first line in the scope that shows its finding, and each list is in the order of its examples.
-- If an audit finds no conflict and no gap, every line in the scope gets a rate. Removing all the dead rules changes no decision in the scope. Reordering the rules changes nothing in an audit.
+- Listing the same rule again, later in the list, changes no decision, explanation or audit, nor whether the book is built.
+- An id is reported as repeated exactly when you listed it more than once. Each is given once, and they're sorted.
+
+Auditing:
+- An audit lists every conflicting pair, dead rule and route with a gap in the scope, once each, and no others. Each example is the first line in the scope that shows its finding.
+- If an audit finds no conflict and no gap, every line in the scope gets a rate.
+- Removing all the dead rules changes no decision in the scope.
+- Reordering the rules changes nothing in an audit.
 - A scope is refused exactly when it has no lines.
-- Building a book, looking up a line and auditing always end, and never panic. `decide` never allocates memory.
-- A code or a prefix that's read from text has just that text's digits. A prefix is accepted exactly when it has one of the forms above, and eight plain digits are always accepted as a code.
-- A sheet of rules only loads if each of its headings is one of the nine or a comment that you listed.
 
-A rule's types keep a failed read out of it, and keep the csv library from loading one. test/misuse.sh checks that such programs don't compile. slow/add.sh, which the gate doesn't run, checks that adding the package warns of no unproved guard or loop.
+Reading text:
+- `Prefix.read` accepts exactly the forms of prefix that are given above, and `Product.read` accepts any eight plain digits. What they return has just the digits that you wrote.
+- A sheet of rules only loads if each of its headings is one of the nine columns or a comment that you listed.
 
-Nothing is proved about time, or about running out of memory. A few bounds checks still run, though they're proved never to fail. The proofs take Stet's own libraries' claims as given.
+Building a book, looking up a line and auditing are also proved to end, and never to panic. But nothing is proved about time, or about running out of memory, and an audit of a few thousand rules can take minutes (REVIEWS.md). The proofs trust Stet's own libraries.
 
 Only tested:
-- That meaning.stet is what the spec means. The tests compare random books with a scan that was written separately, and that matches codes as text. The benchmarks check samples of their answers too.
-- That findings.stet is what an audit should find. The tests compare random audits with one that explains the scope's lines one by one.
-- That states are in alphabetical order, that the order of ids is byte by byte, both in an audit and among the repeated ids, and which fault is named if a scope or a list of rules has several.
-- The rest of loading a sheet: that a good one loads, that each of the nine columns fills its field, that only an empty cell leaves a field open, that two spellings of a rule load as the same rule, that a repeated heading is refused, and which column a refusal names. The tests also compare its rules and refusals with those of the csv library's decoder.
-- That a line's code may have dots, printing codes, and the wording of refusals.
+- **That a sheet's rows become the rules that you wrote.** The proofs about a book start from its list of rules, so they wouldn't catch a misread cell. Tests check that a good sheet loads, that each row's numbers, states, prefix and dates are read into the right fields, and that only an empty cell leaves a field open. They also check that two spellings load as the same rule, that a repeated heading is refused, and which column a refusal names.
+- Reading a sheet of invoice lines, accepting a line's code that has dots, and printing codes.
+- The order of an audit's conflicts and dead rules, that states go alphabetically, and that ids are sorted byte by byte.
+- The reason that's given for refusing a scope, which fault is named if a list of rules has several, and the wording of refusals.
+- That the proofs define "applies" and an audit's findings as the spec means them. Tests compare random books with a scan that was written separately, and random audits with one that explains every line in the scope.
+- That a program doesn't compile if it puts a failed read into a rule, or loads rules with the csv library alone (test/misuse.sh).
+- That adding the package warns of no unproved guard or loop (slow/add.sh, which the gate doesn't run).
 - What makes it fast: that a perfect hash is found, that the filter rules tables out, that weak tables are skipped, and that `explain` doesn't allocate for up to 16 matches.
+
+To read the claims, start with proved.stet, which states rules 1 to 6 and 10 to 14 of NOTES.md. meaning.stet defines when a rule applies, and findings.stet what an audit has to find.
