@@ -3,12 +3,16 @@
 set -e
 mkdir -p tmp/misuse
 
-# Checks a program whose main holds these statements.
+# Checks a program that has the current $declarations, and whose main holds these statements.
+declarations=
 check() {
   cat > tmp/misuse/main.stet <<END
 import csv
+import json
 import taxrules { CustomerType, Line, Prefix, Rule, State }
 import time { Date }
+
+$declarations
 
 fn main() {
 $(printf '  %s\n' "$@")
@@ -56,3 +60,10 @@ for field in "$origin" 'destination: State.from_name("BA")' 'customer: CustomerT
   refused type-mismatch "_ = Rule { $start, $name: :given($value) }"
   accepted "_ = Rule { $start, $name: :given($value else return) }"
 done
+
+# JSON would skip `produto`, and leave the rule open to every product.
+pc='{"id":"pc","priority":20,"rate":4,"produto":{"given":"8471"}}'
+declarations='data Settings is json.Json { rules: List<Rule> }'
+refused unmet-trait "_ = json.decode<Settings>(\`{\"rules\":[$pc]}\`)"
+declarations='data Settings is json.Json { rule: Rule }'
+refused unmet-trait "_ = json.decode<Settings>(\`{\"rule\":$pc}\`)"
