@@ -7,9 +7,11 @@ mkdir -p tmp/misuse
 declarations=
 check() {
   cat > tmp/misuse/main.stet <<END
+import bytes
 import csv
+import format
 import json
-import taxrules { CustomerType, Line, Prefix, Rule, State }
+import taxrules { CustomerType, Line, Prefix, Rule, RuleBook, State }
 import time { Date }
 
 $declarations
@@ -67,3 +69,36 @@ declarations='data Settings is json.Json { rules: List<Rule> }'
 refused unmet-trait "_ = json.decode<Settings>(\`{\"rules\":[$pc]}\`)"
 declarations='data Settings is json.Json { rule: Rule }'
 refused unmet-trait "_ = json.decode<Settings>(\`{\"rule\":$pc}\`)"
+
+# No format may read a rule, however it's held. The same program has to compile with a line in the
+# rule's place, which shows that the rule is what's refused.
+only_lines_are_read() {
+  declarations=$(echo "$1" | sed s/ITEM/Line/g)
+  accepted "_ = $2"
+  declarations=$(echo "$1" | sed s/ITEM/Rule/g)
+  refused unmet-trait "_ = $2"
+}
+
+for reader in 'json.Json json.decode' 'bytes.Bytes bytes.try_decode'; do
+  trait=${reader% *}
+  call="${reader#* }<Settings>(\"\")"
+  for holder in ITEM 'ITEM?' 'List<ITEM>' 'Map<Text, ITEM>' '(Int, ITEM)' 'Box<ITEM>'; do
+    only_lines_are_read "data Settings is $trait { held: $holder }" "$call"
+  done
+
+  only_lines_are_read "type Settings is $trait = nothing | one(ITEM)" "$call"
+  only_lines_are_read "type Settings is $trait = distinct ITEM" "$call"
+  only_lines_are_read "type Settings is $trait = distinct List<ITEM>" "$call"
+  only_lines_are_read "data Inner { held: ITEM }
+data Settings is $trait { inner: Inner }" "$call"
+done
+
+only_lines_are_read 'type Settings is csv.Csv = distinct ITEM' "csv.decode<Settings>(\"\", ',')"
+only_lines_are_read 'data Settings is json.Json { held: format.Flat<ITEM> }' \
+  'json.decode<Settings>("")'
+
+# A prefix of the caller's own can be read, but a whole book can't.
+declarations='data Settings is json.Json { prefix: Prefix }'
+accepted '_ = json.decode<Settings>("")'
+declarations='data Settings is json.Json { book: RuleBook }'
+refused unmet-trait '_ = json.decode<Settings>("")'
