@@ -13,7 +13,7 @@
 7. A prefix is accepted exactly when it has one of these forms, and means just the digits that I wrote:
    - two, four, six or eight digits, with or without dots between their pairs;
    - five or seven digits, with a dot after the fourth, a dot just before the last, and a last digit other than 0.
-8. No column of my rule sheet is ignored unless I called it a comment.
+8. However I load rules, no field that I wrote is ignored unless I called it a comment.
 9. A field is open only if I left it out, left its cell empty or said that it's open.
 10. If an audit finds no conflict and no gap, every line in my scope gets a rate.
 11. Every finding is real: its example is in my scope and shows it, and removing all the dead rules changes no decision in my scope.

@@ -60,6 +60,8 @@ rules = taxrules.load_rules(text, ';', comments: ["note", "source"], decimal_mar
 
 Any other column is refused, even an empty or unnamed one, unless you list its exact name in `comments`. Those are ignored, and may be absent, but one of the nine is always read. You can leave out `comments`, and `decimal_mark` if it's a point. A refusal is a `csv.RecordError`, with the line and the column, or a `csv.ParseError` if the text isn't a well-formed table.
 
+That's the only way to load rules. A program that decodes a `Rule` from JSON or any other format, alone or inside its own data, doesn't compile, since a format would skip a misspelled field and leave it open. Nor can a format write one. Have your settings hold a sheet's text, or the name of its file.
+
 A sheet of invoice lines is loaded by `csv.decode<Line>(text, ',')`, and may have other columns. demo/ loads both kinds, and explains each line of an invoice: `stet build demo/main.stet -o tmp/demo && tmp/demo`.
 
 Keep a sheet's product column as text. As numbers, 0401 can become 401 and 8471 can become 8471.0, which are refused. But not all damage can be seen: 8471.30 can become 8471.3, which is valid and covers more products.
@@ -180,7 +182,7 @@ Only tested:
 - The order of an audit's conflicts and dead rules, that states go alphabetically, and that ids are sorted byte by byte.
 - The reason that's given for refusing a scope, which fault is named if a list of rules has several, and the wording of refusals.
 - That the proofs define "applies" and an audit's findings as the spec means them. Tests compare random books with a scan that was written separately, and random audits with one that explains every line in the scope.
-- That a program doesn't compile if it puts a failed read into a rule, or loads rules with the csv library alone (test/misuse.sh).
+- That a program doesn't compile if it puts a failed read into a rule, or decodes rules from CSV, JSON or bytes (test/misuse.sh).
 - That adding the package warns of no unproved guard or loop (slow/add.sh, which the gate doesn't run).
 - What makes it fast: that a perfect hash is found, that the filter rules tables out, that weak tables are skipped, and that `explain` doesn't allocate for up to 16 matches.
 

@@ -70,6 +70,16 @@ pub data Rule {
   last_day: Condition<Date> = :open,
 }
 
+// A format skips any field that it doesn't know, so a misspelled one would leave a rule open. Every
+// format has to go through this stand-in, and none can, since its field is private and it has no
+// line for one. So a program that decodes rules doesn't compile, and its error names this type.
+pub type OnlyReadByLoadRules { rule: Rule }
+
+pub Rule is StandIn {
+  fn stand_in(self) -> OnlyReadByLoadRules { OnlyReadByLoadRules { rule: self } }
+  fn from_stand_in(take wrapped: OnlyReadByLoadRules) -> Rule? { wrapped.rule }
+}
+
 pub data Line {
   origin: State,
   destination: State,

@@ -1,8 +1,7 @@
-// Loads rules from a sheet. Rule has no line for Csv, since a caller could then load rules with the
-// csv library alone, which ignores any column that it doesn't know.
+// Loads rules from a sheet. No format can read a Rule (rule.stet), so this is the only way to.
 //
-// This doesn't use `csv.decode` either. That has a guard which only the prover of claims can rule
-// out, so `stet add` would warn every caller of it.
+// It doesn't use `csv.decode` on a record of its own either. That has a guard which only the prover
+// of claims can rule out, so `stet add` would warn every caller of it.
 
 import csv { DecimalMark, ParseError, Reader, RecordError, Separator }
 import ./cell { BadCell }

@@ -43,7 +43,7 @@ refused() {
 
 # The csv library ignores columns that it doesn't know, so it may read lines but not rules.
 accepted "_ = csv.decode<Line>(\"\", ',')"
-refused "error: refused" "_ = csv.decode<Rule>(\"\", ',')"
+refused OnlyReadByLoadRules "_ = csv.decode<Rule>(\"\", ',')"
 
 # A read that may have failed can't go straight into a rule.
 start='id: "computers", priority: 20, rate: 4'
@@ -66,9 +66,9 @@ done
 # JSON would skip `produto`, and leave the rule open to every product.
 pc='{"id":"pc","priority":20,"rate":4,"produto":{"given":"8471"}}'
 declarations='data Settings is json.Json { rules: List<Rule> }'
-refused unmet-trait "_ = json.decode<Settings>(\`{\"rules\":[$pc]}\`)"
+refused OnlyReadByLoadRules "_ = json.decode<Settings>(\`{\"rules\":[$pc]}\`)"
 declarations='data Settings is json.Json { rule: Rule }'
-refused unmet-trait "_ = json.decode<Settings>(\`{\"rule\":$pc}\`)"
+refused OnlyReadByLoadRules "_ = json.decode<Settings>(\`{\"rule\":$pc}\`)"
 
 # No format may read a rule, however it's held. The same program has to compile with a line in the
 # rule's place, which shows that the rule is what's refused.
@@ -76,7 +76,7 @@ only_lines_are_read() {
   declarations=$(echo "$1" | sed s/ITEM/Line/g)
   accepted "_ = $2"
   declarations=$(echo "$1" | sed s/ITEM/Rule/g)
-  refused unmet-trait "_ = $2"
+  refused OnlyReadByLoadRules "_ = $2"
 }
 
 for reader in 'json.Json json.decode' 'bytes.Bytes bytes.try_decode'; do
