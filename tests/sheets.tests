@@ -221,3 +221,39 @@ test "a sheet of lines may have other columns" {
   expect csv.decode<Line>(sheet, ',')
     == [Line { origin: :sp, destination: :ba, customer: 1, product, date }]
 }
+
+fn swallowed(column: Str, line: Int) -> Text {
+  "{column}: has a line break and many separators, "
+    + "so a stray quote may have swallowed a row, on line {line}"
+}
+
+// The rule `general`, and then rules for parts and for phones with these notes.
+fn with_notes(parts_note: Str, phones_note: Str) -> Text {
+  header.replace("\n", ",note\n")
+    + "general,10,18,,,,,,,\nb,20,4,,,,8473,,,{parts_note}\nc,20,4,,,,8517,,,{phones_note}\n"
+}
+
+test "ditto marks that would swallow a row are refused" {
+  sheet = with_notes(`"`, `"`)
+  expect refusal(sheet, ["note"]) == swallowed("note", 3)
+  expect load_rules(sheet.replace(",", ";"), ';', ["note"]) fails csv.RecordError {
+    column: "note",
+    line: 3,
+    ..,
+  }
+
+  note_is_fourth = header.replace("rate,", "rate,note,")
+    + "general,10,18,,,,,,,\nb,20,4,\",,,,8473,,\nc,20,4,\",,,,8517,,\n"
+  expect refusal(note_is_fourth, ["note"]) == swallowed("note", 3)
+}
+
+test "ditto marks that are quoted load, and so do other long notes" {
+  sheet = each(
+    with_notes(`""""`, `""""`),
+    with_notes("\"a,b,c,d,e\nf,g,h,i,j\"", ""),
+    with_notes("\"{",".repeat(12)}\"", ""),
+  )
+  rules = load_rules(sheet, ',', ["note"])
+  expect rules.size == 3
+  expect explained(rules, "8517.13.00") == "4% by c, over general"
+}
