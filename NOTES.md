@@ -20,6 +20,7 @@
 12. Reordering my rules never changes an audit.
 13. Listing a rule again, later in my list, changes no decision, explanation or audit.
 14. A book reports an id as repeated exactly when I listed it more than once.
+15. A stray quote never makes a row of my rule sheet vanish: the row loads, or the sheet is refused.
 
 ## Other rules
 - A product code is an eight-digit NCM code, with no "Ex".
@@ -39,6 +40,7 @@
 - A sheet has to have every column. It writes states in capitals, and dates as 2027-01-08.
 - An extra column is reported before a missing one, so a misspelled heading is named as it was written.
 - An unnamed column is reported by its number, as in "column 10". Listing "" as a comment allows every column whose heading is empty.
+- A row that a stray quote may have swallowed is reported before the other faults of the row that holds it, even the wrong number of cells. A lone CR in a cell counts as a line break. A cell in the header, or beyond its columns, is reported by its number.
 - A heading can't be repeated, even a comment's, unless it's empty.
 - An audit's scope is every line that can be made from its days and its lists. Order and repeats in a list don't matter.
 - A scope with several faults is refused for the first of them: days, origins, destinations, customer types, then codes.

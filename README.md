@@ -60,7 +60,9 @@ rules = taxrules.load_rules(text, ';', comments: ["note", "source"], decimal_mar
 
 Any other column is refused, even an empty or unnamed one, unless you list its exact name in `comments`. Those are ignored, and may be absent, but one of the nine is always read. You can leave out `comments`, and `decimal_mark` if it's a point. A refusal is a `csv.RecordError`, with the line and the column, or a `csv.ParseError` if the text isn't a well-formed table.
 
-That's the only way to load rules. A program that decodes a `Rule` from JSON or any other format, alone or inside its own data, doesn't compile, since a format would skip a misspelled field and leave it open. Nor can a format write one. Have your settings hold a sheet's text, or the name of its file.
+A note may have several lines, up to a limit. No cell, even a comment or an id, may hold both a line break and at least as many separators as stand between the header's columns, which is nine if there are ten columns. That's what a bare `"` in each of two rows makes of all that's between them, so the refusal says that a stray quote may have swallowed a row. A row of several lines is also refused if, ignoring its quotes, each line has exactly the header's number of separators. A swallowed row that was itself short of cells can look like any other note.
+
+A sheet is the only way to load rules. A program that decodes a `Rule` from JSON or any other format, alone or inside its own data, doesn't compile, since a format would skip a misspelled field and leave it open. Nor can a format write one. Have your settings hold a sheet's text, or the name of its file.
 
 A sheet of invoice lines is loaded by `csv.decode<Line>(text, ',')`, and may have other columns. demo/ loads both kinds, and explains each line of an invoice: `stet build demo/main.stet -o tmp/demo && tmp/demo`.
 
@@ -177,7 +179,7 @@ Reading text:
 Building a book, looking up a line and auditing are also proved to end, and never to panic. But nothing is proved about time, or about running out of memory, and an audit of a few thousand rules can take minutes (REVIEWS.md). The proofs trust Stet's own libraries.
 
 Only tested:
-- **That a sheet's rows become the rules that you wrote.** The proofs about a book start from its list of rules, so they wouldn't catch a misread cell. Tests check that a good sheet loads, that each row's numbers, states, prefix and dates are read into the right fields, and that only an empty cell leaves a field open. They also check that two spellings load as the same rule, that a repeated heading is refused, and which column a refusal names.
+- **That a sheet's rows become the rules that you wrote.** The proofs about a book start from its list of rules, so they wouldn't catch a misread cell. Tests check that a good sheet loads, that each row's numbers, states, prefix and dates are read into the right fields, and that only an empty cell leaves a field open. They also check that two spellings load as the same rule, that a repeated heading is refused, that stray quotes make no row vanish, and which column a refusal names.
 - Reading a sheet of invoice lines, accepting a line's code that has dots, and printing codes.
 - The order of an audit's conflicts and dead rules, that states go alphabetically, and that ids are sorted byte by byte.
 - The reason that's given for refusing a scope, which fault is named if a list of rules has several, and the wording of refusals.

@@ -32,16 +32,25 @@ pub fn load_rules(
     }
   }
 
-  var header = csv.reader(text, separator)
-  if header.next() { check_header(header.row, header.line, comments) }
+  // A named reader would refuse a row of the wrong length before we could look for its cause.
+  var reader = csv.reader(text, separator), rules = List<Rule>()
+  if reader.next() {
+    check_for_swallowed_rows(reader, List.filled(reader.row.size, Text("")), separator)
+    check_header(reader.row, reader.line, comments)
+  }
 
-  var reader = csv.named_reader(text, separator), rules = List<Rule>()
-  check_for_missing_columns(reader.names, reader.line)
-  layout = reader.names.map(name => Column.from_name(name))
+  header = csv.named_reader(text, separator)
+  check_for_missing_columns(header.names, header.line)
+  layout = header.names.map(name => Column.from_name(name))
 
   // A sheet with semicolons often has decimal commas, so its mark stays unknown unless it's given.
   mark: DecimalMark? = if decimal_mark is none and separator != ';' { :point } else { decimal_mark }
   while reader.next() {
+    check_for_swallowed_rows(reader, header.names, separator)
+    if reader.row.size != layout.size {
+      fail ParseError { line: reader.line, kind: :wrong_cell_count }
+    }
+
     // A spreadsheet saves a blank row as a row of empty cells.
     if reader.row.any(each => not each.is_empty()) { rules.push(read_rule(reader, layout, mark)) }
   }
@@ -63,14 +72,46 @@ fn check_header(names: [Text], line: Size, comments: [Str]) fails RecordError {
   for at, name in names {
     is_extra = if columns.has(name) { names[..at].has(name) } else { not comments.has(name) }
     if is_extra {
-      column = if name.is_blank() { "column {at + 1}" } else { name }
       fail RecordError {
-        column,
+        column: column_name(names, at),
         line,
         message: "is beyond a rule's nine columns, and isn't a comment",
       }
     }
   }
+}
+
+fn column_name(names: [Text], at: Size) -> Text {
+  if names.get(at) is some(name) and not name.is_blank() { name } else { "column {at + 1}" }
+}
+
+fn check_for_swallowed_rows(reader: Reader, names: [Text], separator: Separator) fails RecordError {
+  at = find_swallowing_cell(reader.row, names.size, separator) else return
+  fail RecordError {
+    column: column_name(names, at),
+    line: reader.line,
+    message: "has a line break and many separators, so a stray quote may have swallowed a row",
+  }
+}
+
+// Bare quotes in the same column of two rows make one cell of all that's between them, which is
+// well-formed CSV. That cell has the end of one row and the start of the other.
+fn find_swallowing_cell(row: [Text], column_count: Size, separator: Separator) -> Int? {
+  first = try row.find_where(text => has_line_break(text))
+  whole = row.find_where(text => has_line_break(text) and parts_in(text, separator) >= column_count)
+  if whole is not none { return whole }
+
+  // More quotes can share those separators among several cells, but each line is still a whole row.
+  unquoted = row.join("{Char(separator)}")
+  lines = unquoted.lines().filter(line => not line.is_empty())
+  are_rows = lines.size > 1 and lines.all(line => parts_in(line, separator) == column_count)
+  if are_rows { first } else { none }
+}
+
+fn has_line_break(text: Str) -> Bool { text.has('\n') or text.has('\r') }
+
+fn parts_in(text: Str, separator: Separator) -> Int {
+  text.bytes.count(byte => byte == separator) + 1
 }
 
 fn check_for_missing_columns(names: [Text], line: Size) fails RecordError {

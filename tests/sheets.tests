@@ -135,10 +135,16 @@ test "a column that was meant to narrow a rule is refused" {
   expect load_rules(sheet, ',') fails csv.RecordError { column: "ex", .. }
 }
 
+// This is for a sheet of ten columns.
+fn could_hide_a_row(cell: Str) -> Bool {
+  (cell.has('\n') or cell.has('\r')) and cell.count(",") >= 9
+}
+
 type Place = Int where 0 <= it <= 9
 
-test "any tenth column is refused, unless it's a comment" (drawn: Text, cell: Text, place: Place) {
+test "any tenth column is refused, unless it's a comment" (drawn: Text, note: Text, place: Place) {
   name: Text = each(drawn, "product")
+  cell: Text = each(note, "{note}\n,,,,,,,,,")
   var names = header.trim().split(',').map(each => Text(each))
   var cells: List<Text> = ["a", "1", "18", "SP", "", "", "8471", "", ""]
   names.insert(place, name)
@@ -149,10 +155,12 @@ test "any tenth column is refused, unless it's a comment" (drawn: Text, cell: Te
   sheet = writer.take_text()
 
   expect load_rules(sheet, ',') fails csv.RecordError { line: 1, .. }
-  if names.count(each => each == name) == 1 {
-    expect load_rules(sheet, ',', [name]) == load_rules(header + "a,1,18,SP,,,8471,,", ',')
-  } else {
+  if names.count(each => each == name) > 1 or could_hide_a_row(name) {
     expect load_rules(sheet, ',', [name]) fails csv.RecordError { line: 1, .. }
+  } else if could_hide_a_row(cell) {
+    expect refusal(sheet, [name]).contains("a stray quote")
+  } else {
+    expect load_rules(sheet, ',', [name]) == load_rules(header + "a,1,18,SP,,,8471,,", ',')
   }
 }
 
@@ -245,6 +253,31 @@ test "ditto marks that would swallow a row are refused" {
   note_is_fourth = header.replace("rate,", "rate,note,")
     + "general,10,18,,,,,,,\nb,20,4,\",,,,8473,,\nc,20,4,\",,,,8517,,\n"
   expect refusal(note_is_fourth, ["note"]) == swallowed("note", 3)
+}
+
+test "any cell is refused for a line break and a row's separators, before the row's other faults" {
+  names = (header.trim() + ",note,").split(',').map(name => Text(name))
+  (at, count, line_break) = (each(0..11), each(9, 10, 11), each("\n", "\r\n", "\r"))
+  var cells = List.filled(11, Text("bad"))
+  cells[at] = "\"{",".repeat(count)}{line_break}\""
+  sheet = "{names.join(",")}\na,1,18,,,,,,,\"two\nlines\",\n{cells.join(",")}"
+  column = if at == 10 { "column 11" } else { names[at] }
+  expect (refusal(sheet, ["note", ""]) == swallowed(column, 4)) == (count >= 10)
+}
+
+test "a swallowed row is named even if it leaves the wrong number of cells, or is in the header" {
+  expect refusal(header + "\"b,20,4,,,,8473,,\nc,20,4,,,,8517,,\"") == swallowed("id", 2)
+  expect refusal(header + "b,20,4,,,,8473,,,\"\nc,20,4,,,,8517,,,\"") == swallowed("column 10", 2)
+
+  heading = "\nb,20,4,,,,8473,,,"
+  expect refusal("{header.trim()},\"{heading}\"", [heading]) == swallowed("column 10", 1)
+}
+
+test "so are ditto marks that share a row's separators between two notes" {
+  start = header.replace("\n", ",note,source,by\n") + "b,20,4,,,,8473,,,,\""
+  comments: [Str] = ["note", "source", "by"]
+  expect refusal(start + ",\nc,20,4,,,,8517,,,\",\",\"", comments) == swallowed("source", 2)
+  expect refusal(start + "two,\nlines\",\"{",".repeat(12)}\"", comments) == "it loaded"
 }
 
 test "ditto marks that are quoted load, and so do other long notes" {
