@@ -127,3 +127,18 @@ test "a rule that ends before it starts can't hide behind an earlier rule's id" 
   expect RuleBook(sheet([general, late])) fails :duplicate_id("general")
   expect RuleBook(sheet([late, general])) fails :ends_before_it_starts("general")
 }
+
+fn refusal(rows: [Str]) -> Text {
+  _ = RuleBook(sheet(rows)) catch problem { return "{problem}" }
+  "it was built"
+}
+
+fn differ_in(field: Str) -> Text { "two rules with the id general differ in {field}" }
+
+test "a refusal says how the rule at fault differs from the first with its id" {
+  at_17 = "general,10,17,,,,,,"
+  expect refusal([general, at_17]) == differ_in("rate")
+  expect refusal([general, "general,11,17,SP,,,,,"]) == differ_in("priority")
+  expect refusal([general, general, "general,10,18.00,,,,,,9999-12-31", at_17])
+    == differ_in("last_day")
+}
