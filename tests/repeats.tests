@@ -142,3 +142,15 @@ test "a refusal says how the rule at fault differs from the first with its id" {
   expect refusal([general, general, "general,10,18.00,,,,,,9999-12-31", at_17])
     == differ_in("last_day")
 }
+
+test "whichever fields differ, a refusal names the first in the order of a sheet's columns" {
+  (names, cells) = (columns.split(',').list(), general.split(',').list())
+  others = "general,11,17,SP,BA,0,8471,2027-01-01,2027-12-31".split(',').list()
+
+  // Each bit of this number says whether one of the eight fields differs.
+  choice = each(1..256)
+  differing = List.filled_by(8, bit => bit + 1).filter(at => ((choice >> (at - 1)) & 1) == 1)
+  edited = List.filled_by(9, at => if differing.has(at) { others[at] } else { cells[at] }).join(",")
+  expect refusal([exports, general, exports, edited]) == differ_in(names[differing[0]])
+  expect refusal([edited, general]) == differ_in(names[differing[0]])
+}
