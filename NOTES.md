@@ -1,8 +1,5 @@
 # Notes
 
-## Open questions
-- Should a book accept two *different* rules with the same id? "Accept a rule that's listed twice" says to keep the first rule with an id. But if one sheet has `general` at 18% and another at 17%, the order of the sheets would then pick the rate and hide the conflict, against rules 3 and 6. A difference in another field can likewise lose a rule that matches, or change an audit (rules 1, 5 and 12). So such a book is still refused, and the refusal names the id. Accepting it would mean loosening those rules.
-
 ## Rules that must always hold
 1. My line gets the highest-priority rule that matches it, whichever tables were skipped.
 2. A rule is never used on an invoice dated before its first day or after its last.

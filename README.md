@@ -81,7 +81,7 @@ book = RuleBook(sp_rules + mg_rules)
 Console.print(book.repeated_ids.join(", "))  // exports, general
 ```
 
-A repeat has to be the same rule in all nine fields. Its comments may differ, and so may its spelling, as with 4 and 4.00, or 8471.30 and 847130. If one sheet has `general` at 18% and another at 17%, the book fails with `:duplicate_id("general")`, since the order of the sheets would otherwise pick the rate. Make the rows agree, or give them different ids.
+A repeat has to be the same rule in all nine fields. Its comments may differ, and so may its spelling, as with 4 and 4.00, or 8471.30 and 847130. If one sheet has `general` at 18% and another at 17%, the book fails with `:duplicate_id("general", :rate)`, since the order of the sheets would otherwise pick the rate. That prints as "two rules with the id general differ in rate". It names the first `Field` in which the rule differs from the first with its id, in this order: priority, rate, origin, destination, customer, product, first_day, last_day. Make the rows agree, or give them different ids.
 
 ## Auditing a book
 An audit covers every line that can be made from a scope's days and values. With `Scope` imported too, this goes on from the first example:
@@ -182,7 +182,7 @@ Only tested:
 - **That a sheet's rows become the rules that you wrote.** The proofs about a book start from its list of rules, so they wouldn't catch a misread cell. Tests check that a good sheet loads, that each row's numbers, states, prefix and dates are read into the right fields, and that only an empty cell leaves a field open. They also check that two spellings load as the same rule, that a repeated heading is refused, that stray quotes make no row vanish, and which column a refusal names.
 - Reading a sheet of invoice lines, accepting a line's code that has dots, and printing codes.
 - The order of an audit's conflicts and dead rules, that states go alphabetically, and that ids are sorted byte by byte.
-- The reason that's given for refusing a scope, which fault is named if a list of rules has several, and the wording of refusals.
+- The reason that's given for refusing a scope, which fault is named if a list of rules has several, which field is named if two rules differ, and the wording of refusals.
 - That the proofs define "applies" and an audit's findings as the spec means them. Tests compare random books with a scan that was written separately, and random audits with one that explains every line in the scope.
 - That a program doesn't compile if it puts a failed read into a rule, or decodes rules from CSV, JSON or bytes (test/misuse.sh).
 - That adding the package warns of no unproved guard or loop (slow/add.sh, which the gate doesn't run).

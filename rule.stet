@@ -70,6 +70,33 @@ pub data Rule {
   last_day: Condition<Date> = :open,
 }
 
+// A rule's fields, which are also the columns of a sheet.
+pub type Field =
+  | id
+  | priority
+  | rate
+  | origin
+  | destination
+  | customer
+  | product
+  | first_day
+  | last_day
+
+internal fn Rule.first_difference(self, other: Rule) -> Field? {
+  claim (result is none) == (self == other)
+
+  if @id != other.id { return :id }
+  if @priority != other.priority { return :priority }
+  if @rate != other.rate { return :rate }
+  if @origin != other.origin { return :origin }
+  if @destination != other.destination { return :destination }
+  if @customer != other.customer { return :customer }
+  if @product != other.product { return :product }
+  if @first_day != other.first_day { return :first_day }
+  if @last_day != other.last_day { return :last_day }
+  none
+}
+
 // A format skips any field that it doesn't know, so a misspelled one would leave a rule open. Every
 // format has to go through this stand-in, and none can, since its field is private and it has no
 // line for one. So a program that decodes rules doesn't compile, and its error names this type.

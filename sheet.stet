@@ -5,20 +5,9 @@
 
 import csv { DecimalMark, ParseError, Reader, RecordError, Separator }
 import ./cell { BadCell }
-import ./rule { Condition, Rule }
+import ./rule { Condition, Field, Rule }
 
-type Column =
-  | id
-  | priority
-  | rate
-  | origin
-  | destination
-  | customer
-  | product
-  | first_day
-  | last_day
-
-const columns: List<Text> = Column.all.map(column => Text(column.name))
+const columns: List<Text> = Field.all.map(field => Text(field.name))
 
 pub fn load_rules(
   text: Str,
@@ -41,7 +30,7 @@ pub fn load_rules(
 
   header = csv.named_reader(text, separator)
   check_for_missing_columns(header.names, header.line)
-  layout = header.names.map(name => Column.from_name(name))
+  layout = header.names.map(name => Field.from_name(name))
 
   // A sheet with semicolons often has decimal commas, so its mark stays unknown unless it's given.
   mark: DecimalMark? = if decimal_mark is none and separator != ';' { :point } else { decimal_mark }
@@ -129,7 +118,7 @@ fn check_for_missing_columns(names: [Text], line: Size) fails RecordError {
 }
 
 // The layout has each cell's column, or none for a comment. It has all nine, so every field is set.
-fn read_rule(reader: Reader, layout: [Column?], mark: DecimalMark?) -> Rule fails RecordError {
+fn read_rule(reader: Reader, layout: [Field?], mark: DecimalMark?) -> Rule fails RecordError {
   require reader.row.size <= layout.size
 
   var rule = Rule { id: "", priority: 0, rate: 0 }
@@ -148,7 +137,7 @@ fn read_rule(reader: Reader, layout: [Column?], mark: DecimalMark?) -> Rule fail
   rule
 }
 
-fn fill(edit rule: Rule, column: Column, text: Str, mark: DecimalMark?) fails BadCell {
+fn fill(edit rule: Rule, column: Field, text: Str, mark: DecimalMark?) fails BadCell {
   match column {
     :id => rule.id = text
     :priority => rule.priority = cell.whole_number(text, mark)

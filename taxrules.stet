@@ -28,6 +28,7 @@ pub type Condition<T> = terms.Condition<T>
 pub type Conflict = findings.Conflict
 pub type CustomerType = terms.CustomerType
 pub type DeadRule = findings.DeadRule
+pub type Field = terms.Field
 pub type Gap = findings.Gap
 pub type InvalidScope = scopes.InvalidScope
 pub type Line = terms.Line
@@ -99,13 +100,14 @@ const longest_shortlist = 64
 // Takes the unused places, and is never shown to a caller.
 const filler = Rule { id: "", priority: 0, rate: 0 }
 
-// Each case holds the id of the rule at fault. A duplicate id is one that two different rules have.
-pub type InvalidRule = duplicate_id(Text) | ends_before_it_starts(Text)
+// Each case holds the id of the rule at fault. A duplicate id is one that two different rules have,
+// and comes with the first field in which this rule differs from the first with that id.
+pub type InvalidRule = duplicate_id(Text, Field) | ends_before_it_starts(Text)
 
 InvalidRule is Shown {
   fn text(self) -> Text {
     match self {
-      :duplicate_id(id) => "more than one rule has the id {id}"
+      :duplicate_id(id, field) => "two rules with the id {id} differ in {field.name}"
       :ends_before_it_starts(id) => "the last day of rule {id} is before its first day"
     }
   }
@@ -128,7 +130,7 @@ pub fn load_rules(
 pub fn RuleBook.new(take rules: List<Rule>) -> RuleBook fails InvalidRule {
   require rules.size <= max_rules
   claim succeeds == are_acceptable(rules)
-  claim if fails :duplicate_id(id) { is_ambiguous(id, rules) }
+  claim if fails :duplicate_id(id, _) { is_ambiguous(id, rules) }
   claim if fails :ends_before_it_starts(id) {
     rules.any(rule => rule.id == id and not has_days(rule))
   }
@@ -168,7 +170,7 @@ pub spec fn RuleBook.is_built_from(self, rules: [Rule]) -> Bool {
 fn validate(rules: [Rule]) -> List<Text> fails InvalidRule {
   require rules.size <= max_rules
   claim succeeds == are_acceptable(rules)
-  claim if fails :duplicate_id(id) { is_ambiguous(id, rules) }
+  claim if fails :duplicate_id(id, _) { is_ambiguous(id, rules) }
   claim if fails :ends_before_it_starts(id) {
     rules.any(rule => rule.id == id and not has_days(rule))
   }
@@ -192,7 +194,7 @@ fn validate(rules: [Rule]) -> List<Text> fails InvalidRule {
     first = first_places.get_or_insert(rule.id, at)
 
     // Keeping just one of the two would let the list's order pick a rate, or hide a conflict.
-    if rules[first] != rule { fail :duplicate_id(rule.id) }
+    if rules[first].first_difference(rule) is some(field) { fail :duplicate_id(rule.id, field) }
 
     // The rule would never apply, and its lines would silently get another's rate.
     if packing.ends_before_it_starts(rule) { fail :ends_before_it_starts(rule.id) }

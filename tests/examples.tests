@@ -90,7 +90,10 @@ test "an exemption is a winner like any other" {
 }
 
 test "a book refuses different rules with one id, and dates that are the wrong way round" {
-  expect RuleBook([route, general, Rule { ..computers, id: "route" }]) fails :duplicate_id("route")
+  expect RuleBook([route, general, Rule { ..computers, id: "route" }]) fails :duplicate_id(
+    "route",
+    :priority,
+  )
   one_day = Rule {
     ..route,
     first_day: :given(date("2027-01-08")),
@@ -121,7 +124,7 @@ test "an explanation lists every party to a conflict" {
 }
 
 test "a refusal names the rule at fault" {
-  expect "{InvalidRule.duplicate_id("a")}" == "more than one rule has the id a"
+  expect "{InvalidRule.duplicate_id("a", :rate)}" == "two rules with the id a differ in rate"
   expect "{InvalidRule.ends_before_it_starts("a")}"
     == "the last day of rule a is before its first day"
 }

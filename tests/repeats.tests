@@ -118,13 +118,13 @@ test "rules that share an id are refused if any field differs, whichever comes f
     "general,10,18,,,,,2027-01-01,",
     "general,10,18,,,,,,9999-12-31",
   )
-  expect RuleBook(sheet([general, exports, general, edited])) fails :duplicate_id("general")
-  expect RuleBook(sheet([edited, exports, general])) fails :duplicate_id("general")
+  expect RuleBook(sheet([general, exports, general, edited])) fails :duplicate_id("general", _)
+  expect RuleBook(sheet([edited, exports, general])) fails :duplicate_id("general", _)
 }
 
 test "a rule that ends before it starts can't hide behind an earlier rule's id" {
   late = "general,10,18,,,,,2027-02-01,2027-01-31"
-  expect RuleBook(sheet([general, late])) fails :duplicate_id("general")
+  expect RuleBook(sheet([general, late])) fails :duplicate_id("general", :first_day)
   expect RuleBook(sheet([late, general])) fails :ends_before_it_starts("general")
 }
 
