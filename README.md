@@ -66,7 +66,10 @@ A sheet is the only way to load rules. A program that decodes a `Rule` from JSON
 
 A sheet of invoice lines is loaded by `csv.decode<Line>(text, ',')`, and may have other columns. demo/ loads both kinds, and explains each line of an invoice: `stet build demo/main.stet -o tmp/demo && tmp/demo`.
 
-Keep a sheet's product column as text. As numbers, 0401 can become 401 and 8471 can become 8471.0, which are refused. But not all damage can be seen: 8471.30 can become 8471.3, which is valid and covers more products.
+Keep a sheet's product column as text. As numbers, 0401 can become 401 and 8471 can become 8471.0, which are refused. But not all damage can be seen, and these load with no warning:
+- **8471 saved as 8471.00 is another prefix,** which covers fewer products. Likewise 8471.30 can become 8471.3, which covers more.
+- **A row that starts with `#` or `//` is still a rule,** with those marks in its id. To take a rule out, delete its row.
+- **A rate of 0.18 means 0.18%.** Write 18 for 18%, and don't let a spreadsheet save it as a fraction.
 
 ## Joining sheets
 Sheets that share some rows can be joined into one book. It keeps each rule in the place where it's first listed, and tells you which ids were repeated.

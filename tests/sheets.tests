@@ -290,3 +290,14 @@ test "ditto marks that are quoted load, and so do other long notes" {
   expect rules.size == 3
   expect explained(rules, "8517.13.00") == "4% by c, over general"
 }
+
+test "the slips that README.md warns of load as they're written" {
+  start = header + "general,10,18,,,,,,\n"
+  (row, decision) = each(
+    ("pc,20,4,,,,8471.00,,", "18% by general"),
+    ("#pc,20,4,,,,8471,,", "4% by #pc, over general"),
+    ("//pc,20,4,,,,8471,,", "4% by //pc, over general"),
+    ("pc,20,0.18,,,,8471,,", "0.18% by pc, over general"),
+  )
+  expect explained(load_rules(start + row, ','), "8471.30.12") == decision
+}
