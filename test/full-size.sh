@@ -9,3 +9,5 @@ stet build bench/audit.stet -o tmp/audit
 tmp/audit
 stet build bench/repeats.stet -o tmp/repeats
 tmp/repeats
+stet build bench/ordinary.stet -o tmp/ordinary
+tmp/ordinary
