@@ -10,7 +10,7 @@ import ./scan { WrongAnswer }
 const rule_count = 10_000
 const line_count = 400_000
 
-fn check_examples(book: RuleBook, audit: Audit) {
+pub fn check_examples(book: RuleBook, audit: Audit) {
   for pair in audit.conflicts {
     explanation = book.explain(pair.example)
     both_lead = explanation.leaders().has(pair.low) and explanation.leaders().has(pair.high)

@@ -1,9 +1,10 @@
 // Builds ordinary books, which have a layer of dated rules for each of product, customer type and
 // route.
 
+import random { Rng }
 import taxrules { Condition, CustomerType, Prefix, Product, Rate, Rule, Scope, State }
 import time { Date }
-import ./manufacturer { five_years }
+import ./manufacturer { day, day_count, five_years }
 
 pub const route_count = State.all.size * State.all.size
 pub const general = Rule { id: "general", priority: 10, rate: 18 }
@@ -46,4 +47,70 @@ pub fn codes(count: Size) -> Condition<List<Product>> { :given(List.filled_by(co
 pub fn listing(code_count: Size, customer_count: Size) -> Scope {
   customers = List.filled_by(customer_count, number => CustomerType(number))
   Scope { ..five_years, products: codes(code_count), customers: :given(customers) }
+}
+
+type Dating = undated | starting | ending | starting_and_ending | versions | versions_with_lapses
+
+// Draws the first and last day of each version of one key. `spread` is how many days it has to
+// start or end in.
+fn draw_periods(edit rng: Rng, dating: Dating, spread: Int, most: Int) -> List<(Int, Int)> {
+  (first, last) = (rng.below(spread), day_count - 1 - rng.below(spread))
+  match dating {
+    :undated => [(0, day_count - 1)]
+    :starting => [(first, day_count - 1)]
+    :ending => [(0, last)]
+    :starting_and_ending => [(min(first, last), max(first, last))]
+    :versions | :versions_with_lapses => {
+      var edges = [0, day_count] + List.filled_by(most - 1, _ => rng.below(day_count))
+      edges.sort()
+      edges.dedup()
+      List.filled_by(edges.size - 1, at => {
+        lapse = Int(dating is :versions_with_lapses and rng.chance(0.1))
+        (edges[at], max(edges[at], edges[at + 1] - 1 - lapse))
+      })
+    }
+  }
+}
+
+// Adds dated rules for these keys, with up to `most` versions of each.
+fn add_layer(edit rules: List<Rule>, edit rng: Rng, keys: [Rule], most: Int) {
+  dating = Dating.all[rng.below(Dating.all.size)]
+  spread = [30, 700, day_count][rng.below(3)]
+
+  // The layer may tie with another, and its rules may have priorities of their own.
+  lowest = rng.below(4) * 1_000
+  priority_count = [1, 1, 3, 4_000][rng.below(4)]
+  for key in keys {
+    for (first, last) in draw_periods(edit rng, dating, spread, most) {
+      rules.push(Rule {
+        ..key,
+        id: "r{rules.size}",
+        priority: lowest + rng.below(priority_count),
+        first_day: :given(day(first)),
+        last_day: :given(day(last)),
+      })
+    }
+  }
+}
+
+// Draws a book of up to 10,000 rules, and a scope with any choice of lists. Products and routes
+// share a rate, or their conflicts alone could fill 200 MB.
+pub fn draw(edit rng: Rng) -> (List<Rule>, Scope) {
+  code_count = [1_000, 3_000, 7_000][rng.below(3)]
+  customer_count = [6, 100, 100][rng.below(3)]
+  products = List.filled_by(code_count, i => for_product(i, 0, 4))
+  customers = List.filled_by(customer_count, k => for_customer(k, 0, 7))
+  routes = List.filled_by(route_count, n => for_route(n, 0, 4))
+
+  var rules: List<Rule> = if rng.chance(0.5) { [Rule { ..general, priority: -1 }] } else { [] }
+  add_layer(edit rules, edit rng, products, 7_000 / code_count)
+  add_layer(edit rules, edit rng, customers, 2)
+  add_layer(edit rules, edit rng, routes, 3)
+
+  var scope = listing(code_count, customer_count)
+  if rng.chance(0.2) { scope.products = :open }
+  if rng.chance(0.2) { scope.customers = :open }
+  if rng.chance(0.2) { scope.origins = :given([:sp, :mg, :am]) }
+  if rng.chance(0.2) { scope.destinations = :given([:ba, :rj, :ex]) }
+  (rules, scope)
 }

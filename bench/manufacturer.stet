@@ -5,7 +5,7 @@ import taxrules { Condition, CustomerType, Line, Prefix, Product, Rate, Rule, Sc
 import time { Date }
 
 const product_count = 3_000
-const day_count = 1_826
+pub const day_count = 1_826
 const start = Date { year: 2022, month: 1, day: 1 }
 const chapters = [84, 85, 87, 73, 39, 40]
 const plants: [State; 3] = [:sp, :mg, :am]
@@ -23,7 +23,7 @@ const stray_chance = 0.05
 // Equally specific exceptions get one of this many priorities, so some of them tie.
 const priority_steps = 4
 
-fn day(number: Int) -> Date {
+pub fn day(number: Int) -> Date {
   start.plus_days(number) else panic("that's within a few years")
 }
 

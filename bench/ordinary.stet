@@ -1,8 +1,10 @@
 // Audits ordinary books over five years. It fails on a wrong finding, and on an audit that takes
 // over ten seconds or 200 MB.
 
+import random
 import taxrules { Audit, Line, Rule, RuleBook, Scope }
 import unix
+import ./audit { check_examples }
 import ./layers {
   code, codes, end_of, for_customer, for_product, for_route, general, listing, route, route_count,
   start_of,
@@ -11,6 +13,7 @@ import ./manufacturer { five_years }
 
 const time_limit = 10s
 const memory_limit = 200_000_000
+const drawn_count = 100
 
 data OverLimit { name: Text }
 data WrongFindings { name: Text }
@@ -124,8 +127,18 @@ fn check_exemptions() {
   check("and no general rule", rules, listing(3_000, 100), Findings { gaps })
 }
 
+fn check_drawn_books() {
+  for seed in 0..drawn_count {
+    var rng = random.new(u64(seed))
+    (rules, scope) = layers.draw(edit rng)
+    book = RuleBook(rules)
+    check_examples(book, audit_within_limits("{rules.size} rules, from seed {seed}", book, scope))
+  }
+}
+
 fn main() {
   check_products_under_customers()
   check_tied_customers_and_routes()
   check_exemptions()
+  check_drawn_books()
 }
