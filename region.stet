@@ -40,6 +40,18 @@ pub fn Region.overlap(self, other: Region) -> Region {
   }
 }
 
+// A region that has all the points of both.
+pub fn Region.hull(self, other: Region) -> Region {
+  claim every point: Point {
+    if @has(point) or other.has(point) { result.has(point) }
+  }
+
+  Region {
+    start: point_by(axis => min(@start[axis], other.start[axis])),
+    end: point_by(axis => max(@end[axis], other.end[axis])),
+  }
+}
+
 pub fn Region.meets(self, other: Region) -> Bool {
   claim every point: Point {
     if @has(point) and other.has(point) { result }
@@ -57,11 +69,11 @@ pub fn Region.met_by(self, covers: [Region]) -> List<Region> {
   covers.filter(cover => cover.meets(self))
 }
 
-inline fn on_every_axis(holds: fn(AxisNumber) -> Bool) -> Bool {
+pub inline fn on_every_axis(holds: fn(AxisNumber) -> Bool) -> Bool {
   holds(4) and holds(3) and holds(2) and holds(1) and holds(0)
 }
 
-inline fn point_by(coordinate: fn(AxisNumber) -> Coordinate) -> Point {
+pub inline fn point_by(coordinate: fn(AxisNumber) -> Coordinate) -> Point {
   [coordinate(0), coordinate(1), coordinate(2), coordinate(3), coordinate(4)]
 }
 
