@@ -14,6 +14,7 @@ import ./product { numbers_tell_codes_apart }
 import ./region { Coordinate, Point, Region, is_covered, precedes }
 import ./rule { Line, Rule }
 import ./scope { InvalidScope, Scope }
+import ./search { first_uncovered, is_first_uncovered }
 import ./union { Union }
 
 // What the first `count` rules cover between them.
@@ -37,20 +38,17 @@ pub fn audit(rules: [Rule], scope: Scope) -> Audit fails InvalidScope {
   }
 }
 
-// Returns what the higher rules cover in and around this rule's region. The ranks have to ascend
-// from one call to the next.
-fn HigherRules.over(edit self, rank: Size, rules: [Rule], regions: [Region]) -> List<Region> {
+// Takes in every rule that outranks this one. The ranks have to ascend from one call to the next.
+fn HigherRules.lower_to(edit self, rank: Size, rules: [Rule], regions: [Region]) {
   require @count <= rank < rules.size, regions.size == rules.size
   proved require are_in_book_order(rules), @are_above(rank, rules, regions)
   claim @are_above(rank, rules, regions)
-  claim override(result, rank, rules, regions)
+  claim override(@union.regions(), rank, rules, regions)
 
   var count = @count
   while count < rank and rules[count].priority > rules[rank].priority { count += 1 }
   @union.add(regions[@count..count])
   @count = count
-
-  regions[rank].met_by(@union.regions)
 }
 
 fn find_conflicts(rules: [Rule], regions: [Region], grid: Grid) -> List<Conflict> {
@@ -80,9 +78,11 @@ fn find_conflicts(rules: [Rule], regions: [Region], grid: Grid) -> List<Conflict
     if rivals.is_empty() { continue }
 
     // One search rules out all of a dead rule's pairs.
-    overriders = higher.over(low, rules, regions)
-    proof the_search_finds_a_dead_rule(low, overriders, rules, regions, grid)
-    if region.first_uncovered(overriders) is none { continue }
+    higher.lower_to(low, rules, regions)
+    spec overriders = higher.union.regions()
+    first_led = first_uncovered(region, edit higher.union)
+    proof the_search_finds_a_dead_rule(low, first_led, overriders, rules, regions, grid)
+    if first_led is none { continue }
 
     spec earlier = conflicts
     for at, high in rivals {
@@ -99,8 +99,9 @@ fn find_conflicts(rules: [Rule], regions: [Region], grid: Grid) -> List<Conflict
 
       invariant has_no_pair_twice(conflicts)
 
-      proof the_search_finds_a_conflict(low, high, overriders, rules, regions, grid)
-      point = region.overlap(regions[high]).first_uncovered(overriders) else continue
+      found = first_uncovered(region.overlap(regions[high]), edit higher.union)
+      proof the_search_finds_a_conflict(low, high, found, overriders, rules, regions, grid)
+      point = found else continue
       conflicts.push(Conflict { low: rules[low], high: rules[high], example: grid.line_at(point) })
     }
   }
@@ -149,9 +150,11 @@ fn find_dead_rules(rules: [Rule], regions: [Region], grid: Grid) -> List<DeadRul
 
     invariant has_no_rule_twice(dead_rules)
 
-    overriders = higher.over(rank, rules, regions)
-    proof the_search_finds_a_dead_rule(rank, overriders, rules, regions, grid)
-    if not region.is_empty() and region.first_uncovered(overriders) is none {
+    higher.lower_to(rank, rules, regions)
+    spec overriders = higher.union.regions()
+    first_led = first_uncovered(region, edit higher.union)
+    proof the_search_finds_a_dead_rule(rank, first_led, overriders, rules, regions, grid)
+    if first_led is none and not region.is_empty() {
       dead_rules.push(DeadRule { rule: rules[rank], example: grid.line_at(region.start) })
     }
   }
@@ -171,16 +174,17 @@ fn find_gaps(rules: ProofOnly<List<Rule>>, regions: [Region], grid: Grid) -> Lis
     for destination in 0..grid.destination_count() {
       invariant are_the_gaps_before(origin, destination, gaps, rules, grid)
 
+      route = grid.route(Coordinate(origin), Coordinate(destination))
+      found = first_uncovered(route, edit all_rules)
       proof the_search_finds_a_gap(
         Coordinate(origin),
         Coordinate(destination),
-        all_rules.regions,
+        found,
         rules,
         regions,
         grid,
       )
-      route = grid.route(Coordinate(origin), Coordinate(destination))
-      example = grid.line_at(route.first_uncovered(all_rules.regions) else continue)
+      example = grid.line_at(found else continue)
       gaps.push(Gap { origin: example.origin, destination: example.destination, example })
     }
   }

@@ -1,4 +1,4 @@
-// Boxes in a grid of five dimensions, and a search for the first point that some boxes leave bare.
+// Boxes in a grid of five dimensions.
 
 pub const axis_count = 5
 
@@ -10,11 +10,6 @@ pub type Point = [Coordinate; axis_count]
 pub data Region { start: Point, end: Point }
 
 pub Region is Ordered
-
-// A part of the region that's still to be searched, with the covers that reach into it.
-data Piece { region: Region, covers: List<Region> }
-
-data Cut { axis: AxisNumber, at: Coordinate }
 
 pub spec fn is_covered(point: Point, covers: [Region]) -> Bool {
   any cover in covers { cover.has(point) }
@@ -60,13 +55,21 @@ pub fn Region.meets(self, other: Region) -> Bool {
   not @overlap(other).is_empty()
 }
 
-// Returns the covers that reach into this region.
-pub fn Region.met_by(self, covers: [Region]) -> List<Region> {
+pub fn Region.spans(self, other: Region, axis: AxisNumber) -> Bool {
+  @start[axis] <= other.start[axis] and other.end[axis] <= @end[axis]
+}
+
+// Goes from this region's start to the next one's end on this axis, and is their overlap on the
+// rest.
+pub fn Region.followed_by(self, next: Region, axis: AxisNumber) -> Region {
+  proved require next.start[axis] <= @end[axis]
   claim every point: Point {
-    if @has(point) { is_covered(point, result) == is_covered(point, covers) }
+    if result.has(point) { @has(point) or next.has(point) }
   }
 
-  covers.filter(cover => cover.meets(self))
+  var joined = @overlap(next)
+  (joined.start[axis], joined.end[axis]) = (@start[axis], next.end[axis])
+  joined
 }
 
 pub inline fn on_every_axis(holds: fn(AxisNumber) -> Bool) -> Bool {
@@ -75,175 +78,4 @@ pub inline fn on_every_axis(holds: fn(AxisNumber) -> Bool) -> Bool {
 
 pub inline fn point_by(coordinate: fn(AxisNumber) -> Coordinate) -> Point {
   [coordinate(0), coordinate(1), coordinate(2), coordinate(3), coordinate(4)]
-}
-
-// Returns the region's first point that's in none of the covers, or none if they cover it all.
-//
-// It cuts the region in two at a cover's edge, and does the same with each half, until a piece lies
-// inside one cover or starts with an uncovered point. So the work depends on the covers, and not on
-// how many points there are.
-pub fn Region.first_uncovered(self, covers: [Region]) -> Point? {
-  claim if result is some(first) { @has(first) and not is_covered(first, covers) }
-  claim every point: Point {
-    if @has(point) and not is_covered(point, covers) {
-      result is some(first) and not precedes(point, first)
-    }
-  }
-
-  if @is_empty() { return none }
-
-  var first: Point? = none
-  var pieces: List<Piece> = [Piece(self, covers)]
-
-  // Each round's pieces are shorter than the last's, so none is left after this many rounds.
-  for round in 0..@extent() {
-    invariant every piece in pieces {
-      piece.is_part_of(self, covers) and piece.region.extent() <= @extent() - round
-    }
-
-    invariant if first is some(found) { @has(found) and not is_covered(found, covers) }
-    invariant every point: Point {
-      if @has(point) and not is_covered(point, covers) { is_accounted_for(point, first, pieces) }
-    }
-
-    if pieces.is_empty() { break }
-    var halves = List<Piece>()
-    for at, piece in pieces {
-      invariant every half in halves {
-        half.is_part_of(self, covers) and half.region.extent() < @extent() - round
-      }
-
-      invariant if first is some(found) { @has(found) and not is_covered(found, covers) }
-      invariant every point: Point {
-        if @has(point) and not is_covered(point, covers) {
-          is_accounted_for(point, first, halves)
-            or any k in at..pieces.size { pieces[k].region.has(point) }
-        }
-      }
-
-      corner = piece.region.start
-      if first is some(found) and not precedes(corner, found) { continue }
-      cover = piece.largest_cover_at_start() else {
-        first = corner
-        continue
-      }
-
-      cut = piece.choose_cut(cover) else continue
-      (before, after) = piece.region.split(cut)
-      halves.push(Piece(before, piece.covers))
-      halves.push(Piece(after, piece.covers))
-    }
-
-    pieces = halves
-  }
-
-  first
-}
-
-// The total length of its sides.
-fn Region.extent(self) -> Int {
-  @length(0) + @length(1) + @length(2) + @length(3) + @length(4)
-}
-
-fn Region.length(self, axis: AxisNumber) -> Int { Int(@end[axis]) - @start[axis] }
-
-fn Piece.new(region: Region, covers: [Region]) -> Piece {
-  claim result.region == region and (region.is_empty() or result.is_part_of(region, covers))
-
-  Piece { region, covers: region.met_by(covers) }
-}
-
-// Any cover that has the piece's first point would do, but a large one leaves less to search.
-fn Piece.largest_cover_at_start(self) -> Region? {
-  claim if result is some(cover) {
-    @covers.has(cover) and cover.has(@region.start)
-  } else {
-    not is_covered(@region.start, @covers)
-  }
-
-  var largest: Region? = none, largest_volume = 0.0
-  for cover in @covers {
-    if not cover.has(@region.start) { continue }
-    volume = cover.overlap(@region).volume()
-    if largest is none or volume > largest_volume { (largest, largest_volume) = (cover, volume) }
-  }
-
-  largest
-}
-
-fn Region.volume(self) -> F64 {
-  var volume = 1.0
-  for axis in 0..axis_count { volume *= F64(@length(axis)) }
-
-  volume
-}
-
-// Chooses an axis on which the cover ends before the piece does. Returns none if there's none.
-//
-// Cutting at that cover's end would peel a row of covers off one at a time, and copy the rest each
-// time. So this halves the row, which is the covers that span the piece wherever that one does.
-fn Piece.choose_cut(self, cover: Region) -> Cut? {
-  proved require cover.has(@region.start)
-  claim if result is some(cut) { @region.start[cut.axis] < cut.at < @region.end[cut.axis] }
-  claim if result is none {
-    every point: Point {
-      if @region.has(point) { cover.has(point) }
-    }
-  }
-
-  axis = try cutting_order.first_where(each => cover.end[each] < @region.end[each])
-  (start, end) = (@region.start[axis], @region.end[axis])
-  middle = (Int(start) + end) / 2
-
-  var at = cover.end[axis]
-  for other in @covers {
-    edge = other.end[axis]
-    if start < edge < end
-        and (edge - middle).abs() < (at - middle).abs()
-        and on_every_axis(each => other.spans(@region, each) or not cover.spans(@region, each)) {
-      at = edge
-    }
-  }
-
-  Cut { axis, at }
-}
-
-// Any order gives the same answers. Cutting by date comes last, since most rules would be on both
-// sides of such a cut.
-const cutting_order: [AxisNumber; axis_count] = [1, 2, 3, 4, 0]
-
-fn Region.spans(self, other: Region, axis: AxisNumber) -> Bool {
-  @start[axis] <= other.start[axis] and other.end[axis] <= @end[axis]
-}
-
-fn Region.split(self, cut: Cut) -> (Region, Region) {
-  spec is_inside = @start[cut.axis] < cut.at < @end[cut.axis] and not @is_empty()
-  claim if is_inside { not result.0.is_empty() and not result.1.is_empty() }
-  claim if is_inside {
-    result.0.extent() < @extent() and result.1.extent() < @extent()
-  }
-
-  claim if is_inside {
-    every point: Point { @has(point) == (result.0.has(point) or result.1.has(point)) }
-  }
-
-  var before = self, after = self
-  before.end[cut.axis] = cut.at
-  after.start[cut.axis] = cut.at
-  (before, after)
-}
-
-// The piece is a part of the region, and has dropped no cover that matters there.
-spec fn Piece.is_part_of(self, whole: Region, covers: [Region]) -> Bool {
-  not @region.is_empty() and every point: Point {
-    if @region.has(point) {
-      whole.has(point) and is_covered(point, @covers) == is_covered(point, covers)
-    }
-  }
-}
-
-// The point is no earlier than the first that was found, or it's still to be searched.
-spec fn is_accounted_for(point: Point, first: Point?, pieces: [Piece]) -> Bool {
-  (first is some(found) and not precedes(point, found))
-    or any piece in pieces { piece.region.has(point) }
 }

@@ -17,14 +17,19 @@ fn draw_patch(edit rng: Rng) -> Region {
 test "the versions of neighboring products become one region" {
   var union = Union()
   union.add([patch(3, 7, 1, 1), patch(0, 6, 0, 1), patch(0, 3, 1, 1), patch(5, 5, 0, 1)])
-  expect union.regions == [patch(0, 10, 0, 2)]
+  union.join()
+  expect union.index.regions == [patch(0, 10, 0, 2)]
 }
 
 test "joining gains no point and loses none" (seed: u64) {
   var rng = random.new(seed), union = Union()
   patches = List.filled_by(8, _ => draw_patch(edit rng))
-  for pair in patches.chunks(2) { union.add(pair) }
+  for pair in patches.chunks(2) {
+    union.add(pair)
+    union.join()
+  }
 
   point: Point = [Coordinate(each(0..8)), 0, 0, 0, Coordinate(each(0..4))]
-  expect union.regions.any(region => region.has(point)) == patches.any(region => region.has(point))
+  expect union.index.regions.any(region => region.has(point))
+    == patches.any(region => region.has(point))
 }

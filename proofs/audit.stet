@@ -25,7 +25,7 @@ spec fn HigherRules.are_above(self, rank: Int, rules: [Rule], regions: [Region])
   @count <= rank < rules.size
     and regions.size == rules.size
     and (every other in 0..@count { rules[other].priority > rules[rank].priority })
-    and cover_the_same(@union.regions, regions[..@count])
+    and cover_the_same(@union.regions(), regions[..@count])
 }
 
 spec fn cover_the_same(a: [Region], b: [Region]) -> Bool {
@@ -69,6 +69,7 @@ proof fn a_rule_leads_where_its_uncovered(
 
 proof fn the_search_finds_a_dead_rule(
   rank: Size,
+  found: Point?,
   overriders: [Region],
   rules: [Rule],
   regions: [Region],
@@ -77,9 +78,10 @@ proof fn the_search_finds_a_dead_rule(
   require rank < rules.size,
     are_laid_out(rules, regions, grid),
     override(overriders, rank, rules, regions)
+  require is_first_uncovered(found, regions[rank], overriders)
 
   spec region = regions[rank]
-  spec is_all_covered = region.first_uncovered(overriders) is none
+  spec is_all_covered = found is none
   claim if is_all_covered {
     every high in rules { never_clash(rules[rank], high, rules, grid.scope) }
   }
@@ -94,7 +96,7 @@ proof fn the_search_finds_a_dead_rule(
   }
 
   a_rule_leads_where_its_uncovered(rank, overriders, rules, regions, grid)
-  if region.first_uncovered(overriders) is some(point) {
+  if found is some(point) {
     prove grid.scope.has(grid.line_at(point)) and leads(rules[rank], rules, grid.line_at(point))
   }
 }
@@ -134,6 +136,7 @@ proof fn only_rivals_clash(
 proof fn the_search_finds_a_conflict(
   low: Size,
   high: Size,
+  found: Point?,
   overriders: [Region],
   rules: [Rule],
   regions: [Region],
@@ -141,7 +144,8 @@ proof fn the_search_finds_a_conflict(
 ) {
   require are_in_book_order(rules), are_laid_out(rules, regions, grid)
   require is_rival(high, low, rules, regions), override(overriders, low, rules, regions)
-  claim if regions[low].overlap(regions[high]).first_uncovered(overriders) is some(point) {
+  require is_first_uncovered(found, regions[low].overlap(regions[high]), overriders)
+  claim if found is some(point) {
     grid.whole().has(point)
       and Conflict { low: rules[low], high: rules[high], example: grid.line_at(point) }.is_right(
         rules, grid.scope,
@@ -156,16 +160,15 @@ proof fn the_search_finds_a_conflict(
 proof fn the_search_finds_a_gap(
   origin: Coordinate,
   destination: Coordinate,
-  covers: [Region],
+  found: Point?,
   rules: [Rule],
   regions: [Region],
   grid: Grid,
 ) {
   require origin < grid.origin_count(), destination < grid.destination_count()
-  require are_laid_out(rules, regions, grid), cover_the_same(covers, regions)
-
-  spec route = grid.route(origin, destination)
-  claim if route.first_uncovered(covers) is some(point) {
+  require are_laid_out(rules, regions, grid)
+  require is_first_uncovered(found, grid.route(origin, destination), regions)
+  claim if found is some(point) {
     example = grid.line_at(point)
     grid.point_of(example)[1] == origin
       and grid.point_of(example)[2] == destination
@@ -182,19 +185,14 @@ proof fn the_search_finds_a_gap(
     }
   }
 
-  a_line_has_a_rule_where_its_covered(covers, rules, regions, grid)
+  a_line_has_a_rule_where_its_covered(rules, regions, grid)
 }
 
-proof fn a_line_has_a_rule_where_its_covered(
-  covers: [Region],
-  rules: [Rule],
-  regions: [Region],
-  grid: Grid,
-) {
-  require are_laid_out(rules, regions, grid), cover_the_same(covers, regions)
+proof fn a_line_has_a_rule_where_its_covered(rules: [Rule], regions: [Region], grid: Grid) {
+  require are_laid_out(rules, regions, grid)
   claim every point: Point {
     every line: Line {
-      if grid.has_at(point, line) { has_no_rule(line, rules) == not is_covered(point, covers) }
+      if grid.has_at(point, line) { has_no_rule(line, rules) == not is_covered(point, regions) }
     }
   }
 }
