@@ -43,7 +43,7 @@ fn HigherRules.lower_to(edit self, rank: Size, rules: [Rule], regions: [Region])
   require @count <= rank < rules.size, regions.size == rules.size
   proved require are_in_book_order(rules), @are_above(rank, rules, regions)
   claim @are_above(rank, rules, regions)
-  claim override(@union.regions(), rank, rules, regions)
+  claim override(@union.added, rank, rules, regions)
 
   var count = @count
   while count < rank and rules[count].priority > rules[rank].priority { count += 1 }
@@ -79,13 +79,14 @@ fn find_conflicts(rules: [Rule], regions: [Region], grid: Grid) -> List<Conflict
 
     // One search rules out all of a dead rule's pairs.
     higher.lower_to(low, rules, regions)
-    spec overriders = higher.union.regions()
+    spec overriders = higher.union.added
     first_led = first_uncovered(region, edit higher.union)
     proof the_search_finds_a_dead_rule(low, first_led, overriders, rules, regions, grid)
     if first_led is none { continue }
 
     spec earlier = conflicts
     for at, high in rivals {
+      invariant higher.union.added == overriders and higher.are_above(low, rules, regions)
       invariant earlier.is_prefix_of(conflicts)
       invariant every pair in conflicts { pair.is_right(rules, grid.scope) }
       invariant every k in earlier.size..conflicts.size {
@@ -151,7 +152,7 @@ fn find_dead_rules(rules: [Rule], regions: [Region], grid: Grid) -> List<DeadRul
     invariant has_no_rule_twice(dead_rules)
 
     higher.lower_to(rank, rules, regions)
-    spec overriders = higher.union.regions()
+    spec overriders = higher.union.added
     first_led = first_uncovered(region, edit higher.union)
     proof the_search_finds_a_dead_rule(rank, first_led, overriders, rules, regions, grid)
     if first_led is none and not region.is_empty() {
@@ -172,6 +173,7 @@ fn find_gaps(rules: ProofOnly<List<Rule>>, regions: [Region], grid: Grid) -> Lis
   all_rules.add(regions)
   for origin in 0..grid.origin_count() {
     for destination in 0..grid.destination_count() {
+      invariant all_rules.added == regions
       invariant are_the_gaps_before(origin, destination, gaps, rules, grid)
 
       route = grid.route(Coordinate(origin), Coordinate(destination))

@@ -15,6 +15,15 @@ pub spec fn is_covered(point: Point, covers: [Region]) -> Bool {
   any cover in covers { cover.has(point) }
 }
 
+// The covers have every point of the region.
+pub spec fn lies_in(region: Region, covers: [Region]) -> Bool {
+  opaque
+
+  every point: Point {
+    if region.has(point) { is_covered(point, covers) }
+  }
+}
+
 // Points are in order of their first coordinate, then of their second, and so on.
 pub fn precedes(a: Point, b: Point) -> Bool {
   (a[0], a[1], a[2], a[3], a[4]) < (b[0], b[1], b[2], b[3], b[4])

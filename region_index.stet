@@ -44,13 +44,42 @@ pub simd fn RegionIndex.furthest_from(self, point: Point, end: Point) -> Region?
 
   var furthest: Region? = none, furthest_reach = (0, 0, 0)
   for group in 0..@bounds.shelf_count() {
+    invariant if furthest is some(cover) {
+      @regions.has(cover) and cover.has(point)
+    } else {
+      every shelf in 0..group * shelf_size { @misses(shelf, point) }
+    }
+
     var shelves = @bounds.lanes_with(point, group)
     while shelves != 0 {
+      invariant every lane in 0..64 {
+        if has_bit(shelves, lane) { @bounds.has(group * shelf_size + lane, point) }
+      }
+
+      invariant if furthest is some(cover) {
+        @regions.has(cover) and cover.has(point)
+      } else {
+        every shelf in 0..(group + 1) * shelf_size {
+          @misses(shelf, point) or has_bit(shelves, shelf - group * shelf_size)
+        }
+      }
+
       shelf = group * shelf_size + masks.first_set_bit(shelves)
       shelves = masks.clear_first_set_bit(shelves)
 
+      spec was_empty = furthest is none
       var lanes = @rack.lanes_with(point, shelf)
       while lanes != 0 {
+        invariant every lane in 0..64 {
+          if has_bit(lanes, lane) { @rack.has(shelf * shelf_size + lane, point) }
+        }
+
+        invariant if furthest is some(cover) {
+          @regions.has(cover) and cover.has(point)
+        } else {
+          was_empty and lanes == @rack.lanes_with(point, shelf)
+        }
+
         cover = @regions[shelf * shelf_size + masks.first_set_bit(lanes)]
         lanes = masks.clear_first_set_bit(lanes)
         reach = reach_of(cover, end)
@@ -62,6 +91,11 @@ pub simd fn RegionIndex.furthest_from(self, point: Point, end: Point) -> Region?
   }
 
   furthest
+}
+
+// No region on this shelf has the point.
+spec fn RegionIndex.misses(self, shelf: Int, point: Point) -> Bool {
+  every at in shelf * shelf_size..(shelf + 1) * shelf_size { not @rack.has(at, point) }
 }
 
 // Ranks a region by how far it lets a search skip: by how many of the last axes it finishes, and

@@ -2,43 +2,56 @@
 // products often add up to a few large regions, and those are much quicker to search.
 
 import ./rack { shelf_size }
-import ./region { AxisNumber, Point, Region, is_covered }
+import ./region { AxisNumber, Point, Region, is_covered, lies_in }
 import ./region_index { RegionIndex }
 
 // `joined_count` is how many regions there were when they were last joined, and `waste` is how many
 // shelves of later ones have been searched since.
-pub type Union { index: RegionIndex, joined_count: Size, waste: Waste }
+pub type Union {
+  index: RegionIndex,
+  joined_count: Size,
+  waste: Waste,
+  pub readonly added: ProofOnly<List<Region>>,
+} where joined_count <= index.regions.size
+  claim every point: Point {
+    is_covered(point, @index.regions) == is_covered(point, @added)
+  }
 
-type Waste = Int where 0 <= it <= Size.largest() * joining_cost
+type Waste = Int where 0 <= it <= 1 << 60
 
 // Joining takes about as long for each region as searching this many shelves.
 const joining_cost = 16
 
 const joining_order: [AxisNumber; 5] = [0, 4, 3, 2, 1]
 
-pub spec fn Union.regions(self) -> [Region] { @index.regions }
+pub fn Union.new() -> Union {
+  claim result.added.is_empty()
 
-pub spec fn Union.has(self, point: Point) -> Bool { is_covered(point, @regions()) }
-
-pub fn Union.new() -> Union { Union { index: RegionIndex(), joined_count: 0, waste: 0 } }
-
-pub fn Union.add(edit self, regions: [Region]) {
-  claim every point: Point {
-    @has(point) == ((old self).has(point) or is_covered(point, regions))
-  }
-
-  for region in regions {
-    if not region.is_empty() { @index.push(region) }
-  }
+  Union { index: RegionIndex(), joined_count: 0, waste: 0, added: proof_only([]) }
 }
 
-// Of the regions that have the point, returns one that reaches furthest toward `end`.
+pub fn Union.add(edit self, regions: [Region]) {
+  claim @added == old @added + regions
+
+  push_all(edit @index, regions)
+  @added = proof_only(@added + regions)
+}
+
+// Keeps a region that the others already cover, since one is quicker to find than many.
+pub fn Union.remember(edit self, region: Region) {
+  proved require lies_in(region, @added)
+  claim @added == old @added
+
+  @index.push(region)
+}
+
+// Returns a covered region that has the point, and reaches as far toward `end` as any that's known.
 pub fn Union.furthest_from(edit self, point: Point, end: Point) -> Region? {
-  claim every other: Point { @has(other) == (old self).has(other) }
+  claim @added == old @added
   claim if result is some(cover) {
-    @regions().has(cover) and cover.has(point)
+    lies_in(cover, @added) and cover.has(point)
   } else {
-    not @has(point)
+    not is_covered(point, @added)
   }
 
   // New regions are in no order, so they're joined once they've cost as much as that would.
@@ -50,22 +63,35 @@ pub fn Union.furthest_from(edit self, point: Point, end: Point) -> Region? {
 }
 
 fn Union.join(edit self) {
-  claim every point: Point { @has(point) == (old self).has(point) }
+  claim @added == old @added
 
   var joined = copy @index.regions
   for axis in joining_order { joined = join_along(axis, joined) }
 
-  joined.sort_by(
-    region => (spot(region, 4), spot(region, 3), spot(region, 1), spot(region, 2), region.start[0])
-  )
-  self = Union()
-  @add(joined)
-  @joined_count = @index.regions.size
+  joined.sort_by(region => {
+    (spot(region, 4), spot(region, 3), spot(region, 1), spot(region, 2), region.start[0])
+  })
+
+  var index = RegionIndex()
+  push_all(edit index, joined)
+  self = Union { joined_count: index.regions.size, index, waste: 0, added: @added }
+}
+
+fn push_all(edit index: RegionIndex, regions: [Region]) {
+  claim index.regions.size >= old index.regions.size
+  claim every point: Point {
+    is_covered(point, index.regions)
+      == (is_covered(point, old index.regions) or is_covered(point, regions))
+  }
+
+  for region in regions {
+    if not region.is_empty() { index.push(region) }
+  }
 }
 
 // Roughly how long a region is on this axis, and where. Regions that agree make a tight shelf.
 fn spot(region: Region, axis: AxisNumber) -> (Int, Int) {
-  scale = (Int(region.end[axis]) - region.start[axis] - 1).bit_width().round_up(3)
+  scale = max(Int(region.end[axis]) - region.start[axis] - 1, 0).bit_width().round_up(3)
   (scale, Int(region.start[axis]) >> scale)
 }
 

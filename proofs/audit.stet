@@ -25,13 +25,7 @@ spec fn HigherRules.are_above(self, rank: Int, rules: [Rule], regions: [Region])
   @count <= rank < rules.size
     and regions.size == rules.size
     and (every other in 0..@count { rules[other].priority > rules[rank].priority })
-    and cover_the_same(@union.regions(), regions[..@count])
-}
-
-spec fn cover_the_same(a: [Region], b: [Region]) -> Bool {
-  opaque
-
-  every point: Point { is_covered(point, a) == is_covered(point, b) }
+    and @union.added == regions[..@count]
 }
 
 // Within this rule's region, they cover just what the higher rules do.
