@@ -59,10 +59,14 @@ pub fn first_uncovered(region: Region, edit union: Union) -> Point? {
       region.end[4] - search.point[4],
     )
 
+    passed = search.point
     if not search.skip(cover, edit union) {
       search.finish(edit union)
       return none
     }
+
+    // `stet add` reads no claims, and would otherwise warn every caller that this loop may not end.
+    if not (precedes(passed, search.point) and region.has(search.point)) { never }
 
     cover = union.furthest_from(search.point, region.end) else {
       proof earlier_points_are_covered(search, union.added)
