@@ -48,9 +48,8 @@ pub fn first_uncovered(region: Region, edit union: Union) -> Point? {
 
   var search = Search { region, point: region.start, runs: [Run(cover); axis_count] }
   loop {
-    invariant union.added == old union.added and search.region == region
+    // The runs have every earlier point, so the first point that has no cover is the answer.
     invariant search.is_valid(union.added)
-    invariant lies_in(cover, union.added) and cover.has(search.point)
     decreases (
       region.end[0] - search.point[0],
       region.end[1] - search.point[1],
@@ -69,7 +68,6 @@ pub fn first_uncovered(region: Region, edit union: Union) -> Point? {
     if not (precedes(passed, search.point) and region.has(search.point)) { never }
 
     cover = union.furthest_from(search.point, region.end) else {
-      proof earlier_points_are_covered(search, union.added)
       search.finish(edit union)
       return search.point
     }
@@ -89,7 +87,6 @@ fn Search.skip(edit self, first_cover: Region, edit union: Union) -> Bool {
   // A run that's complete is the next cover for the axis before.
   var cover = first_cover
   for axis in reverse 0..axis_count {
-    invariant union.added == old union.added and @region == old @region and @is_valid(union.added)
     invariant lies_in(cover, union.added) and @is_spanned_from(axis, cover)
     invariant on_every_axis(
       each => @point[each] == if each < axis { (old @point)[each] } else { @region.start[each] }

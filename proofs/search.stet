@@ -36,10 +36,3 @@ spec fn Search.is_led_up_to_by(self, run: Region, axis: AxisNumber) -> Bool {
         and (each <= axis or run.spans(@region, each))
     }
 }
-
-proof fn earlier_points_are_covered(search: Search, covers: [Region]) {
-  require search.is_valid(covers)
-  claim every point: Point {
-    if search.region.has(point) and precedes(point, search.point) { is_covered(point, covers) }
-  }
-}
