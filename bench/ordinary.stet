@@ -136,9 +136,23 @@ fn check_drawn_books() {
   }
 }
 
+// This is near the most findings that fit in 200 MB.
+fn check_tied_products_and_routes() {
+  name = "products that tie with routes"
+  book = RuleBook(
+    List.filled_by(3_000, i => starting(for_product(i, 20, 4), i % 24))
+      + List.filled_by(route_count, n => ending(for_route(n, 20, 12), 35 + n % 24))
+      + List.filled_by(100, k => ending(for_customer(k, 30, 7), 23 + k % 12))
+  )
+  audit = audit_within_limits("3884 rules, {name}", book, listing(3_000, 100))
+  if audit.conflicts.size != 3_000 * route_count { fail WrongFindings { name } }
+  check_examples(book, audit)
+}
+
 fn main() {
   check_products_under_customers()
   check_tied_customers_and_routes()
   check_exemptions()
   check_drawn_books()
+  check_tied_products_and_routes()
 }
