@@ -68,6 +68,10 @@ pub fn Region.spans(self, other: Region, axis: AxisNumber) -> Bool {
   @start[axis] <= other.start[axis] and other.end[axis] <= @end[axis]
 }
 
+pub fn Region.spans_but_for_days(self, other: Region) -> Bool {
+  on_every_axis(axis => axis == 0 or @spans(other, axis))
+}
+
 // Goes from this region's start to the next one's end on this axis, and is their overlap on the
 // rest.
 pub fn Region.followed_by(self, next: Region, axis: AxisNumber) -> Region {

@@ -154,7 +154,5 @@ fn keep(run: Region, axis: AxisNumber, region: Region, edit union: Union) {
   proved require lies_in(run, union.added)
   claim union.added == old union.added
 
-  if axis > 0 or not on_every_axis(each => each == 0 or region.spans(run, each)) {
-    union.remember(run)
-  }
+  if axis > 0 or not region.spans_but_for_days(run) { union.remember(run) }
 }

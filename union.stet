@@ -2,7 +2,7 @@
 // products often add up to a few large regions, and those are much quicker to search.
 
 import ./rack { shelf_size }
-import ./region { AxisNumber, Point, Region, is_covered, lies_in }
+import ./region { AxisNumber, Coordinate, Point, Region, is_covered, lies_in }
 import ./region_index { RegionIndex }
 
 // `joined_count` is how many regions there were when they were last joined, and `waste` is how many
@@ -65,7 +65,18 @@ pub fn Union.furthest_from(edit self, point: Point, end: Point) -> Region? {
 fn Union.join(edit self) {
   claim @added == old @added
 
-  var joined = copy @index.regions
+  var index = joined_index(@index.regions)
+  lengthened = index.regions.map(region => lengthen(region, index))
+  if lengthened != index.regions { index = joined_index(lengthened) }
+  self = Union { joined_count: index.regions.size, index, waste: 0, added: @added }
+}
+
+fn joined_index(regions: [Region]) -> RegionIndex {
+  claim every point: Point {
+    is_covered(point, result.regions) == is_covered(point, regions)
+  }
+
+  var joined = copy regions
   for axis in joining_order { joined = join_along(axis, joined) }
 
   joined.sort_by(region => {
@@ -74,7 +85,32 @@ fn Union.join(edit self) {
 
   var index = RegionIndex()
   push_all(edit index, joined)
-  self = Union { joined_count: index.regions.size, index, waste: 0, added: @added }
+  index
+}
+
+// Adds the days of a wider region that comes just before or after this one, as when the rule for a
+// heading gives way to rules for its codes. A search would otherwise start again on each such day.
+fn lengthen(region: Region, index: RegionIndex) -> Region {
+  claim every point: Point {
+    (not region.has(point) or result.has(point))
+      and (not result.has(point) or region.has(point) or is_covered(point, index.regions))
+  }
+
+  var longer = region
+  if region.start[0] > 0 and wider_on(region.start[0] - 1, region, index) is some(earlier) {
+    longer.start[0] = earlier.start[0]
+  }
+
+  if wider_on(region.end[0], region, index) is some(later) { longer.end[0] = later.end[0] }
+  longer
+}
+
+// Looks for a region that includes this day, and spans the given one on the other axes.
+fn wider_on(day: Coordinate, region: Region, index: RegionIndex) -> Region? {
+  var point = region.start
+  point[0] = day
+  found = try index.furthest_from(point, region.end)
+  if found.spans_but_for_days(region) { found } else { none }
 }
 
 fn push_all(edit index: RegionIndex, regions: [Region]) {

@@ -21,6 +21,18 @@ test "the versions of neighboring products become one region" {
   expect union.index.regions == [patch(0, 10, 0, 2)]
 }
 
+test "so do the rules for some codes, and the wider rule that they follow or give way to" {
+  var union = Union()
+  union.add(
+    each(
+      [patch(0, 6, 0, 2), patch(6, 4, 0, 1), patch(4, 6, 1, 1)],
+      [patch(4, 6, 0, 2), patch(0, 4, 0, 1), patch(0, 6, 1, 1)],
+    )
+  )
+  union.join()
+  expect union.index.regions.has(patch(0, 10, 0, 2))
+}
+
 test "joining gains no point and loses none" (seed: u64) {
   var rng = random.new(seed), union = Union()
   patches = List.filled_by(8, _ => draw_patch(edit rng))

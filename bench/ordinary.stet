@@ -2,14 +2,14 @@
 // over ten seconds or 200 MB.
 
 import random
-import taxrules { Audit, Line, Rule, RuleBook, Scope }
+import taxrules { Audit, Line, Prefix, Product, Rule, RuleBook, Scope }
 import unix
 import ./audit { check_examples }
 import ./layers {
   code, codes, end_of, for_customer, for_product, for_route, general, listing, route, route_count,
   start_of,
 }
-import ./manufacturer { five_years }
+import ./manufacturer { day, five_years }
 
 const time_limit = 10s
 const memory_limit = 200_000_000
@@ -127,6 +127,41 @@ fn check_exemptions() {
   check("and no general rule", rules, listing(3_000, 100), Findings { gaps })
 }
 
+// Each subheading's rule gives way, on a day of its own, to a rule for each of its two codes. One
+// subheading is left to rules by route instead, which have two widths and so don't join.
+fn check_split_subheadings() {
+  var rules: List<Rule> = [general], products = List<Product>()
+  for i in 0..3_000 {
+    subheading = "{840_000 + i}"
+    last = 10 + i * 7 % 1_800
+    if i != 1_500 {
+      rules.push(Rule { ..for_prefix(subheading), last_day: :given(day(last)) })
+    }
+
+    for (ending_digits, first) in [("00", last + 1), ("01", last - 9)] {
+      digits = "{subheading}{ending_digits}"
+      products.push(Product.read(digits) else panic("that's a code"))
+      if i != 1_500 {
+        rules.push(Rule { ..for_prefix(digits), first_day: :given(day(first)) })
+      }
+    }
+  }
+
+  for n in 0..route_count {
+    wide = for_prefix(if (n + n / 28) % 2 == 0 { "8415" } else { "841500" })
+    rules.push(Rule { ..for_route(n, 20, 4), product: wide.product })
+  }
+
+  scope = Scope { ..five_years, products: :given(products) }
+  dead_rules: List<(Text, Line)> = [("general", first_line(0, 0))]
+  check("subheadings that are split on many days", rules, scope, Findings { dead_rules })
+}
+
+fn for_prefix(digits: Str) -> Rule {
+  product = Prefix.read(digits) else panic("that's a level")
+  Rule { id: digits, priority: 20, rate: 4, product: :given(product) }
+}
+
 fn check_drawn_books() {
   for seed in 0..drawn_count {
     var rng = random.new(u64(seed))
@@ -153,6 +188,7 @@ fn main() {
   check_products_under_customers()
   check_tied_customers_and_routes()
   check_exemptions()
+  check_split_subheadings()
   check_drawn_books()
   check_tied_products_and_routes()
 }
