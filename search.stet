@@ -17,15 +17,13 @@ import ./union { Union }
 // Every point of the region before `point` is in one of the runs, of which each axis has one.
 data Search { region: Region, point: Point, runs: [Run; axis_count] }
 
-// `stretch` is just the run's latest covers. It stays useful after the others' days have ended.
-data Run { whole: Region, stretch: Region, stretch_size: StretchSize = 1 }
+// `count` is how many covers were joined, and stops once there are enough to keep.
+data Run { joined: Region, count: CoverCount = 1 }
 
-type StretchSize = Int where 1 <= it <= longest_stretch
-
-const longest_stretch = 16
+type CoverCount = Int where 1 <= it <= enough_to_keep
 
 // A shorter run is quicker to find again than to keep.
-const shortest_kept = 4
+const enough_to_keep = 4
 
 // It's the region's first point that's in none of the covers, or none if they cover it all.
 pub spec fn is_first_uncovered(found: Point?, region: Region, covers: [Region]) -> Bool {
@@ -46,7 +44,7 @@ pub fn first_uncovered(region: Region, edit union: Union) -> Point? {
   var cover = union.furthest_from(region.start, region.end) else return region.start
   if on_every_axis(axis => cover.spans(region, axis)) { return none }
 
-  var search = Search { region, point: region.start, runs: [Run(cover); axis_count] }
+  var search = Search { region, point: region.start, runs: [Run { joined: cover }; axis_count] }
   loop {
     // The runs have every earlier point, so the first point that has no cover is the answer.
     invariant search.is_valid(union.added)
@@ -77,7 +75,7 @@ pub fn first_uncovered(region: Region, edit union: Union) -> Point? {
 // Moves past a cover that has the point. Returns false if no point is left.
 fn Search.skip(edit self, first_cover: Region, edit union: Union) -> Bool {
   proved require @is_valid(union.added), lies_in(first_cover, union.added), first_cover.has(@point)
-  claim union.added == old union.added and @region == old @region and @has_true_runs(union.added)
+  claim union.added == old union.added and @region == old @region and @has_covered_runs(union.added)
   claim if result {
     @is_valid(union.added) and precedes(old @point, @point)
   } else {
@@ -93,7 +91,7 @@ fn Search.skip(edit self, first_cover: Region, edit union: Union) -> Bool {
     )
 
     @runs[axis].take_in(cover, axis, @region, edit union)
-    cover = @runs[axis].whole
+    cover = @runs[axis].joined
     if cover.end[axis] < @region.end[axis] {
       @point[axis] = cover.end[axis]
       return true
@@ -106,53 +104,36 @@ fn Search.skip(edit self, first_cover: Region, edit union: Union) -> Bool {
 }
 
 fn Search.finish(self, edit union: Union) {
-  proved require @has_true_runs(union.added)
+  proved require @has_covered_runs(union.added)
   claim union.added == old union.added
 
   for axis in 0..axis_count { @runs[axis].finish(axis, @region, edit union) }
 }
 
-fn Run.new(cover: Region) -> Run { Run { whole: cover, stretch: cover } }
-
 // A cover that reaches back to the region's start needs none of the others, so it begins a new run.
 fn Run.take_in(edit self, cover: Region, axis: AxisNumber, region: Region, edit union: Union) {
   spec is_new = cover.start[axis] <= region.start[axis]
 
-  proved require @is_true(axis, union.added), lies_in(cover, union.added)
-  proved require is_new or cover.start[axis] <= @whole.end[axis]
-  claim union.added == old union.added and @is_true(axis, union.added)
-  claim @whole == if is_new { cover } else { (old @whole).followed_by(cover, axis) }
+  proved require lies_in(@joined, union.added), lies_in(cover, union.added)
+  proved require is_new or cover.start[axis] <= @joined.end[axis]
+  claim union.added == old union.added and lies_in(@joined, union.added)
+  claim @joined == if is_new { cover } else { (old @joined).followed_by(cover, axis) }
 
   if cover.start[axis] <= region.start[axis] {
     @finish(axis, region, edit union)
-    self = Run(cover)
-    return
-  }
-
-  @whole = @whole.followed_by(cover, axis)
-  if @stretch_size < longest_stretch {
-    @stretch = @stretch.followed_by(cover, axis)
-    @stretch_size += 1
+    self = Run { joined: cover }
   } else {
-    keep(@stretch, axis, region, edit union)
-    (@stretch, @stretch_size) = (cover, 1)
+    self = Run { joined: @joined.followed_by(cover, axis), count: min(@count + 1, enough_to_keep) }
   }
 }
 
+// A run of days is only kept if it reaches past the region on some other axis. Otherwise it would
+// seldom be used again, and there could be one for each of millions of pairs of rules.
 fn Run.finish(self, axis: AxisNumber, region: Region, edit union: Union) {
-  proved require @is_true(axis, union.added)
+  proved require lies_in(@joined, union.added)
   claim union.added == old union.added
 
-  if @stretch_size >= shortest_kept or @stretch.start[axis] != @whole.start[axis] {
-    keep(@whole, axis, region, edit union)
+  if @count == enough_to_keep and (axis > 0 or not region.spans_but_for_days(@joined)) {
+    union.remember(@joined)
   }
-}
-
-// A run of days is left out unless it reaches past the region on some other axis. It would seldom
-// be used again, and there could be one for each of millions of pairs of rules.
-fn keep(run: Region, axis: AxisNumber, region: Region, edit union: Union) {
-  proved require lies_in(run, union.added)
-  claim union.added == old union.added
-
-  if axis > 0 or not region.spans_but_for_days(run) { union.remember(run) }
 }

@@ -2,17 +2,13 @@
 
 part of search
 
-spec fn Run.is_true(self, axis: AxisNumber, covers: [Region]) -> Bool {
-  lies_in(@whole, covers) and lies_in(@stretch, covers) and @stretch.end[axis] == @whole.end[axis]
-}
-
-spec fn Search.has_true_runs(self, covers: [Region]) -> Bool {
-  every axis in 0..axis_count { @runs[axis].is_true(axis, covers) }
+spec fn Search.has_covered_runs(self, covers: [Region]) -> Bool {
+  every axis in 0..axis_count { lies_in(@runs[axis].joined, covers) }
 }
 
 spec fn Search.is_valid(self, covers: [Region]) -> Bool {
-  @region.has(@point) and @has_true_runs(covers) and every axis in 0..axis_count {
-    @point[axis] == @region.start[axis] or @is_led_up_to_by(@runs[axis].whole, axis)
+  @region.has(@point) and @has_covered_runs(covers) and every axis in 0..axis_count {
+    @point[axis] == @region.start[axis] or @is_led_up_to_by(@runs[axis].joined, axis)
   }
 }
 
