@@ -18,6 +18,7 @@
 13. Listing a rule again, later in my list, changes no decision, explanation or audit.
 14. A book reports an id as repeated exactly when I listed it more than once.
 15. A stray quote never makes a row of my rule sheet vanish: the row loads, or the sheet is refused.
+16. An audit lists every finding once, with its first example, and no others.
 
 ## Other rules
 - A product code is an eight-digit NCM code, with no "Ex".
@@ -41,5 +42,5 @@
 - A heading can't be repeated, even a comment's, unless it's empty.
 - An audit's scope is every line that can be made from its days and its lists. Order and repeats in a list don't matter.
 - A scope with several faults is refused for the first of them: days, origins, destinations, customer types, then codes.
-- An audit gives each conflicting pair, dead rule and route once, and cuts no list short.
+- An audit cuts no list short, even to keep within its time and memory, and has no limit for a caller to set.
 - Findings with the same example are in order of their rules' ids, byte by byte. A pair goes by its lower-rate rule, and then by the other.

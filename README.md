@@ -118,18 +118,27 @@ A rule *leads* a line if it matches, is in force, and no such rule has a higher 
 
 An example is an ordinary line, so you can pass it to `explain`. Lines are ordered by date, origin, destination, customer type and code, and states go by their two letters, with abroad last. Each list is in the order of its examples, and then of its rules' ids. A rule is only dead within the scope, so audit every line that you may invoice before you delete one.
 
-bench/audit.stet times audits of five years. These are rough times, on one core.
+An ordinary book has dated rules by product, by customer type and by route. One of up to 10,000 rules and 100 customer types should be audited over five years within ten seconds and 200 MB, whichever lists you give, unless it has millions of conflicts (see below). bench/ordinary.stet checks that, and bench/audit.stet times a manufacturer's books. These are rough figures for five years, in an optimized build on one core. The memory is the whole program's peak.
 
-| Rules | Findings | No lists | 3,000 codes listed |
+| Rules | Findings | Time | Memory |
 |-|-:|-:|-:|
-| A manufacturer's 10,000 | 1,800 | 0.2 s | 0.2 s |
-| The same, all with one priority | 570,000 | 0.6 s | 0.6 s |
-| 11,000, with dated versions for each of the codes and for each route | up to 2,400 | 0.3 s | 0.2 s |
+| 3,100, by product and by customer type | 0 | 0.02 s | 3 MB |
+| 7,020, which add each route for each year | 2,352 | 0.05 s | 5 MB |
+| 3,885, with exemptions that cover a general rule between them | 1 | 0.05 s | 4 MB |
+| 9,791 of that kind | 1 | 0.2 s | 8 MB |
+| 3,884, where customer types tie with routes | 78,400 | 0.1 s | 7 MB |
+| 3,884, where products tie with routes | 2,352,000 | 1.5 s | 160 MB |
+| A hundred drawn books of up to 10,000 | up to 310,000 | up to 0.3 s | up to 27 MB |
+| A manufacturer's 10,000, most of which give several fields | 1,800 | 0.06 s | |
+| The same, all with one priority | 570,000 | 0.5 s | |
 
-An audit never tries the lines one by one, so a wide scope isn't slow in itself. Each rule is a box in a grid of the scope's lines (grid.stet), and a search finds the first point of a box that others leave uncovered (region.stet). These make it slow:
-- **More rules.** Each is compared with those that tie with it or outrank it, so the time can grow with the square of their number. A manufacturer's 50,000 rules take 3 s, and 200,000 take 30 s.
-- **Many tied rules that overlap and disagree.** Every such pair is searched, and listed if it's a conflict. 10,000 open rules with one priority and two rates make 25 million conflicts, which take 7 s and 1.6 GB.
-- **A rule or a route that's only covered by a patchwork** of many rules that give different fields, since the search cuts it at their edges. 10,000 rules with random fields take 0.5 s, but 200,000 take minutes.
+An audit never tries the lines one by one. Each rule is a box in a grid of the scope's lines (grid.stet). A search finds the first point of a box that others leave uncovered, by skipping from the end of one cover to the next (search.stet). It looks covers up in an index (region_index.stet), and keeps what it learns for later searches (union.stet).
+
+There's no limit on an audit's time or memory, and these can still make it slow or large:
+- **Millions of conflicts.** Every one is listed, and takes about 64 bytes, so three million fill 200 MB, even in an ordinary book. Two million, beneath rules that lapse on most days, take 5 s. 10,000 open rules with one priority and two rates make 25 million, which take 7 s and 1.6 GB.
+- **Many tied rules that overlap and disagree,** even if they're overridden there, since every such pair is searched. 23 million pairs take 3 s.
+- **More rules.** The time can grow with the square of their number. A manufacturer's 50,000 take 1 s and 45 MB, and 200,000 take 12 s and 135 MB.
+- **A patchwork** of rules that each give several fields, if it takes thousands of them to cover a rule or a route, and they change on most days. What's learned for one route or day may then be no use for the next. 10,000 rules with random fields take 0.1 s and 200,000 take 12 s, but a book that's built to be hard could take far longer.
 
 ## How it works, and how fast
 A line packs into one 64-bit key, and a rule into a mask and a key (packing.stet). Rules with the same mask share a flat hash table, so there are at most 56 tables.
@@ -179,7 +188,7 @@ Reading text:
 - `Prefix.read` accepts exactly the forms of prefix that are given above, and `Product.read` accepts any eight plain digits. What they return has just the digits that you wrote.
 - A sheet of rules only loads if each of its headings is one of the nine columns or a comment that you listed.
 
-Building a book, looking up a line and auditing are also proved to end, and never to panic. But nothing is proved about time, or about running out of memory, and an audit of a few thousand rules can take minutes (REVIEWS.md). The proofs trust Stet's own libraries.
+Building a book, looking up a line and auditing are also proved to end, and never to panic. But nothing is proved about time, or about running out of memory. The proofs trust Stet's own libraries.
 
 Only tested:
 - **That a sheet's rows become the rules that you wrote.** The proofs about a book start from its list of rules, so they wouldn't catch a misread cell. Tests check that a good sheet loads, that each row's numbers, states, prefix and dates are read into the right fields, and that only an empty cell leaves a field open. They also check that two spellings load as the same rule, that a repeated heading is refused, that stray quotes make no row vanish, and which column a refusal names.
@@ -189,6 +198,7 @@ Only tested:
 - That the proofs define "applies" and an audit's findings as the spec means them. Tests compare random books with a scan that was written separately, and random audits with one that explains every line in the scope.
 - That a program doesn't compile if it puts a failed read into a rule, or decodes rules from CSV, JSON or bytes (test/misuse.sh).
 - That adding the package warns of no unproved guard or loop (slow/add.sh, which the gate doesn't run).
-- What makes it fast: that a perfect hash is found, that the filter rules tables out, that weak tables are skipped, and that `explain` doesn't allocate for up to 16 matches.
+- That an ordinary book is audited within ten seconds and 200 MB (bench/ordinary.stet).
+- What makes lookups fast: that a perfect hash is found, that the filter rules tables out, that weak tables are skipped, and that `explain` doesn't allocate for up to 16 matches.
 
 To read the claims, start with proved.stet, which states rules 1 to 6 and 10 to 14 of NOTES.md. meaning.stet defines when a rule applies, and findings.stet what an audit has to find.

@@ -77,9 +77,10 @@ fn find_conflicts(rules: [Rule], regions: [Region], grid: Grid) -> List<Conflict
     proof only_rivals_clash(low, rivals, rules, regions, grid)
     if rivals.is_empty() { continue }
 
-    // One search rules out all of a dead rule's pairs.
     higher.lower_to(low, rules, regions)
     spec overriders = higher.union.added
+
+    // One search rules out all of a dead rule's pairs.
     first_led = first_uncovered(region, edit higher.union)
     proof the_search_finds_a_dead_rule(low, first_led, overriders, rules, regions, grid)
     if first_led is none { continue }
