@@ -201,4 +201,4 @@ Only tested:
 - That an ordinary book is audited within ten seconds and 200 MB (bench/ordinary.stet).
 - What makes lookups fast: that a perfect hash is found, that the filter rules tables out, that weak tables are skipped, and that `explain` doesn't allocate for up to 16 matches.
 
-To read the claims, start with proved.stet, which states rules 1 to 6 and 10 to 14 of NOTES.md. meaning.stet defines when a rule applies, and findings.stet what an audit has to find.
+To read the claims, start with proved.stet, which states rules 1 to 6 and 10 to 13 of NOTES.md. meaning.stet defines when a rule applies, and findings.stet what an audit has to find.

@@ -1,4 +1,4 @@
-// Rules 1 to 6 and 10 to 14 of NOTES.md, each for any book that's built from a caller's own list.
+// Rules 1 to 6 and 10 to 13 of NOTES.md, each for any book that's built from a caller's own list.
 
 part proofs/proved
 
@@ -181,7 +181,7 @@ pub proof fn dead_rules_can_go(
   the_same_leaders_decide_alike(rules, book, without(rules, dead_rules), pruned, line)
 }
 
-// Rule 12. Reordering the rules never changes an audit.
+// Rule 6. Reordering the rules never changes an audit.
 pub proof fn order_changes_no_audit(
   rules: [Rule],
   book: RuleBook,
@@ -201,7 +201,7 @@ pub proof fn order_changes_no_audit(
   only_one_audit_is_right(one, other, rules, scope)
 }
 
-// Rule 13. Listing a rule again, later in the list, changes no decision, explanation or audit.
+// Rule 12. Listing a rule again, later in the list, changes no decision, explanation or audit.
 pub proof fn a_repeat_changes_nothing(
   rules: [Rule],
   book: RuleBook,
@@ -236,13 +236,13 @@ pub proof fn a_repeat_changes_nothing(
   }
 }
 
-// Rule 13. Nor does listing a rule again change whether the list is accepted.
+// Rule 12. Nor does listing a rule again change whether the list is accepted.
 pub proof fn a_repeat_is_accepted(rules: [Rule], at: Int, rule: Rule) {
   require 0 <= at <= rules.size, rules.has(rule)
   claim are_acceptable(rules[..at] + [rule] + rules[at..]) == are_acceptable(rules)
 }
 
-// Rule 14. An id is reported, once, exactly when it was listed more than once.
+// Rule 13. An id is reported, once, exactly when it was listed more than once.
 pub proof fn just_the_repeated_ids_are_reported(rules: [Rule], book: RuleBook, id: Text) {
   require book.is_built_from(rules)
   claim book.repeated_ids.count_of(id) == Int(rules.count(rule => rule.id == id) > 1)
