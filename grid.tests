@@ -1,6 +1,4 @@
-fn date(text: Str) -> Date { Date.read(text) else panic("that's a date") }
-
-fn code(text: Str) -> Product { Product.read(text) else panic("that's a code") }
+import ./tests/helpers { code, date, prefix }
 
 const leap_year = Scope { first_day: date("2028-01-01"), last_day: date("2028-12-31") }
 
@@ -9,7 +7,7 @@ const computers = Rule {
   priority: 20,
   rate: 4,
   origin: :given(:sp),
-  product: :given(Prefix.read("8471") else panic("that's a prefix")),
+  product: :given(prefix("8471")),
   first_day: :given(date("2028-03-01")),
   last_day: :given(date("9999-12-31")),
 }

@@ -1,21 +1,21 @@
-import ./product { Product }
+import ./tests/helpers { code, date, prefix }
 
-fn line_for(code: Str) -> Line {
-  product = Product.read(code) else panic("that's a code")
-  Line { origin: :ac, destination: :ex, customer: 65535, product, date: date("2027-01-08") }
+fn line_for(product: Str) -> Line {
+  Line {
+    origin: :ac,
+    destination: :ex,
+    customer: 65535,
+    product: code(product),
+    date: date("2027-01-08"),
+  }
 }
-
-fn date(text: Str) -> Date { Date.read(text) else panic("that's a date") }
 
 fn matches(rule: Rule, line: Line) -> Bool { pattern_of(rule).accepts(key_of(line)) }
 
 const blank = Rule { id: "r", priority: 0, rate: 18 }
 
-fn covers(prefix: Str, code: Str) -> Bool {
-  matches(
-    Rule { ..blank, product: :given(Prefix.read(prefix) else panic("that's a prefix")) },
-    line_for(code),
-  )
+fn covers(start: Str, product: Str) -> Bool {
+  matches(Rule { ..blank, product: :given(prefix(start)) }, line_for(product))
 }
 
 test covers {

@@ -1,15 +1,10 @@
 import taxrules { Condition, InvalidScope, Line, Product, Rule, RuleBook, Scope, State, load_rules }
-import time { Date }
+import ./helpers { code, date, sheet_of }
 
-const header = "id,priority,rate,origin,destination,customer,product,first_day,last_day\n"
 const general = "general,10,18,,,,,,\n"
 const health = general + "medicines,30,9.5,,,,3004,,\nhospitals,30,0,,,3,,,\n"
 
-fn date(text: Str) -> Date { Date.read(text) else panic("that's a date") }
-
-fn codes(texts: [Str]) -> Condition<List<Product>> {
-  :given(texts.map(text => Product.read(text) else panic("that's a code")))
-}
+fn codes(texts: [Str]) -> Condition<List<Product>> { :given(texts.map(text => code(text))) }
 
 fn days(first: Str, last: Str) -> Scope { Scope { first_day: date(first), last_day: date(last) } }
 
@@ -24,7 +19,7 @@ fn cells(line: Line) -> Text {
 
 // Audits the rules in these rows of a sheet, and describes each finding.
 fn findings(rows: Str, scope: Scope) -> List<Text> {
-  rules = load_rules(header + rows, ',')
+  rules = load_rules(sheet_of(rows), ',')
   (book, reversed) = (RuleBook(rules), RuleBook(rules.reversed()))
   audit = book.audit(scope)
   expect reversed.audit(scope) == audit
@@ -158,7 +153,7 @@ test "a gap is found on the first and on the last day of the calendar" {
 }
 
 test "a scope with no lines is refused, with the reason" {
-  book = RuleBook(load_rules(header + general, ','))
+  book = RuleBook(load_rules(sheet_of(general), ','))
   expect book.audit(days("2027-01-02", "2027-01-01")) fails :ends_before_it_starts
   expect book.audit(Scope { ..all_of_2027, origins: :given([]) }) fails :no_origins
   expect book.audit(Scope { ..all_of_2027, destinations: :given([]) }) fails :no_destinations

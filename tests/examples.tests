@@ -1,15 +1,9 @@
 import sim
-import taxrules { Decision, InvalidRule, Line, Prefix, Product, Rule, RuleBook, State }
+import taxrules { Decision, InvalidRule, Line, Prefix, Rule, RuleBook, State }
 import time { Date }
+import ./helpers { date, laptop, prefix }
 
-fn date(text: Str) -> Date { Date.read(text) else panic("that's a date") }
-
-fn prefix(text: Str) -> Prefix { Prefix.read(text) else panic("that's a prefix") }
-
-fn laptop_on(day: Str = "2027-01-08") -> Line {
-  product = Product.read("8471.30.12") else panic("that's a code")
-  Line { origin: :sp, destination: :ba, customer: 1, product, date: date(day) }
-}
+fn laptop_on(day: Str) -> Line { Line { ..laptop, date: date(day) } }
 
 fn describe(decision: Decision) -> Text {
   match decision {
@@ -19,7 +13,7 @@ fn describe(decision: Decision) -> Text {
   }
 }
 
-fn decided(rules: [Rule], line: Line = laptop_on()) -> Text {
+fn decided(rules: [Rule], line: Line = laptop) -> Text {
   book = RuleBook(rules)
   describe(book.decide(line))
 }
@@ -110,14 +104,14 @@ test "an explanation lists what the winner overrode, but not what didn't apply" 
   expired = Rule { ..route, id: "expired", last_day: :given(date("2026-12-31")) }
   elsewhere = Rule { ..route, id: "elsewhere", destination: :given(:rj) }
   book = RuleBook([general, expired, computers, elsewhere, route])
-  explanation = book.explain(laptop_on())
+  explanation = book.explain(laptop)
   expect describe(explanation.decision()) == "computers"
   expect explanation.overridden().map(rule => rule.id) == ["route", "general"]
 }
 
 test "an explanation lists every party to a conflict" {
   book = RuleBook([route, Rule { ..general, priority: 10 }, Rule { ..computers, priority: 10 }])
-  explanation = book.explain(laptop_on())
+  explanation = book.explain(laptop)
   expect describe(explanation.decision()) == "computers against general"
   expect explanation.leaders().map(rule => rule.id) == ["computers", "route", "general"]
   expect explanation.overridden().is_empty()
@@ -133,13 +127,13 @@ test "an explanation lists every match, however many there are" {
   count = each(1, 2, 8, 9, 16, 17, 64, 65, 200)
   rules = List.filled_by(count, n => Rule { ..[general, route][n % 2], id: "r{n}", priority: -n })
   book = RuleBook(rules.reversed())
-  explanation = book.explain(laptop_on())
+  explanation = book.explain(laptop)
   expect explanation.leaders().map(rule => rule.id) == ["r0"]
   expect explanation.overridden().map(rule => rule.id) == rules[1..].map(rule => rule.id)
 }
 
 fn runner_up(book: RuleBook) -> read Rule {
-  explanation = book.explain(laptop_on())
+  explanation = book.explain(laptop)
   explanation.overridden()[0]
 }
 
@@ -151,18 +145,17 @@ test "an explanation's rules outlive it, since they belong to the book" {
 test "the highest customer type isn't taken for an open one" {
   book =
     RuleBook([general, Rule { ..general, id: "highest", priority: 1, customer: :given(65535) }])
-  explanation = book.explain(Line { ..laptop_on(), customer: 65535 })
+  explanation = book.explain(Line { ..laptop, customer: 65535 })
   expect describe(explanation.decision()) == "highest"
   expect explanation.overridden().map(rule => rule.id) == ["general"]
-  expect describe(book.decide(laptop_on())) == "general"
+  expect describe(book.decide(laptop)) == "general"
 }
 
 test "explaining up to 16 matches allocates nothing" {
   count = each(0, 1, 16)
   book = RuleBook(List.filled_by(count, n => Rule { ..general, id: "r{n}" }))
-  line = laptop_on()
   var found = 0
-  expect sim.bytes_allocated(() => { found = book.explain(line).leaders().size }) == 0
+  expect sim.bytes_allocated(() => { found = book.explain(laptop).leaders().size }) == 0
   expect found == count
 }
 
@@ -192,7 +185,7 @@ test "a caller can read each field of a returned rule" {
       first_day: :given(date("2027-01-01")),
     },
   ])
-  :winner(rule) = book.decide(laptop_on()) else panic("it matches")
+  :winner(rule) = book.decide(laptop) else panic("it matches")
   expect rule.origin is :given(:sp) and rule.destination.value() == :ba
   expect rule.customer.value() == 1 and rule.product.value() == prefix("8471")
   expect rule.first_day.value() == date("2027-01-01")

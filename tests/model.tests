@@ -6,6 +6,7 @@ import taxrules {
   Condition, Decision, Explanation, Line, Prefix, Product, Rate, Rule, RuleBook, State,
 }
 import time { Date }
+import ./helpers { date }
 
 fn applies(rule: Rule, line: Line) -> Bool {
   if rule.origin is :given(origin) and origin != line.origin { return false }
@@ -74,7 +75,7 @@ fn draw_world(edit rng: Rng) -> World {
     states: some_of(edit rng, State.all),
     customers: some_of<u16>(edit rng, [0, 1, 64, 256, 32768, 65535]),
     digits: some_of(edit rng, [0, 1, 2, 4, 7, 8, 9]),
-    dates: some_of(edit rng, days.map(day => Date.read(day) else panic("that's a date"))),
+    dates: some_of(edit rng, days.map(day => date(day))),
     priorities: if rng.chance(0.5) {
       some_of(edit rng, extremes)
     } else {
@@ -186,8 +187,7 @@ test "so does a book that lists some rules again" (seed: u64, rule_count: u8) {
 // Has more states, customer types, dates and priorities than the filter can tell apart. The dates
 // follow each other across the end of a year, or of a February.
 fn draw_wide_world(edit rng: Rng) -> World {
-  start = Date.read(pick<Str>(edit rng, ["2026-12-20", "2027-02-20", "2028-02-20"]))
-    else panic("that's a date")
+  start = date(pick<Str>(edit rng, ["2026-12-20", "2027-02-20", "2028-02-20"]))
   World {
     ..draw_world(edit rng),
     states: rng.sample(State.all, 6),

@@ -1,23 +1,8 @@
-import taxrules { Line, Product, Rule, RuleBook, Scope, load_rules }
-import time { Date }
+import taxrules { Line, Rule, RuleBook, Scope, load_rules }
+import ./helpers { book_refusal, code, columns, date, header, laptop, rules_in }
 
-const columns = "id,priority,rate,origin,destination,customer,product,first_day,last_day"
 const general = "general,10,18,,,,,,"
 const exports = "exports,90,0,,EX,,,,"
-
-fn date(text: Str) -> Date { Date.read(text) else panic("that's a date") }
-
-fn code(text: Str) -> Product { Product.read(text) else panic("that's a code") }
-
-const laptop = Line {
-  origin: :sp,
-  destination: :ba,
-  customer: 1,
-  product: code("8471.30.12"),
-  date: date("2027-01-08"),
-}
-
-fn sheet(rows: [Str]) -> List<Rule> { load_rules("{columns}\n{rows.join("\n")}", ',') }
 
 fn ids(rules: [read Rule]) -> List<Text> { rules.map(rule => rule.id) }
 
@@ -34,8 +19,8 @@ fn explained(book: RuleBook, line: Line = laptop) -> Text {
 }
 
 test "sheets that share some rows can be joined" {
-  sp = sheet([general, exports, "sp-ba,20,7,SP,BA,,,,"])
-  mg = sheet([general, exports, "mg-ba,20,7,MG,BA,,,,"])
+  sp = rules_in([general, exports, "sp-ba,20,7,SP,BA,,,,"])
+  mg = rules_in([general, exports, "mg-ba,20,7,MG,BA,,,,"])
   book = RuleBook(sp + mg)
   expect explained(book, Line { ..laptop, destination: :ex })
     == "0% by exports; led by exports; over general"
@@ -47,7 +32,7 @@ test "sheets that share some rows can be joined" {
 
 test "a repeat may be spelled another way, and have another comment" {
   text = """
-    {columns},note
+    {header},note
     pc,30,4,,,,8471.30,,,from the decree
     {general},
     pc,30,4.00,,,,847130,,,copied from MG
@@ -61,15 +46,19 @@ test "a repeat may be spelled another way, and have another comment" {
 
 test "tied rules go by where each first appears" {
   (a, b) = ("a,20,7,,,,,,", "b,20,7,SP,,,,,")
-  expect explained(RuleBook(sheet([a, b, a]))) == "7% by a; led by a b; over "
-  book = RuleBook(sheet([b, a, a, b]))
+  expect explained(RuleBook(rules_in([a, b, a]))) == "7% by a; led by a b; over "
+  book = RuleBook(rules_in([b, a, a, b]))
   expect explained(book) == "7% by b; led by b a; over "
   expect book.repeated_ids == ["a", "b"]
 }
 
 test "a conflict and an audit name a repeated rule once" {
-  rules =
-    sheet([general, "medicines,30,9.5,,,,3004,,", "hospitals,30,0,,,3,,,", "old,20,12,,,,3004,,"])
+  rules = rules_in([
+    general,
+    "medicines,30,9.5,,,,3004,,",
+    "hospitals,30,0,,,3,,,",
+    "old,20,12,,,,3004,,",
+  ])
   book = RuleBook(rules + rules)
   expect explained(book, Line { ..laptop, customer: 3, product: code("3004.90.99") })
     == "conflict; led by hospitals medicines; over old general"
@@ -103,8 +92,8 @@ test "repeated ids go byte by byte, and may be empty" {
 
 test "a rule that ends before it starts is refused, however often it's listed" {
   late = "late,20,4,,,,,2027-02-01,2027-01-31"
-  expect RuleBook(sheet([late, late])) fails :ends_before_it_starts("late")
-  expect RuleBook(sheet([general, general, late])) fails :ends_before_it_starts("late")
+  expect RuleBook(rules_in([late, late])) fails :ends_before_it_starts("late")
+  expect RuleBook(rules_in([general, general, late])) fails :ends_before_it_starts("late")
 }
 
 test "rules that share an id are refused if any field differs, whichever comes first" {
@@ -118,39 +107,34 @@ test "rules that share an id are refused if any field differs, whichever comes f
     "general,10,18,,,,,2027-01-01,",
     "general,10,18,,,,,,9999-12-31",
   )
-  expect RuleBook(sheet([general, exports, general, edited])) fails :duplicate_id("general", _)
-  expect RuleBook(sheet([edited, exports, general])) fails :duplicate_id("general", _)
+  expect RuleBook(rules_in([general, exports, general, edited])) fails :duplicate_id("general", _)
+  expect RuleBook(rules_in([edited, exports, general])) fails :duplicate_id("general", _)
 }
 
 test "a rule that ends before it starts can't hide behind an earlier rule's id" {
   late = "general,10,18,,,,,2027-02-01,2027-01-31"
-  expect RuleBook(sheet([general, late])) fails :duplicate_id("general", :first_day)
-  expect RuleBook(sheet([late, general])) fails :ends_before_it_starts("general")
-}
-
-fn refusal(rows: [Str]) -> Text {
-  _ = RuleBook(sheet(rows)) catch problem { return "{problem}" }
-  "it was built"
+  expect RuleBook(rules_in([general, late])) fails :duplicate_id("general", :first_day)
+  expect RuleBook(rules_in([late, general])) fails :ends_before_it_starts("general")
 }
 
 fn differ_in(field: Str) -> Text { "two rules with the id general differ in {field}" }
 
 test "a refusal says how the rule at fault differs from the first with its id" {
   at_17 = "general,10,17,,,,,,"
-  expect refusal([general, at_17]) == differ_in("rate")
-  expect refusal([general, "general,11,17,SP,,,,,"]) == differ_in("priority")
-  expect refusal([general, general, "general,10,18.00,,,,,,9999-12-31", at_17])
+  expect book_refusal([general, at_17]) == differ_in("rate")
+  expect book_refusal([general, "general,11,17,SP,,,,,"]) == differ_in("priority")
+  expect book_refusal([general, general, "general,10,18.00,,,,,,9999-12-31", at_17])
     == differ_in("last_day")
 }
 
 test "whichever fields differ, a refusal names the first in the order of a sheet's columns" {
-  (names, cells) = (columns.split(',').list(), general.split(',').list())
+  cells = general.split(',').list()
   others = "general,11,17,SP,BA,0,8471,2027-01-01,2027-12-31".split(',').list()
 
   // Each bit of this number says whether one of the eight fields differs.
   choice = each(1..256)
   differing = List.filled_by(8, bit => bit + 1).filter(at => ((choice >> (at - 1)) & 1) == 1)
   edited = List.filled_by(9, at => if differing.has(at) { others[at] } else { cells[at] }).join(",")
-  expect refusal([exports, general, exports, edited]) == differ_in(names[differing[0]])
-  expect refusal([edited, general]) == differ_in(names[differing[0]])
+  expect book_refusal([exports, general, exports, edited]) == differ_in(columns[differing[0]])
+  expect book_refusal([edited, general]) == differ_in(columns[differing[0]])
 }

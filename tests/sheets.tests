@@ -1,27 +1,11 @@
 import csv
-import taxrules { Line, Prefix, Product, Rule, RuleBook, load_rules }
+import taxrules { Line, Prefix, Rule, load_rules }
 import time { Date }
-
-const header = "id,priority,rate,origin,destination,customer,product,first_day,last_day\n"
-
-// Explains a line for this product, from SP to BA.
-fn explained(rules: [Rule], code: Str) -> Text {
-  product = Product.read(code) else panic("that's a code")
-  date = Date { year: 2027, month: 1, day: 8 }
-  book = RuleBook(rules)
-  explanation = book.explain(Line { origin: :sp, destination: :ba, customer: 1, product, date })
-  :winner(winner) = explanation.decision() else return "no winner"
-  overridden = explanation.overridden().map(rule => ", over {rule.id}").join("")
-  "{winner.rate.text().without_trailing_zeros()}% by {winner.id}{overridden}"
-}
-
-fn refusal(sheet: Str, comments: [Str] = []) -> Text {
-  _ = load_rules(sheet, ',', comments) catch problem { return "{problem}" }
-  "it loaded"
-}
+import ./helpers { columns, header, laptop, sheet_of, sheet_refusal, winner_for }
 
 test "each column fills its field, and an empty cell leaves it open" {
-  rules = load_rules(header + "a,5,17.5,SP,BA,0,0101.21,2026-01-01,2026-12-31\nb,-1,0,,,,,,\n", ',')
+  rules =
+    load_rules(sheet_of("a,5,17.5,SP,BA,0,0101.21,2026-01-01,2026-12-31\nb,-1,0,,,,,,\n"), ',')
   expect rules == [
     Rule {
       id: "a",
@@ -52,7 +36,7 @@ test "a field that's left out, one that's said to be open and an empty cell are 
     last_day: :open,
   }
 
-  expect load_rules(header + "general,10,18,,,,,,", ',') == [rule]
+  expect load_rules(sheet_of("general,10,18,,,,,,"), ',') == [rule]
 }
 
 test "a cell with anything in it never leaves its field open" (drawn: Text) {
@@ -62,7 +46,7 @@ test "a cell with anything in it never leaves its field open" (drawn: Text) {
   var writer = csv.Writer.for_programs(',')
   writer.write_row(cells)
 
-  rules = load_rules(header + "a,1,18," + writer.take_text(), ',') catch csv.RecordError(_) { [] }
+  rules = load_rules(sheet_of("a,1,18," + writer.take_text()), ',') catch csv.RecordError(_) { [] }
   expect (rules == [Rule { id: "a", priority: 1, rate: 18 }]) == cell.is_empty()
 }
 
@@ -78,7 +62,7 @@ test "a bad cell is refused, and never read as open or as zero" {
     ("a,1,18,,,,,2027-02-29,", "first_day"),
   )
 
-  _ = load_rules(header + row, ',') catch csv.RecordError(problem) {
+  _ = load_rules(sheet_of(row), ',') catch csv.RecordError(problem) {
     expect problem.column == column and problem.line == 2
     return
   }
@@ -87,51 +71,51 @@ test "a bad cell is refused, and never read as open or as zero" {
 }
 
 test "a misspelled column is refused, since its field would be open in every rule" {
-  sheet = header.replace("origin", "origem") + "a,1,18,SP,,,,,"
+  sheet = sheet_of("a,1,18,SP,,,,,").replace("origin", "origem")
   expect load_rules(sheet, ',') fails csv.RecordError { column: "origem", .. }
 }
 
 test "so is a missing column, even if it's listed as a comment" {
-  sheet = header.replace("origin", "origem") + "a,1,18,SP,,,,,"
+  sheet = sheet_of("a,1,18,SP,,,,,").replace("origin", "origem")
   expect load_rules(sheet, ',', ["origem", "origin"]) fails csv.RecordError { column: "origin", .. }
   expect load_rules("", ',') fails csv.RecordError { column: "id", .. }
 }
 
 test "a line has to give every field" {
-  columns = "origin,destination,customer,product,date\n"
-  expect csv.decode<Line>(columns + "SP,EX,1,84713012,2027-01-08", ',')[0].destination == :ex
+  line_header = "origin,destination,customer,product,date\n"
+  expect csv.decode<Line>(line_header + "SP,EX,1,84713012,2027-01-08", ',')[0].destination == :ex
   row = each("SP,,1,84713012,2027-01-08", "SP,EX,1,8471,2027-01-08", "SP,EX,1,84713012,")
-  expect csv.decode<Line>(columns + row, ',') fails csv.RecordError { .. }
+  expect csv.decode<Line>(line_header + row, ',') fails csv.RecordError { .. }
 }
 
 test "a prefix that was saved as a number is refused, since it would match other products" {
   // These were 84.70, 84 and 847130.
   cell = each("84.7", "84.0", "847130.0")
-  expect load_rules(header + "a,1,0,,,,{cell},,", ',') fails csv.RecordError {
+  expect load_rules(sheet_of("a,1,0,,,,{cell},,"), ',') fails csv.RecordError {
     column: "product",
     ..,
   }
 }
 
 test "milk's prefix is refused once it has lost its zero, and so is one that has gained a zero" {
-  sheet = header + "general,10,18,,,,,,\nmilk,20,0,,,,{each("401", "8471.0")},,"
+  sheet = sheet_of("general,10,18,,,,,,\nmilk,20,0,,,,{each("401", "8471.0")},,")
   expect load_rules(sheet, ',') fails csv.RecordError { line: 3, column: "product", .. }
 }
 
 test "a refused prefix says where it is, and what may have happened to it" {
-  expect refusal(header + "milk,20,0,,,,401,,")
+  expect sheet_refusal(sheet_of("milk,20,0,,,,401,,"))
     == "product: must be an NCM level, such as 0401 or 8471.4, "
       + "and a spreadsheet may have changed the code, on line 2"
 }
 
 test "with its zero, milk's prefix matches milk and not tyres" {
-  rules = load_rules(header + "general,10,18,,,,,,\nmilk,20,0,,,,{each("0401", "04.01")},,", ',')
-  expect explained(rules, "0401.10.10") == "0% by milk, over general"
-  expect explained(rules, "4011.10.00") == "18% by general"
+  rules = load_rules(sheet_of("general,10,18,,,,,,\nmilk,20,0,,,,{each("0401", "04.01")},,"), ',')
+  expect winner_for(rules, "0401.10.10") == "0% by milk, over general"
+  expect winner_for(rules, "4011.10.00") == "18% by general"
 }
 
 test "a column that was meant to narrow a rule is refused" {
-  sheet = header.replace("\n", ",ex\n") + "general,10,18,,,,,,,\nbread,20,0,,,,1905.90.90,,,01"
+  sheet = sheet_of("general,10,18,,,,,,,\nbread,20,0,,,,1905.90.90,,,01", ["ex"])
   expect load_rules(sheet, ',') fails csv.RecordError { column: "ex", .. }
 }
 
@@ -145,7 +129,7 @@ type Place = Int where 0 <= it <= 9
 test "any tenth column is refused, unless it's a comment" (drawn: Text, note: Text, place: Place) {
   name: Text = each(drawn, "product")
   cell: Text = each(note, "{note}\n,,,,,,,,,")
-  var names = header.trim().split(',').map(each => Text(each))
+  var names = copy columns
   var cells: List<Text> = ["a", "1", "18", "SP", "", "", "8471", "", ""]
   names.insert(place, name)
   cells.insert(place, cell)
@@ -158,9 +142,9 @@ test "any tenth column is refused, unless it's a comment" (drawn: Text, note: Te
   if names.count(each => each == name) > 1 or could_hide_a_row(name) {
     expect load_rules(sheet, ',', [name]) fails csv.RecordError { line: 1, .. }
   } else if could_hide_a_row(cell) {
-    expect refusal(sheet, [name]).contains("a stray quote")
+    expect sheet_refusal(sheet, [name]).contains("a stray quote")
   } else {
-    expect load_rules(sheet, ',', [name]) == load_rules(header + "a,1,18,SP,,,8471,,", ',')
+    expect load_rules(sheet, ',', [name]) == load_rules(sheet_of("a,1,18,SP,,,8471,,"), ',')
   }
 }
 
@@ -168,22 +152,22 @@ fn extra(column: Str, line: Int = 1) -> Text {
   "{column}: is beyond a rule's nine columns, and isn't a comment, on line {line}"
 }
 
-const bread_header = header.replace("\n", ",note,ex\n")
+const bread_header = sheet_of("", ["note", "ex"])
 
 const bread_sheet =
   bread_header + "general,10,18,,,,,,,,\nbread,20,0,,,,1905.90.90,,,common bread,01"
 
 test "a refusal names the leftmost column that isn't a comment, even with no rows" {
   sheet = each(bread_sheet, bread_header)
-  expect refusal(sheet) == extra("note")
-  expect refusal(sheet, ["note"]) == extra("ex")
-  expect refusal(sheet, ["Note", "note ", "not", "", "ex"]) == extra("note")
+  expect sheet_refusal(sheet) == extra("note")
+  expect sheet_refusal(sheet, ["note"]) == extra("ex")
+  expect sheet_refusal(sheet, ["Note", "note ", "not", "", "ex"]) == extra("note")
 }
 
 test "a comment is ignored and may be absent, but one of the nine is always read" {
   rules = load_rules(bread_sheet, ',', comments: ["note", "ex", "source", "product"])
-  expect explained(rules, "1905.90.90") == "0% by bread, over general"
-  expect explained(rules, "4011.10.00") == "18% by general"
+  expect winner_for(rules, "1905.90.90") == "0% by bread, over general"
+  expect winner_for(rules, "4011.10.00") == "18% by general"
 }
 
 test "an unnamed column is refused by its number, and a repeated one by its name" {
@@ -194,29 +178,29 @@ test "an unnamed column is refused by its number, and a repeated one by its name
     (",product,ex", "product"),
     (",note,note,ex", "ex"),
   )
-  expect refusal(header.trim() + added, ["note", "product"]) == extra(column)
+  expect sheet_refusal(header + added, ["note", "product"]) == extra(column)
 }
 
 test "two comments can't have the same name, unless it's empty" {
-  expect refusal(header.trim() + ",note,note", ["note"])
+  expect sheet_refusal(header + ",note,note", ["note"])
     == "two columns have the same name, on line 1"
-  expect refusal(header.trim() + ",,", [""]) == "it loaded"
+  expect sheet_refusal(header + ",,", [""]) == "it loaded"
 }
 
 test "a cell with no column is refused" {
-  sheet = header + "a,1,18,,,,,,,{each("", "01")}"
+  sheet = sheet_of("a,1,18,,,,,,,{each("", "01")}")
   expect load_rules(sheet, ',', [""]) fails csv.ParseError { line: 2, kind: :wrong_cell_count }
 }
 
 test "the header is checked after a byte-order mark and blank lines" {
-  expect refusal("\u{feff}\r\n\n" + bread_sheet) == extra("note", 3)
-  expect refusal("\u{feff}\r\n\n" + header) == "it loaded"
+  expect sheet_refusal("\u{feff}\r\n\n" + bread_sheet) == extra("note", 3)
+  expect sheet_refusal("\u{feff}\r\n\n" + sheet_of("")) == "it loaded"
 }
 
 test "the caller chooses the separator and the decimal mark" {
-  start = (header + "general,10,18,,,,,,\n").replace(",", ";")
+  start = sheet_of("general,10,18,,,,,,\n").replace(",", ";")
   rules = load_rules(start + "sp;20;7,5;SP;;;8471;;", ';', decimal_mark: :comma)
-  expect explained(rules, "8471.30.12") == "7.5% by sp, over general"
+  expect winner_for(rules, "8471.30.12") == "7.5% by sp, over general"
 
   unclear = start + "sp;20;1.500;SP;;;8471;;"
   expect load_rules(unclear, ';') fails csv.RecordError { column: "rate", .. }
@@ -225,9 +209,7 @@ test "the caller chooses the separator and the decimal mark" {
 
 test "a sheet of lines may have other columns" {
   sheet = "invoice,origin,destination,customer,product,date\n1042,SP,BA,1,8471.30.12,2027-01-08"
-  (product, date) = (try Product.read("84713012"), try Date.of(2027, 1, 8))
-  expect csv.decode<Line>(sheet, ',')
-    == [Line { origin: :sp, destination: :ba, customer: 1, product, date }]
+  expect csv.decode<Line>(sheet, ',') == [laptop]
 }
 
 fn swallowed(column: Str, line: Int) -> Text {
@@ -237,13 +219,13 @@ fn swallowed(column: Str, line: Int) -> Text {
 
 // The rule `general`, and then rules for parts and for phones with these notes.
 fn with_notes(parts_note: Str, phones_note: Str) -> Text {
-  header.replace("\n", ",note\n")
-    + "general,10,18,,,,,,,\nb,20,4,,,,8473,,,{parts_note}\nc,20,4,,,,8517,,,{phones_note}\n"
+  rows = "general,10,18,,,,,,,\nb,20,4,,,,8473,,,{parts_note}\nc,20,4,,,,8517,,,{phones_note}\n"
+  sheet_of(rows, ["note"])
 }
 
 test "ditto marks that would swallow a row are refused" {
   sheet = with_notes(`"`, `"`)
-  expect refusal(sheet, ["note"]) == swallowed("note", 3)
+  expect sheet_refusal(sheet, ["note"]) == swallowed("note", 3)
   expect load_rules(sheet.replace(",", ";"), ';', ["note"]) fails csv.RecordError {
     column: "note",
     line: 3,
@@ -251,33 +233,34 @@ test "ditto marks that would swallow a row are refused" {
   }
 
   note_is_fourth = header.replace("rate,", "rate,note,")
-    + "general,10,18,,,,,,,\nb,20,4,\",,,,8473,,\nc,20,4,\",,,,8517,,\n"
-  expect refusal(note_is_fourth, ["note"]) == swallowed("note", 3)
+    + "\ngeneral,10,18,,,,,,,\nb,20,4,\",,,,8473,,\nc,20,4,\",,,,8517,,\n"
+  expect sheet_refusal(note_is_fourth, ["note"]) == swallowed("note", 3)
 }
 
 test "any cell is refused for a line break and a row's separators, before the row's other faults" {
-  names = (header.trim() + ",note,").split(',').map(name => Text(name))
+  names = columns + [Text("note"), Text("")]
   (at, count, line_break) = (each(0..11), each(9, 10, 11), each("\n", "\r\n", "\r"))
   var cells = List.filled(11, Text("bad"))
   cells[at] = "\"{",".repeat(count)}{line_break}\""
   sheet = "{names.join(",")}\na,1,18,,,,,,,\"two\nlines\",\n{cells.join(",")}"
   column = if at == 10 { "column 11" } else { names[at] }
-  expect (refusal(sheet, ["note", ""]) == swallowed(column, 4)) == (count >= 10)
+  expect (sheet_refusal(sheet, ["note", ""]) == swallowed(column, 4)) == (count >= 10)
 }
 
 test "a swallowed row is named even if it leaves the wrong number of cells, or is in the header" {
-  expect refusal(header + "\"b,20,4,,,,8473,,\nc,20,4,,,,8517,,\"") == swallowed("id", 2)
-  expect refusal(header + "b,20,4,,,,8473,,,\"\nc,20,4,,,,8517,,,\"") == swallowed("column 10", 2)
+  expect sheet_refusal(sheet_of("\"b,20,4,,,,8473,,\nc,20,4,,,,8517,,\"")) == swallowed("id", 2)
+  expect sheet_refusal(sheet_of("b,20,4,,,,8473,,,\"\nc,20,4,,,,8517,,,\""))
+    == swallowed("column 10", 2)
 
   heading = "\nb,20,4,,,,8473,,,"
-  expect refusal("{header.trim()},\"{heading}\"", [heading]) == swallowed("column 10", 1)
+  expect sheet_refusal("{header},\"{heading}\"", [heading]) == swallowed("column 10", 1)
 }
 
 test "so are ditto marks that share a row's separators between two notes" {
-  start = header.replace("\n", ",note,source,by\n") + "b,20,4,,,,8473,,,,\""
   comments: [Str] = ["note", "source", "by"]
-  expect refusal(start + ",\nc,20,4,,,,8517,,,\",\",\"", comments) == swallowed("source", 2)
-  expect refusal(start + "two,\nlines\",\"{",".repeat(12)}\"", comments) == "it loaded"
+  start = sheet_of("b,20,4,,,,8473,,,,\"", comments)
+  expect sheet_refusal(start + ",\nc,20,4,,,,8517,,,\",\",\"", comments) == swallowed("source", 2)
+  expect sheet_refusal(start + "two,\nlines\",\"{",".repeat(12)}\"", comments) == "it loaded"
 }
 
 test "ditto marks that are quoted load, and so do other long notes" {
@@ -288,16 +271,16 @@ test "ditto marks that are quoted load, and so do other long notes" {
   )
   rules = load_rules(sheet, ',', ["note"])
   expect rules.size == 3
-  expect explained(rules, "8517.13.00") == "4% by c, over general"
+  expect winner_for(rules, "8517.13.00") == "4% by c, over general"
 }
 
 test "the slips that README.md warns of load as they're written" {
-  start = header + "general,10,18,,,,,,\n"
+  start = sheet_of("general,10,18,,,,,,\n")
   (row, decision) = each(
     ("pc,20,4,,,,8471.00,,", "18% by general"),
     ("#pc,20,4,,,,8471,,", "4% by #pc, over general"),
     ("//pc,20,4,,,,8471,,", "4% by //pc, over general"),
     ("pc,20,0.18,,,,8471,,", "0.18% by pc, over general"),
   )
-  expect explained(load_rules(start + row, ','), "8471.30.12") == decision
+  expect winner_for(load_rules(start + row, ','), "8471.30.12") == decision
 }

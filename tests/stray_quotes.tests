@@ -3,10 +3,7 @@
 import csv
 import random
 import taxrules { load_rules }
-
-const columns: List<Text> = [
-  "id", "priority", "rate", "origin", "destination", "customer", "product", "first_day", "last_day",
-]
+import ./helpers { columns }
 
 const comments: [Str; 3] = ["note", "source", "by"]
 
