@@ -16,7 +16,7 @@
 11. An audit lists every finding once, and no others. Each example is the first line in my scope that shows its finding, and removing all the dead rules changes no decision in my scope.
 12. Listing a rule again, later in my list, changes no decision, explanation or audit.
 13. A book reports an id as repeated exactly when I listed it more than once.
-14. A stray quote never makes a row of my rule sheet vanish if that row has all its cells: the row loads, or the sheet is refused. A swallowed row that was itself short of cells can look like any other note, and so vanish.
+14. A stray quote never makes a row of my rule sheet vanish, so long as no row is short of cells: the row loads, or the sheet is refused. A swallowed row that was itself short of cells can look like any other note, and so vanish, as can one that a short row swallowed.
 
 ## Other rules
 Looking up a line:

@@ -130,6 +130,19 @@ test "a route has a gap if one customer type, or one day, has no rule" {
   expect findings(rows, Scope { ..scope, customers: :given([1]) }) == [leap_day]
 }
 
+test "one day is left between a subheading's rule and the rules for its codes" {
+  rows = """
+    h,20,4,,,,8471.30,,2027-06-30
+    a,20,4,,,,8471.30.12,2027-07-01,
+    b,20,4,,,,8471.30.19,2027-07-02,
+    """
+  scope = Scope { ..sp_to_ba, products: codes(["8471.30.12", "8471.30.19"]) }
+  expect findings(rows, scope) == ["gap from SP to BA at SP,BA,0,8471.30.19,2027-07-01"]
+  expect findings(general + rows, scope).is_empty()
+  expect findings(general + rows.replace("2027-07-02", "2027-07-01"), scope)
+    == ["general is dead at SP,BA,0,8471.30.12,2027-01-01"]
+}
+
 test "an empty book has a gap on every route, and one open rule fills them all" {
   scope = days("0001-01-01", "9999-12-31")
   found = findings("", scope)
@@ -160,6 +173,25 @@ test "a scope with no lines is refused, with the reason" {
   expect book.audit(Scope { ..all_of_2027, customers: :given([]) }) fails :no_customers
   expect book.audit(Scope { ..all_of_2027, products: :given([]) }) fails :no_products
   expect findings(general, days("2027-01-01", "2027-01-01")).is_empty()
+}
+
+test "a scope with several faults is refused for the first of them" {
+  book = RuleBook([])
+  var scope = Scope {
+    ..days("2027-01-02", "2027-01-01"),
+    origins: :given([]),
+    destinations: :given([]),
+    customers: :given([]),
+    products: :given([]),
+  }
+
+  expect book.audit(scope) fails :ends_before_it_starts
+  swap(edit scope.first_day, edit scope.last_day)
+  expect book.audit(scope) fails :no_origins
+  scope.origins = :given([:sp])
+  expect book.audit(scope) fails :no_destinations
+  scope.destinations = :given([:ba])
+  expect book.audit(scope) fails :no_customers
 }
 
 test "a refusal's words say which" {

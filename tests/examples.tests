@@ -1,7 +1,7 @@
 import sim
 import taxrules { Decision, InvalidRule, Line, Prefix, Rule, RuleBook, State }
 import time { Date }
-import ./helpers { date, laptop, prefix }
+import ./helpers { code, date, laptop, prefix, rules_in }
 
 fn laptop_on(day: Str) -> Line { Line { ..laptop, date: date(day) } }
 
@@ -190,4 +190,40 @@ test "a caller can read each field of a returned rule" {
   expect rule.customer.value() == 1 and rule.product.value() == prefix("8471")
   expect rule.first_day.value() == date("2027-01-01")
   expect rule.last_day is :open and rule.last_day.value() is none
+}
+
+// A rule for each of the 56 ways to match the laptop, so that every table is in use.
+fn every_way_to_match(priority_of: fn(Int) -> Int) -> List<Rule> {
+  products = ["", "84", "8471", "8471.3", "8471.30", "8471.30.1", "8471.30.12"]
+  rows = List.filled_by(56, n => {
+    (origin, destination) = (["", "SP"][n / 4 % 2], ["", "BA"][n / 2 % 2])
+    "r{n},{priority_of(n)},{n},{origin},{destination},{["", "1"][n % 2]},{products[n / 8]},,"
+  })
+
+  rules_in(rows.map(row => row[..]))
+}
+
+test "a tie among all 56 tables is found" {
+  rules = every_way_to_match(_ => 10)
+  book = RuleBook(rules)
+  expect describe(book.decide(laptop)) == "r0 against r55"
+  expect book.explain(laptop).leaders().map(rule => rule.id) == rules.map(rule => rule.id)
+}
+
+test "a winner overrides the matches in all the other tables" {
+  rules = every_way_to_match(n => n)
+  book = RuleBook(rules)
+  explanation = book.explain(laptop)
+  expect describe(book.decide(laptop)) == "r55"
+  expect explanation.overridden().map(rule => rule.id)
+    == rules[..55].reversed().map(rule => rule.id)
+
+  other = Line { ..laptop, origin: :mg, product: code("8471.30.90") }
+  expect book.decide(other) is :winner(rule) and rule.id == "r35" and rule.rate == 35
+  expect book.explain(other).overridden().size == 19
+}
+
+test "each of the 56 tables can hold the winner" {
+  winner = each(0..56)
+  expect decided(every_way_to_match(n => Int(n == winner))) == "r{winner}"
 }

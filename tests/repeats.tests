@@ -117,6 +117,12 @@ test "a rule that ends before it starts can't hide behind an earlier rule's id" 
   expect RuleBook(rules_in([late, general])) fails :ends_before_it_starts("general")
 }
 
+test "a list with several faults is refused for the first rule that's at fault" {
+  (late, at_17) = ("late,20,4,,,,,2027-02-01,2027-01-31", "general,10,17,,,,,,")
+  expect book_refusal([general, late, at_17]) == "the last day of rule late is before its first day"
+  expect book_refusal([general, at_17, late]) == "two rules with the id general differ in rate"
+}
+
 fn differ_in(field: Str) -> Text { "two rules with the id general differ in {field}" }
 
 test "a refusal says how the rule at fault differs from the first with its id" {

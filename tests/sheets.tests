@@ -1,7 +1,7 @@
 import csv
 import taxrules { Line, Prefix, Rule, load_rules }
 import time { Date }
-import ./helpers { columns, header, laptop, sheet_of, sheet_refusal, winner_for }
+import ./helpers { columns, header, laptop, rules_in, sheet_of, sheet_refusal, winner_for }
 
 test "each column fills its field, and an empty cell leaves it open" {
   rules =
@@ -68,6 +68,29 @@ test "a bad cell is refused, and never read as open or as zero" {
   }
 
   expect false
+}
+
+test "a cell may be spelled as other programs write it" {
+  expect rules_in(["x,1e+05,4,,,1.0,,2027-01-08T00:00:00,2027-01-08-03:00"])
+    == rules_in(["x,100000,4,,,1,,2027-01-08,2027-01-08"])
+  expect sheet_refusal(sheet_of("x,5.000,4,,,1.0,,2027-01-08T00:00:00,2027-01-08-03:00"))
+    == "priority: must be a whole number, on line 2"
+  expect sheet_refusal(sheet_of("x,1e+05,4,,,1.0,,2027-01-08T00:00:00Z,2027-01-08-03:00"))
+    == "first_day: must be a date, such as 2026-01-02, on line 2"
+}
+
+test "a row of empty cells is skipped, but not one that has only a note" {
+  expect load_rules(sheet_of(",,,,,,,,,\ngeneral,10,18,,,,,,,", ["note"]), ',', ["note"])
+    == rules_in(["general,10,18,,,,,,"])
+  expect sheet_refusal(sheet_of(",,,,,,,,,see decree\ngeneral,10,18,,,,,,,", ["note"]), ["note"])
+    == "priority: is empty, but must be a whole number, on line 2"
+}
+
+test "a row is refused for its leftmost bad cell" {
+  expect load_rules(sheet_of("a,1,-1,XX,,,,,"), ',') fails csv.RecordError { column: "rate", .. }
+
+  reversed = columns.reversed().join(",") + "\n,,,,,XX,-1,1,a"
+  expect load_rules(reversed, ',') fails csv.RecordError { column: "origin", .. }
 }
 
 test "a misspelled column is refused, since its field would be open in every rule" {
@@ -185,6 +208,23 @@ test "two comments can't have the same name, unless it's empty" {
   expect sheet_refusal(header + ",note,note", ["note"])
     == "two columns have the same name, on line 1"
   expect sheet_refusal(header + ",,", [""]) == "it loaded"
+}
+
+test "an extra column is reported first, then a repeated comment, and then a missing column" {
+  sheet = "\n" + sheet_of("a", ["note", "note", "ex"]).replace("origin,", "")
+  expect sheet_refusal(sheet, ["note"]) == extra("ex", 2)
+  expect sheet_refusal(sheet, ["note", "ex"]) == "two columns have the same name, on line 2"
+  expect load_rules(sheet.replace("note,note", "note"), ',', ["note", "ex"]) fails csv.RecordError {
+    column: "origin",
+    line: 2,
+    ..,
+  }
+}
+
+test "a sheet with no header is refused as the csv library refuses it" {
+  sheet = each("", "\n", "\u{feff}\r\n\n")
+  line = csv.named_reader(sheet, ',').line
+  expect sheet_refusal(sheet) == "id: there's no column with this name, on line {line}"
 }
 
 test "a cell with no column is refused" {

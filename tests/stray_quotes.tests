@@ -68,6 +68,18 @@ test "ditto marks that are quoted load, and so do other long notes" {
   expect winner_for(rules, "8517.13.00") == "4% by c, over general"
 }
 
+test "a swallowed row that's short of cells can't be told from the rest of a note" {
+  rows = "general,10,18,,,,,,,\nb,20,4,,,,8473,,,\"\nc,20,4,,,,8517,,\""
+  rules = load_rules(sheet_of(rows, ["note"]), ',', ["note"])
+  expect rules.map(rule => rule.id) == ["general", "b"]
+  expect winner_for(rules, "8517.13.00") == "18% by general"
+}
+
+test "nor can a whole row, if the row that swallows it is short" {
+  sheet = header.replace("rate,", "rate,note,") + "\nb,20,4,\"\nc,20,4,\",,,,8517,,"
+  expect winner_for(load_rules(sheet, ',', ["note"]), "8517.13.00") == "4% by b"
+}
+
 fn plain_cell(column: Str) -> Text {
   match column {
     "id" => "a"
@@ -76,7 +88,7 @@ fn plain_cell(column: Str) -> Text {
   }
 }
 
-test "a stray quote never makes a row vanish" (seed: u64) {
+test "a stray quote never makes a row vanish, if every row has all its cells" (seed: u64) {
   var rng = random.new(seed)
   for _ in 0..50 {
     var names = columns + comments[..rng.between(0, 3)].map(name => Text(name))
