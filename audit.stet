@@ -11,7 +11,7 @@ import ./findings {
 import ./grid { Grid, points_are_ordered_as_lines }
 import ./meaning { applies, are_valid, is_listed_before, leads }
 import ./product { numbers_tell_codes_apart }
-import ./region { Coordinate, Point, Region, is_covered, precedes }
+import ./region { Coordinate, Point, Region, destination_axis, is_covered, origin_axis, precedes }
 import ./rule { Line, Rule }
 import ./scope { InvalidScope, Scope }
 import ./search { first_uncovered, is_first_uncovered }

@@ -10,7 +10,10 @@ import ./meaning { applies, is_in_force, starts_with }
 import ./product {
   Prefix, Product, code_count, code_number, code_numbered, code_range, numbers_tell_codes_apart,
 }
-import ./region { Coordinate, Point, Region, precedes }
+import ./region {
+  Coordinate, Point, Region, customer_axis, day_axis, destination_axis, origin_axis, precedes,
+  product_axis,
+}
 import ./rule { Condition, CustomerType, Line, Rule, State }
 import ./scope { Scope }
 
@@ -37,11 +40,11 @@ pub spec fn Grid.has_at(self, point: Point, line: Line) -> Bool {
 
   claim if result { @whole().has(point) }
 
-  @days.has_at(point[0], line.date.day_number())
-    and @origins.has_at(point[1], Int(line.origin))
-    and @destinations.has_at(point[2], Int(line.destination))
-    and @customers.has_at(point[3], line.customer)
-    and @products.has_at(point[4], code_number(line.product))
+  @days.has_at(point[day_axis], line.date.day_number())
+    and @origins.has_at(point[origin_axis], Int(line.origin))
+    and @destinations.has_at(point[destination_axis], Int(line.destination))
+    and @customers.has_at(point[customer_axis], line.customer)
+    and @products.has_at(point[product_axis], code_number(line.product))
 }
 
 // The grid has the scope's lines, and no others.
@@ -62,10 +65,10 @@ pub fn Grid.new(scope: Scope) -> Grid {
 
   grid = Grid {
     days: Axis.from_to(scope.first_day.day_number(), scope.last_day.day_number()),
-    origins: state_axis(scope.origins),
-    destinations: state_axis(scope.destinations),
-    customers: customer_axis(scope.customers),
-    products: product_axis(scope.products),
+    origins: axis_of_states(scope.origins),
+    destinations: axis_of_states(scope.destinations),
+    customers: axis_of_customers(scope.customers),
+    products: axis_of_products(scope.products),
     scope: proof_only(scope),
   }
 
@@ -74,7 +77,7 @@ pub fn Grid.new(scope: Scope) -> Grid {
   grid
 }
 
-fn state_axis(states: Condition<List<State>>) -> Axis {
+fn axis_of_states(states: Condition<List<State>>) -> Axis {
   claim is_within(result, 0, State.all.size - 1)
   claim every state: State {
     result.has(Int(state)) == if states is :given(list) { list.has(state) } else { true }
@@ -84,7 +87,7 @@ fn state_axis(states: Condition<List<State>>) -> Axis {
   Axis.of(list.map(state => Number(Int(state))))
 }
 
-fn customer_axis(customers: Condition<List<CustomerType>>) -> Axis {
+fn axis_of_customers(customers: Condition<List<CustomerType>>) -> Axis {
   claim is_within(result, 0, CustomerType.max_value())
   claim every customer: CustomerType {
     result.has(customer) == if customers is :given(list) { list.has(customer) } else { true }
@@ -94,7 +97,7 @@ fn customer_axis(customers: Condition<List<CustomerType>>) -> Axis {
   Axis.of(list.map(customer => Number(customer)))
 }
 
-fn product_axis(products: Condition<List<Product>>) -> Axis {
+fn axis_of_products(products: Condition<List<Product>>) -> Axis {
   claim is_within(result, 0, code_count - 1)
   claim every code: Product {
     result.has(code_number(code)) == if products is :given(list) { list.has(code) } else { true }
@@ -125,7 +128,10 @@ pub fn Grid.destination_count(self) -> Coordinate { @destinations.size() }
 pub fn Grid.route(self, origin: Coordinate, destination: Coordinate) -> Region {
   require origin < @origin_count(), destination < @destination_count()
   claim every point: Point {
-    result.has(point) == (@whole().has(point) and point[1] == origin and point[2] == destination)
+    result.has(point)
+      == (@whole().has(point)
+        and point[origin_axis] == origin
+        and point[destination_axis] == destination)
   }
 
   Region {
@@ -138,13 +144,13 @@ pub fn Grid.line_at(self, point: Point) -> Line {
   require @whole().has(point)
   claim @has_at(point, result)
 
-  proof time.date_round_trip_from_day(@days.number_at(point[0]))
+  proof time.date_round_trip_from_day(@days.number_at(point[day_axis]))
   Line {
-    date: Date.from_day_number(DayNumber(@days.number_at(point[0]))),
-    origin: State.all[@origins.number_at(point[1])],
-    destination: State.all[@destinations.number_at(point[2])],
-    customer: CustomerType(@customers.number_at(point[3])),
-    product: code_numbered(@products.number_at(point[4])),
+    date: Date.from_day_number(DayNumber(@days.number_at(point[day_axis]))),
+    origin: State.all[@origins.number_at(point[origin_axis])],
+    destination: State.all[@destinations.number_at(point[destination_axis])],
+    customer: CustomerType(@customers.number_at(point[customer_axis])),
+    product: code_numbered(@products.number_at(point[product_axis])),
   }
 }
 

@@ -1,5 +1,12 @@
-// Boxes in a grid of five dimensions.
+// Boxes in an audit's grid, which has an axis for each field of a line. grid.stet lays it out.
 
+// The axes are in the order that lines are compared in. So a search, which goes through the points
+// in order, moves along the last axis most often and along the first least often.
+pub const day_axis = 0
+pub const origin_axis = 1
+pub const destination_axis = 2
+pub const customer_axis = 3
+pub const product_axis = 4
 pub const axis_count = 5
 
 pub type AxisNumber = Int where 0 <= it < axis_count
@@ -69,7 +76,7 @@ pub fn Region.spans(self, other: Region, axis: AxisNumber) -> Bool {
 }
 
 pub fn Region.spans_but_for_days(self, other: Region) -> Bool {
-  on_every_axis(axis => axis == 0 or @spans(other, axis))
+  on_every_axis(axis => axis == day_axis or @spans(other, axis))
 }
 
 // Goes from this region's start to the next one's end on this axis, and is their overlap on the
@@ -85,6 +92,7 @@ pub fn Region.followed_by(self, next: Region, axis: AxisNumber) -> Region {
   joined
 }
 
+// These two spell out each axis, so that neither the compiler nor the prover meets a loop.
 pub inline fn on_every_axis(holds: fn(AxisNumber) -> Bool) -> Bool {
   holds(4) and holds(3) and holds(2) and holds(1) and holds(0)
 }

@@ -3,7 +3,7 @@
 
 import masks
 import ./rack { Rack, shelf_size }
-import ./region { Point, Region, is_covered }
+import ./region { Point, Region, day_axis, is_covered, product_axis }
 
 // `rack` has each of the regions, and `bounds` has a box around each of that rack's shelves.
 pub type RegionIndex { pub readonly regions: List<Region>, rack: Rack, bounds: Rack }
@@ -101,8 +101,8 @@ spec fn RegionIndex.misses(self, shelf: Int, point: Point) -> Bool {
 // Ranks a region by how far it lets a search skip: by how many of the last axes it finishes, and
 // then by where it ends on the axis before those. Of equals, the one that lasts longer is better.
 inline fn reach_of(region: Region, end: Point) -> (Int, Int, Int) {
-  var axis = 4
-  while axis > 0 and region.end[axis] >= end[axis] { axis -= 1 }
+  var axis = product_axis
+  while axis > day_axis and region.end[axis] >= end[axis] { axis -= 1 }
 
-  (4 - axis, region.end[axis], region.end[0])
+  (product_axis - axis, region.end[axis], region.end[day_axis])
 }

@@ -10,7 +10,8 @@
 part proofs/search
 
 import ./region {
-  AxisNumber, Point, Region, axis_count, is_covered, lies_in, on_every_axis, precedes,
+  AxisNumber, Point, Region, axis_count, customer_axis, day_axis, destination_axis, is_covered,
+  lies_in, on_every_axis, origin_axis, precedes, product_axis,
 }
 import ./union { Union }
 
@@ -49,16 +50,16 @@ pub fn first_uncovered(region: Region, edit union: Union) -> Point? {
     // The runs have every earlier point, so the first point that has no cover is the answer.
     invariant search.is_valid(union.added)
     decreases (
-      region.end[0] - search.point[0],
-      region.end[1] - search.point[1],
-      region.end[2] - search.point[2],
-      region.end[3] - search.point[3],
-      region.end[4] - search.point[4],
+      region.end[day_axis] - search.point[day_axis],
+      region.end[origin_axis] - search.point[origin_axis],
+      region.end[destination_axis] - search.point[destination_axis],
+      region.end[customer_axis] - search.point[customer_axis],
+      region.end[product_axis] - search.point[product_axis],
     )
 
     passed = search.point
     if not search.skip(cover, edit union) {
-      search.finish(edit union)
+      search.keep_runs(edit union)
       return none
     }
 
@@ -66,7 +67,7 @@ pub fn first_uncovered(region: Region, edit union: Union) -> Point? {
     if not (precedes(passed, search.point) and region.has(search.point)) { never }
 
     cover = union.furthest_from(search.point, region.end) else {
-      search.finish(edit union)
+      search.keep_runs(edit union)
       return search.point
     }
   }
@@ -103,11 +104,12 @@ fn Search.skip(edit self, first_cover: Region, edit union: Union) -> Bool {
   false
 }
 
-fn Search.finish(self, edit union: Union) {
+// Ends the search by adding its runs to the union, if they're worth keeping for later searches.
+fn Search.keep_runs(self, edit union: Union) {
   proved require @has_covered_runs(union.added)
   claim union.added == old union.added
 
-  for axis in 0..axis_count { @runs[axis].finish(axis, @region, edit union) }
+  for axis in 0..axis_count { @runs[axis].keep_if_useful(axis, @region, edit union) }
 }
 
 // A cover that reaches back to the region's start needs none of the others, so it begins a new run.
@@ -120,20 +122,22 @@ fn Run.take_in(edit self, cover: Region, axis: AxisNumber, region: Region, edit 
   claim @joined == if is_new { cover } else { (old @joined).followed_by(cover, axis) }
 
   if cover.start[axis] <= region.start[axis] {
-    @finish(axis, region, edit union)
+    @keep_if_useful(axis, region, edit union)
     self = Run { joined: cover }
   } else {
     self = Run { joined: @joined.followed_by(cover, axis), count: min(@count + 1, enough_to_keep) }
   }
 }
 
+// Adds a run that has ended to the union, if it's long enough.
+//
 // A run of days is only kept if it reaches past the region on some other axis. Otherwise it would
 // seldom be used again, and there could be one for each of millions of pairs of rules.
-fn Run.finish(self, axis: AxisNumber, region: Region, edit union: Union) {
+fn Run.keep_if_useful(self, axis: AxisNumber, region: Region, edit union: Union) {
   proved require lies_in(@joined, union.added)
   claim union.added == old union.added
 
-  if @count == enough_to_keep and (axis > 0 or not region.spans_but_for_days(@joined)) {
+  if @count == enough_to_keep and (axis != day_axis or not region.spans_but_for_days(@joined)) {
     union.remember(@joined)
   }
 }

@@ -67,10 +67,10 @@ fn narrowed(edit rng: Rng, region: Region, axis: AxisNumber, chance: F64) -> Reg
 }
 
 fn first_in_plane(region: Region, covers: [Region]) -> Point? {
-  for day in region.start[0]..region.end[0] {
-    for customer in region.start[3]..region.end[3] {
-      row = covers.filter(cover => cover.has([day, 0, 0, customer, cover.start[4]]))
-      for code in region.start[4]..region.end[4] {
+  for day in region.start[day_axis]..region.end[day_axis] {
+    for customer in region.start[customer_axis]..region.end[customer_axis] {
+      row = covers.filter(cover => cover.has([day, 0, 0, customer, cover.start[product_axis]]))
+      for code in region.start[product_axis]..region.end[product_axis] {
         point: Point = [day, 0, 0, customer, code]
         if not row.any(cover => cover.has(point)) { return point }
       }
@@ -84,7 +84,12 @@ test "what one search adds to a union misleads no later one" (seed: u64) {
   var rng = random.new(seed), union = Union(), covers = List<Region>()
   for _ in 0..3 {
     // A layer has a thin cover for each coordinate of one axis, and a few of those fall short.
-    (axis, other): (AxisNumber, AxisNumber) = [(4, 0), (4, 3), (0, 4), (3, 0)][rng.below(4)]
+    (axis, other): (AxisNumber, AxisNumber) = [
+      (product_axis, day_axis),
+      (product_axis, customer_axis),
+      (day_axis, product_axis),
+      (customer_axis, day_axis),
+    ][rng.below(4)]
     layer = List.filled_by(plane.end[axis], at => {
       var cover = narrowed(edit rng, plane, other, 0.1)
       (cover.start[axis], cover.end[axis]) = (Coordinate(at), Coordinate(at + 1))
@@ -96,7 +101,10 @@ test "what one search adds to a union misleads no later one" (seed: u64) {
 
     for _ in 0..6 {
       var region = plane
-      for each in [0, 3, 4] { region = narrowed(edit rng, region, AxisNumber(each), 0.3) }
+      for each in [day_axis, customer_axis, product_axis] {
+        region = narrowed(edit rng, region, AxisNumber(each), 0.3)
+      }
+
       expect first_uncovered(region, edit union) == first_in_plane(region, covers)
     }
   }

@@ -2,7 +2,10 @@
 // products often add up to a few large regions, and those are much quicker to search.
 
 import ./rack { shelf_size }
-import ./region { AxisNumber, Coordinate, Point, Region, is_covered, lies_in }
+import ./region {
+  AxisNumber, Coordinate, Point, Region, axis_count, customer_axis, day_axis, destination_axis,
+  is_covered, lies_in, origin_axis, product_axis,
+}
 import ./region_index { RegionIndex }
 
 // `joined_count` is how many regions there were when they were last joined, and `waste` is how many
@@ -22,7 +25,20 @@ type Waste = Int where 0 <= it <= 1 << 60
 // Joining takes about as long for each region as searching this many shelves.
 const joining_cost = 16
 
-const joining_order: [AxisNumber; 5] = [0, 4, 3, 2, 1]
+// Two regions only join if they're alike on every other axis. So days go first, since neighbors
+// whose rules change on different days are only alike once each one's versions are joined. The rest
+// go in the order in which a search moves along them. Any order would give the same answers.
+const joining_order: [AxisNumber; axis_count] = [
+  day_axis,
+  product_axis,
+  customer_axis,
+  destination_axis,
+  origin_axis,
+]
+
+// Regions are sorted by their length in steps of this many bits, which is a factor of eight. With
+// finer steps, fewer would agree on one axis, and so be left for the next axis to sort.
+const bits_per_scale = 3
 
 pub fn Union.new() -> Union {
   claim result.added.is_empty()
@@ -79,8 +95,17 @@ fn joined_index(regions: [Region]) -> RegionIndex {
   var joined = copy regions
   for axis in joining_order { joined = join_along(axis, joined) }
 
+  // The index skips a shelf whose bounds miss the point, so a shelf's regions should lie close
+  // together. Products and customer types go first, since they have the most values to tell rules
+  // apart by. Days go last, since most rules are in force for much of a scope.
   joined.sort_by(region => {
-    (spot(region, 4), spot(region, 3), spot(region, 1), spot(region, 2), region.start[0])
+    (
+      spot(region, product_axis),
+      spot(region, customer_axis),
+      spot(region, origin_axis),
+      spot(region, destination_axis),
+      region.start[day_axis],
+    )
   })
 
   var index = RegionIndex()
@@ -97,18 +122,22 @@ fn lengthen(region: Region, index: RegionIndex) -> Region {
   }
 
   var longer = region
-  if region.start[0] > 0 and wider_on(region.start[0] - 1, region, index) is some(earlier) {
-    longer.start[0] = earlier.start[0]
+  if region.start[day_axis] > 0
+      and wider_on(region.start[day_axis] - 1, region, index) is some(earlier) {
+    longer.start[day_axis] = earlier.start[day_axis]
   }
 
-  if wider_on(region.end[0], region, index) is some(later) { longer.end[0] = later.end[0] }
+  if wider_on(region.end[day_axis], region, index) is some(later) {
+    longer.end[day_axis] = later.end[day_axis]
+  }
+
   longer
 }
 
 // Looks for a region that includes this day, and spans the given one on the other axes.
 fn wider_on(day: Coordinate, region: Region, index: RegionIndex) -> Region? {
   var point = region.start
-  point[0] = day
+  point[day_axis] = day
   found = try index.furthest_from(point, region.end)
   if found.spans_but_for_days(region) { found } else { none }
 }
@@ -127,7 +156,8 @@ fn push_all(edit index: RegionIndex, regions: [Region]) {
 
 // Roughly how long a region is on this axis, and where. Regions that agree make a tight shelf.
 fn spot(region: Region, axis: AxisNumber) -> (Int, Int) {
-  scale = max(Int(region.end[axis]) - region.start[axis] - 1, 0).bit_width().round_up(3)
+  scale =
+    max(Int(region.end[axis]) - region.start[axis] - 1, 0).bit_width().round_up(bits_per_scale)
   (scale, Int(region.start[axis]) >> scale)
 }
 

@@ -164,16 +164,16 @@ proof fn the_search_finds_a_gap(
   require is_first_uncovered(found, grid.route(origin, destination), regions)
   claim if found is some(point) {
     example = grid.line_at(point)
-    grid.point_of(example)[1] == origin
-      and grid.point_of(example)[2] == destination
+    grid.point_of(example)[origin_axis] == origin
+      and grid.point_of(example)[destination_axis] == destination
       and Gap { origin: example.origin, destination: example.destination, example }.is_right(
         rules, grid.scope,
       )
   } else {
     every line: Line {
       if grid.scope.has(line)
-          and grid.point_of(line)[1] == origin
-          and grid.point_of(line)[2] == destination {
+          and grid.point_of(line)[origin_axis] == origin
+          and grid.point_of(line)[destination_axis] == destination {
         not has_no_rule(line, rules)
       }
     }
@@ -192,7 +192,8 @@ proof fn a_line_has_a_rule_where_its_covered(rules: [Rule], regions: [Region], g
 }
 
 spec fn is_on_an_earlier_route(point: Point, origin: Int, destination: Int) -> Bool {
-  point[1] < origin or (point[1] == origin and point[2] < destination)
+  point[origin_axis] < origin
+    or (point[origin_axis] == origin and point[destination_axis] < destination)
 }
 
 spec fn are_the_gaps_before(

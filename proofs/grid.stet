@@ -37,13 +37,31 @@ pub proof fn points_are_ordered_as_lines(grid: Grid, p: Point, a: Line, q: Point
 
   about grid.has_at(p, a), grid.has_at(q, b)
   claim precedes(p, q) == is_earlier(a, b)
-  claim (p[1] == q[1]) == (a.origin == b.origin)
-    and (p[2] == q[2]) == (a.destination == b.destination)
+  claim (p[origin_axis] == q[origin_axis]) == (a.origin == b.origin)
+    and (p[destination_axis] == q[destination_axis]) == (a.destination == b.destination)
 
   // Each axis is in the order of its field.
-  coordinates_keep_order(grid.days, p[0], a.date.day_number(), q[0], b.date.day_number())
-  coordinates_keep_order(grid.origins, p[1], Int(a.origin), q[1], Int(b.origin))
-  coordinates_keep_order(grid.destinations, p[2], Int(a.destination), q[2], Int(b.destination))
-  coordinates_keep_order(grid.customers, p[3], a.customer, q[3], b.customer)
-  coordinates_keep_order(grid.products, p[4], code_number(a.product), q[4], code_number(b.product))
+  coordinates_keep_order(
+    grid.days,
+    p[day_axis],
+    a.date.day_number(),
+    q[day_axis],
+    b.date.day_number(),
+  )
+  coordinates_keep_order(grid.origins, p[origin_axis], Int(a.origin), q[origin_axis], Int(b.origin))
+  coordinates_keep_order(
+    grid.destinations,
+    p[destination_axis],
+    Int(a.destination),
+    q[destination_axis],
+    Int(b.destination),
+  )
+  coordinates_keep_order(grid.customers, p[customer_axis], a.customer, q[customer_axis], b.customer)
+  coordinates_keep_order(
+    grid.products,
+    p[product_axis],
+    code_number(a.product),
+    q[product_axis],
+    code_number(b.product),
+  )
 }
