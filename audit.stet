@@ -9,7 +9,7 @@ import ./findings {
   is_listed_if_it_clashes, never_clash,
 }
 import ./grid { Grid, points_are_ordered_as_lines }
-import ./meaning { applies, are_valid, is_listed_before, leads }
+import ./meaning { applies, are_valid_and_distinct, is_listed_before, leads }
 import ./product { numbers_tell_codes_apart }
 import ./region { Coordinate, Point, Region, destination_axis, is_covered, origin_axis, precedes }
 import ./rule { Line, Rule }

@@ -35,7 +35,7 @@ pub spec fn has_days(rule: Rule) -> Bool {
 }
 
 // What a caller may list: a rule may be repeated, but an id always stands for the same rule.
-pub spec fn are_acceptable(rules: [Rule]) -> Bool {
+pub spec fn are_valid_allowing_repeats(rules: [Rule]) -> Bool {
   every rule in rules {
     has_days(rule) and every other in rules {
       if other.id == rule.id { other == rule }
@@ -73,7 +73,7 @@ pub spec fn is_ambiguous(id: Text, rules: [Rule]) -> Bool {
 }
 
 // What a book holds: no id is repeated.
-pub spec fn are_valid(rules: [Rule]) -> Bool {
+pub spec fn are_valid_and_distinct(rules: [Rule]) -> Bool {
   every j, rule in rules {
     has_days(rule) and every i in 0..j { rules[i].id != rule.id }
   }

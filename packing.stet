@@ -33,7 +33,7 @@ fn is_mask(bits: u64) -> Bool {
 pub data Pattern { mask: Mask, key: u64 }
 
 // The same for one field, before it's shifted into place.
-data Field { mask: u64, key: u64 }
+data FieldPattern { mask: u64, key: u64 }
 
 // A packed date. The highest u32 is kept for a day that never comes.
 pub type Day = u32 where it < u32.max_value()
@@ -75,20 +75,20 @@ pub fn Pattern.accepts(self, key: u64) -> Bool {
   (key | ~@mask) == @filled_key()
 }
 
-const open = Field { mask: 0, key: 0 }
+const open = FieldPattern { mask: 0, key: 0 }
 
-fn state_pattern(wanted: Condition<State>) -> Field {
-  Field { mask: 0x1f, key: u64(Int(wanted.value() else return open)) }
+fn state_pattern(wanted: Condition<State>) -> FieldPattern {
+  FieldPattern { mask: 0x1f, key: u64(Int(wanted.value() else return open)) }
 }
 
-fn customer_pattern(wanted: Condition<CustomerType>) -> Field {
-  Field { mask: 0xffff, key: wanted.value() else return open }
+fn customer_pattern(wanted: Condition<CustomerType>) -> FieldPattern {
+  FieldPattern { mask: 0xffff, key: wanted.value() else return open }
 }
 
-fn prefix_pattern(wanted: Condition<Prefix>) -> Field {
+fn prefix_pattern(wanted: Condition<Prefix>) -> FieldPattern {
   prefix = wanted.value() else return open
   mask = u64(prefix_masks[prefix.size])
-  Field { mask, key: u64(prefix.digits) & mask }
+  FieldPattern { mask, key: u64(prefix.digits) & mask }
 }
 
 inline fn pack(origin: u64, destination: u64, customer: u64, product: u64) -> u64 {

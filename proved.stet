@@ -8,7 +8,8 @@ import ./findings {
   has_no_rule, is_dead, is_earlier, never_clash,
 }
 import ./meaning {
-  applies, are_acceptable, are_valid, first_listings, has_id, is_listed_before, leads,
+  applies, are_valid_allowing_repeats, are_valid_and_distinct, first_listings, has_id,
+  is_listed_before, leads,
 }
 import ./taxrules { Decision, Explanation, Line, Rate, Rule, RuleBook, Scope }
 
@@ -239,7 +240,8 @@ pub proof fn a_repeat_changes_nothing(
 // Rule 12. Nor does listing a rule again change whether the list is accepted.
 pub proof fn a_repeat_is_accepted(rules: [Rule], at: Int, rule: Rule) {
   require 0 <= at <= rules.size, rules.has(rule)
-  claim are_acceptable(rules[..at] + [rule] + rules[at..]) == are_acceptable(rules)
+  claim are_valid_allowing_repeats(rules[..at] + [rule] + rules[at..])
+    == are_valid_allowing_repeats(rules)
 }
 
 // Rule 13. An id is reported, once, exactly when it was listed more than once.

@@ -12,8 +12,8 @@ import csv
 import ./audit
 import ./findings
 import ./meaning {
-  applies, are_acceptable, are_the_repeated_ids, are_valid, first_listings, has_days, has_id,
-  is_ambiguous, is_listed_before, is_overridden, is_repeated, leads,
+  applies, are_valid_allowing_repeats, are_the_repeated_ids, are_valid_and_distinct, first_listings,
+  has_days, has_id, is_ambiguous, is_listed_before, is_overridden, is_repeated, leads,
 }
 import ./packing { Day }
 import ./product
@@ -50,7 +50,7 @@ pub type RuleBook {
   pub readonly repeated_ids: List<Text>,
 } where space.size() == rules.size
   claim @rules.sorted((a, b) => is_listed_before(a, b))
-  claim are_valid(@rules)
+  claim are_valid_and_distinct(@rules)
   claim @space.entries.size == @rules.size
     and every rank, rule in @rules { stands_for(@space.entries[rank], rule) }
 
@@ -129,7 +129,7 @@ pub fn load_rules(
 // Two different rules can't share an id.
 pub fn RuleBook.new(take rules: List<Rule>) -> RuleBook fails InvalidRule {
   require rules.size <= max_rules
-  claim succeeds == are_acceptable(rules)
+  claim succeeds == are_valid_allowing_repeats(rules)
   claim if fails :duplicate_id(id, _) { is_ambiguous(id, rules) }
   claim if fails :ends_before_it_starts(id) {
     rules.any(rule => rule.id == id and not has_days(rule))
@@ -160,7 +160,7 @@ pub spec fn RuleBook.contents(self) -> [Rule] { @rules }
 
 // The book has just these rules, once each, and those that tie are in the order they first appear.
 pub spec fn RuleBook.is_built_from(self, rules: [Rule]) -> Bool {
-  are_acceptable(rules)
+  are_valid_allowing_repeats(rules)
     and is_permutation(@rules, first_listings(rules))
     and keeps_ties(@rules, first_listings(rules), (a, b) => is_listed_before(a, b))
     and are_the_repeated_ids(@repeated_ids, rules)
@@ -169,7 +169,7 @@ pub spec fn RuleBook.is_built_from(self, rules: [Rule]) -> Bool {
 // Returns the ids that are repeated.
 fn validate(rules: [Rule]) -> List<Text> fails InvalidRule {
   require rules.size <= max_rules
-  claim succeeds == are_acceptable(rules)
+  claim succeeds == are_valid_allowing_repeats(rules)
   claim if fails :duplicate_id(id, _) { is_ambiguous(id, rules) }
   claim if fails :ends_before_it_starts(id) {
     rules.any(rule => rule.id == id and not has_days(rule))

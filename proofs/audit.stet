@@ -3,7 +3,7 @@
 part of audit
 
 spec fn are_in_book_order(rules: [Rule]) -> Bool {
-  are_valid(rules) and rules.sorted((a, b) => is_listed_before(a, b))
+  are_valid_and_distinct(rules) and rules.sorted((a, b) => is_listed_before(a, b))
 }
 
 // Each rule's region has just the points of the lines in the scope that it applies to.

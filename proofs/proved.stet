@@ -62,7 +62,7 @@ proof fn the_same_rules_lead(rules: [Rule], reordered: [Rule], line: Line) {
 }
 
 proof fn no_rule_is_repeated(rules: [Rule], rule: Rule) {
-  require are_valid(rules)
+  require are_valid_and_distinct(rules)
   claim rules.count_of(rule) == Int(rules.has(rule))
 }
 

@@ -104,8 +104,8 @@ proof fn a_repeat_has_an_earlier_listing(rules: [Rule], at: Int) {
 }
 
 proof fn the_first_listings_are_valid(rules: [Rule]) {
-  require are_acceptable(rules)
-  claim are_valid(first_listings(rules))
+  require are_valid_allowing_repeats(rules)
+  claim are_valid_and_distinct(first_listings(rules))
 }
 
 proof fn only_repeats_are_passed_over(rules: [Rule]) {
