@@ -18,6 +18,7 @@ import ./meaning {
 import ./packing { Day }
 import ./product
 import ./rule as terms
+import ./rule_list
 import ./scope as scopes
 import ./sheet
 import ./shortlist { Rank, is_ascending, no_rank }
@@ -30,6 +31,7 @@ pub type CustomerType = terms.CustomerType
 pub type DeadRule = findings.DeadRule
 pub type Field = terms.Field
 pub type Gap = findings.Gap
+pub type InvalidRule = rule_list.InvalidRule
 pub type InvalidScope = scopes.InvalidScope
 pub type Line = terms.Line
 pub type Prefix = product.Prefix
@@ -100,19 +102,6 @@ const longest_shortlist = 64
 // Takes the unused places, and is never shown to a caller.
 const filler = Rule { id: "", priority: 0, rate: 0 }
 
-// Each case holds the id of the rule at fault. A duplicate id is one that two different rules have,
-// and comes with the first field in which this rule differs from the first with that id.
-pub type InvalidRule = duplicate_id(Text, Field) | ends_before_it_starts(Text)
-
-InvalidRule is Shown {
-  fn text(self) -> Text {
-    match self {
-      :duplicate_id(id, field) => "two rules with the id {id} differ in {field.name}"
-      :ends_before_it_starts(id) => "the last day of rule {id} is before its first day"
-    }
-  }
-}
-
 // Reads a sheet that has a column for each field of a rule, where an empty cell is an open field.
 // Any other column is refused, unless its exact name is in `comments`. If no decimal mark is given,
 // it's a point, but a rate such as 1.500 is refused between semicolons, where it may mean 1500.
@@ -138,10 +127,10 @@ pub fn RuleBook.new(take rules: List<Rule>) -> RuleBook fails InvalidRule {
   claim if succeeds { result.is_built_from(rules) }
   claim terminates
 
-  repeated_ids = validate(rules)
+  repeated_ids = rule_list.validate_and_find_repeated_ids(rules)
   proof the_first_listings_are_valid(rules)
   proof only_repeats_are_passed_over(rules)
-  if not repeated_ids.is_empty() { rules = without_repeats(rules) }
+  if not repeated_ids.is_empty() { rules = rule_list.without_repeats(rules) }
   rules.sort_with((a, b) => comes_before(a, b))
 
   // Each rule that's left was validated, which `entry_for` relies on.
@@ -164,62 +153,6 @@ pub spec fn RuleBook.is_built_from(self, rules: [Rule]) -> Bool {
     and is_permutation(@rules, first_listings(rules))
     and keeps_ties(@rules, first_listings(rules), (a, b) => is_listed_before(a, b))
     and are_the_repeated_ids(@repeated_ids, rules)
-}
-
-// Returns the ids that are repeated.
-fn validate(rules: [Rule]) -> List<Text> fails InvalidRule {
-  require rules.size <= max_rules
-  claim succeeds == are_valid_allowing_repeats(rules)
-  claim if fails :duplicate_id(id, _) { is_ambiguous(id, rules) }
-  claim if fails :ends_before_it_starts(id) {
-    rules.any(rule => rule.id == id and not has_days(rule))
-  }
-
-  claim if succeeds { are_the_repeated_ids(result, rules) }
-
-  var first_places = Map<Str, Size>(), repeated_ids = List<Text>()
-  for at, rule in rules {
-    invariant every id: Text {
-      if first_places.get(id) is some(place) { place < at and rules[place].id == id }
-    }
-
-    invariant every i in 0..at {
-      has_days(rules[i])
-        and first_places.get(rules[i].id) is some(place)
-        and rules[place] == rules[i]
-    }
-
-    invariant every id: Text { repeated_ids.has(id) == is_repeated(id, rules[..at]) }
-
-    first = first_places.get_or_insert(rule.id, at)
-
-    // Keeping just one of the two would let the list's order pick a rate, or hide a conflict.
-    if rules[first].first_difference(rule) is some(field) { fail :duplicate_id(rule.id, field) }
-
-    // The rule would never apply, and its lines would silently get another's rate.
-    if packing.ends_before_it_starts(rule) { fail :ends_before_it_starts(rule.id) }
-    if first < at { repeated_ids.push(rule.id) }
-  }
-
-  repeated_ids.sort()
-  repeated_ids.dedup()
-  repeated_ids
-}
-
-fn without_repeats(rules: [Rule]) -> List<Rule> {
-  require rules.size <= max_rules
-  claim result == first_listings(rules)
-
-  var ids = Set<Str>(), kept = List<Rule>()
-  for at, rule in rules {
-    // What's kept is the first listing of each id that's been seen.
-    invariant kept == first_listings(rules[..at]) and ids.size <= at
-    invariant every id: Text { ids.has(id) == has_id(rules[..at], id) }
-
-    if ids.add(rule.id) { kept.push(rule) }
-  }
-
-  kept
 }
 
 fn entry_for(rule: Rule) -> Entry {
