@@ -6,7 +6,7 @@ must not panic
 must terminate
 must be proved
 
-part proofs/taxrules
+part matches, proofs/taxrules
 
 import csv
 import ./audit
@@ -42,6 +42,18 @@ pub type Rule = terms.Rule
 pub type Scope = scopes.Scope
 pub type State = terms.State
 
+// Reads a sheet that has a column for each field of a rule, where an empty cell is an open field.
+// Any other column is refused, unless its exact name is in `comments`. If no decimal mark is given,
+// it's a point, but a rate such as 1.500 is refused between semicolons, where it may mean 1500.
+pub fn load_rules(
+  text: Str,
+  separator: csv.Separator,
+  comments: [Str] = [],
+  decimal_mark: csv.DecimalMark? = none,
+) -> List<Rule> fails csv.ParseError | csv.RecordError {
+  sheet.load_rules(text, separator, comments, decimal_mark)
+}
+
 // A set of rules for one tax, indexed for lookups. To change the rules, make a new book.
 //
 // A rule's position in `rules` is its rank in `space`.
@@ -56,63 +68,8 @@ pub type RuleBook {
   claim @space.entries.size == @rules.size
     and every rank, rule in @rules { stands_for(@space.entries[rank], rule) }
 
-// What the rules say about a line. Only `:winner` gives a rate.
-pub type Decision =
-  | winner(read Rule)
-  // Two of the highest-priority rules: the one with the lowest rate, and the one with the highest.
-  | conflict(read Rule, read Rule)
-  | no_rule
-
-// The decision is the one that these rules call for.
-pub spec fn Decision.is_right(self, rules: [Rule], line: Line) -> Bool {
-  match self {
-    :no_rule => every rule in rules { not applies(rule, line) }
-    :winner(winner) => span_the_leaders(winner, winner, rules, line)
-    :conflict(low, high) => low.rate < high.rate and span_the_leaders(low, high, rules, line)
-  }
-}
-
-// Both are among the highest-priority rules for the line, and have their lowest and highest rates.
-pub spec fn span_the_leaders(low: Rule, high: Rule, rules: [Rule], line: Line) -> Bool {
-  rules.has(low)
-    and leads(low, rules, line)
-    and rules.has(high)
-    and leads(high, rules, line)
-    and every rule in rules {
-      if leads(rule, rules, line) { low.rate <= rule.rate <= high.rate }
-    }
-}
-
-// Every rule that matches a line and is in force on its date. They're in order of priority, highest
-// first, then of rate, lowest first, and then as they were listed.
-pub type Explanation { matches: Matches, leader_count: Size } where leader_count <= matches.size()
-
-// Most lines match only a few rules, and those are held in place, to save an allocation.
-type Matches = few([read Rule; few_size], FewCount) | many(List<read Rule>)
-type FewCount = Int where 0 <= it <= few_size
-
 // The index numbers its slots in 32 bits.
 pub const max_rules: Int = tuple_space.max_entries
-
-const few_size = 16
-
-// Up to this many matches are put in order faster by a shortlist than by a sort.
-const longest_shortlist = 64
-
-// Takes the unused places, and is never shown to a caller.
-const filler = Rule { id: "", priority: 0, rate: 0 }
-
-// Reads a sheet that has a column for each field of a rule, where an empty cell is an open field.
-// Any other column is refused, unless its exact name is in `comments`. If no decimal mark is given,
-// it's a point, but a rate such as 1.500 is refused between semicolons, where it may mean 1500.
-pub fn load_rules(
-  text: Str,
-  separator: csv.Separator,
-  comments: [Str] = [],
-  decimal_mark: csv.DecimalMark? = none,
-) -> List<Rule> fails csv.ParseError | csv.RecordError {
-  sheet.load_rules(text, separator, comments, decimal_mark)
-}
 
 // A rule that's listed more than once is kept in its first place.
 // Two different rules can't share an id.
@@ -137,33 +94,6 @@ pub fn RuleBook.new(take rules: List<Rule>) -> RuleBook fails InvalidRule {
   prove every rule in rules { not packing.ends_before_it_starts(rule) }
   space = TupleSpace(rules.map(rule => entry_for(rule)))
   RuleBook { rules, space, repeated_ids }
-}
-
-// With equal priorities in order of rate, tied rules all agree if the first and the last do.
-fn comes_before(a: Rule, b: Rule) -> Bool {
-  a.priority > b.priority or (a.priority == b.priority and a.rate < b.rate)
-}
-
-// The book's rules, in the order that `explain` lists them.
-pub spec fn RuleBook.contents(self) -> [Rule] { @rules }
-
-// The book has just these rules, once each, and those that tie are in the order they first appear.
-pub spec fn RuleBook.is_built_from(self, rules: [Rule]) -> Bool {
-  are_valid_allowing_repeats(rules)
-    and is_permutation(@rules, first_listings(rules))
-    and keeps_ties(@rules, first_listings(rules), (a, b) => is_listed_before(a, b))
-    and are_the_repeated_ids(@repeated_ids, rules)
-}
-
-fn entry_for(rule: Rule) -> Entry {
-  require not packing.ends_before_it_starts(rule)
-  claim stands_for(result, rule)
-
-  Entry {
-    pattern: packing.pattern_of(rule),
-    period: packing.period_of(rule),
-    priority: rule.priority,
-  }
 }
 
 // Finds the highest-priority rule that matches the line and is in force on its date. If several tie
@@ -194,74 +124,27 @@ pub inline fn RuleBook.explain(self, line: Line) -> Explanation {
   explanation
 }
 
-inline fn RuleBook.list_matches(self, key: u64, day: Day) -> Explanation {
-  claim @is_listed(@space.scan(key, day), result)
-
-  var ranks = [Rank(0); few_size]
-  count = @space.first_matches(key, day, edit ranks)
-
-  // Ruling out an empty book here lets the compiler drop the bounds checks below.
-  if count == 0 or @rules.is_empty() { return Explanation { matches: :many([]), leader_count: 0 } }
-  if count > few_size { return @explain_many(key, day, count) }
-
-  // Filling a fixed number of places costs less than mispredicting where a loop ends.
-  var few: [read Rule; few_size] = [filler; few_size]
-  for k in 0..few_size / 2 { few[k] = @rules[ranks[k]] }
-  if count > few_size / 2 {
-    for k in few_size / 2..few_size { few[k] = @rules[ranks[k]] }
-  }
-
-  Explanation { matches: :few(few, count), leader_count: count_leaders(few[..count]) }
-}
-
-fn RuleBook.explain_many(self, key: u64, day: Day, count: Size) -> Explanation {
-  proved require count > 0, count == @space.scan(key, day).size
-  claim @is_listed(@space.scan(key, day), result)
-
-  var ranks = [Rank(0); longest_shortlist]
-  if count > ranks.size { return @explain_ranks(@space.matches(key, day)) }
-  _ = @space.first_matches(key, day, edit ranks)
-  @explain_ranks(ranks[..count])
-}
-
-fn RuleBook.explain_ranks(self, ranks: [Rank]) -> Explanation {
+// Finds every conflict, dead rule and gap in the scope. It fails if the scope has no lines.
+pub fn RuleBook.audit(self, scope: Scope) -> Audit fails InvalidScope {
   from self
-  proved require not ranks.is_empty(), every rank in ranks { rank < @rules.size }
-  claim @is_listed(ranks, result)
+  claim succeeds == any line: Line { scope.has(line) }
+  claim if succeeds { result.is_right(@contents(), scope) }
+  claim terminates
 
-  var many = List<read Rule>()
-  many.reserve(ranks.size)
-  for rank in ranks { many.push(@rules[rank]) }
-
-  Explanation { leader_count: count_leaders(many), matches: :many(many) }
+  proof scopes.only_an_empty_scope_has_a_fault(scope)
+  audit.audit(@rules, scope)
 }
 
-fn count_leaders(matches: [read Rule]) -> Size {
-  require not matches.is_empty()
-  claim result <= matches.size
-  claim counts_leaders(result, matches)
+// What the rules say about a line. Only `:winner` gives a rate.
+pub type Decision =
+  | winner(read Rule)
+  // Two of the highest-priority rules: the one with the lowest rate, and the one with the highest.
+  | conflict(read Rule, read Rule)
+  | no_rule
 
-  var count = 1
-  while count < matches.size and matches[count].priority == matches[0].priority { count += 1 }
-
-  count
-}
-
-fn Explanation.rules(self) -> [read Rule] { @matches.rules() }
-
-fn Matches.size(self) -> Size {
-  match self {
-    :few(_, count) => count
-    :many(rules) => rules.size
-  }
-}
-
-fn Matches.rules(self) -> [read Rule] {
-  match self {
-    :few(rules, count) => rules[..count]
-    :many(rules) => rules
-  }
-}
+// Every rule that matches a line and is in force on its date. They're in order of priority, highest
+// first, then of rate, lowest first, and then as they were listed.
+pub type Explanation { matches: Matches, leader_count: Size } where leader_count <= matches.size()
 
 pub fn Explanation.decision(self) -> Decision {
   if @leader_count == 0 { :no_rule } else { settle(@rules()[0], @rules()[@leader_count - 1]) }
@@ -274,17 +157,53 @@ pub fn Explanation.leaders(self) -> [read Rule] { @rules()[..@leader_count] }
 // The rules that would have applied but for one with a higher priority.
 pub fn Explanation.overridden(self) -> [read Rule] { @rules()[@leader_count..] }
 
+// With equal priorities in order of rate, tied rules all agree if the first and the last do.
+fn comes_before(a: Rule, b: Rule) -> Bool {
+  a.priority > b.priority or (a.priority == b.priority and a.rate < b.rate)
+}
+
+fn entry_for(rule: Rule) -> Entry {
+  require not packing.ends_before_it_starts(rule)
+  claim stands_for(result, rule)
+
+  Entry {
+    pattern: packing.pattern_of(rule),
+    period: packing.period_of(rule),
+    priority: rule.priority,
+  }
+}
+
 fn settle(lowest: Rule, highest: Rule) -> Decision {
   if lowest.rate == highest.rate { :winner(lowest) } else { :conflict(lowest, highest) }
 }
 
-// Finds every conflict, dead rule and gap in the scope. It fails if the scope has no lines.
-pub fn RuleBook.audit(self, scope: Scope) -> Audit fails InvalidScope {
-  from self
-  claim succeeds == any line: Line { scope.has(line) }
-  claim if succeeds { result.is_right(@contents(), scope) }
-  claim terminates
+// The book's rules, in the order that `explain` lists them.
+pub spec fn RuleBook.contents(self) -> [Rule] { @rules }
 
-  proof scopes.only_an_empty_scope_has_a_fault(scope)
-  audit.audit(@rules, scope)
+// The book has just these rules, once each, and those that tie are in the order they first appear.
+pub spec fn RuleBook.is_built_from(self, rules: [Rule]) -> Bool {
+  are_valid_allowing_repeats(rules)
+    and is_permutation(@rules, first_listings(rules))
+    and keeps_ties(@rules, first_listings(rules), (a, b) => is_listed_before(a, b))
+    and are_the_repeated_ids(@repeated_ids, rules)
+}
+
+// The decision is the one that these rules call for.
+pub spec fn Decision.is_right(self, rules: [Rule], line: Line) -> Bool {
+  match self {
+    :no_rule => every rule in rules { not applies(rule, line) }
+    :winner(winner) => span_the_leaders(winner, winner, rules, line)
+    :conflict(low, high) => low.rate < high.rate and span_the_leaders(low, high, rules, line)
+  }
+}
+
+// Both are among the highest-priority rules for the line, and have their lowest and highest rates.
+pub spec fn span_the_leaders(low: Rule, high: Rule, rules: [Rule], line: Line) -> Bool {
+  rules.has(low)
+    and leads(low, rules, line)
+    and rules.has(high)
+    and leads(high, rules, line)
+    and every rule in rules {
+      if leads(rule, rules, line) { low.rate <= rule.rate <= high.rate }
+    }
 }
