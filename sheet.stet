@@ -9,6 +9,11 @@ import ./rule { Condition, Field, Rule }
 
 const columns: List<Text> = Field.all.map(field => Text(field.name))
 
+// A sheet's first row. A sheet with no rows has no names, and so lacks every column.
+data Header { names: List<Text>, line: Size }
+
+// A sheet is refused for the first fault that's found, so the order of the checks is part of its
+// behavior. Before a row is checked, `next` refuses it if it isn't well-formed CSV.
 pub fn load_rules(
   text: Str,
   separator: Separator,
@@ -22,26 +27,29 @@ pub fn load_rules(
   }
 
   // A named reader would refuse a row of the wrong length before we could look for its cause.
-  var reader = csv.reader(text, separator), rules = List<Rule>()
-  if reader.next() {
-    check_for_swallowed_rows(reader, List.filled(reader.row.size, Text("")), separator)
-    check_header(reader.row, reader.line, comments)
-  }
+  var reader = csv.reader(text, separator)
+  names: List<Text> = if reader.next() { reader.row } else { [] }
+  header = Header { names, line: reader.line }
 
-  header = csv.named_reader(text, separator)
-  check_for_missing_columns(header.names, header.line)
+  check_header_for_swallowed_rows(header, separator)
+  check_for_extra_columns(header, comments)
+  check_for_repeated_headings(header)
+  check_for_missing_columns(header)
+
   layout = header.names.map(name => Field.from_name(name))
 
   // A sheet with semicolons often has decimal commas, so its mark stays unknown unless it's given.
   mark: DecimalMark? = if decimal_mark is none and separator != ';' { :point } else { decimal_mark }
+  var rules = List<Rule>()
   while reader.next() {
-    check_for_swallowed_rows(reader, header.names, separator)
+    check_row_for_swallowed_rows(reader, header, separator)
     if reader.row.size != layout.size {
       fail ParseError { line: reader.line, kind: :wrong_cell_count }
     }
 
     // A spreadsheet saves a blank row as a row of empty cells.
-    if reader.row.any(each => not each.is_empty()) { rules.push(read_rule(reader, layout, mark)) }
+    if reader.row.all(each => each.is_empty()) { continue }
+    rules.push(read_rule(reader, layout, mark))
   }
 
   rules
@@ -52,33 +60,63 @@ pub spec fn headings(text: Str, separator: Separator) -> List<List<u8>> {
   csv.table_of(csv.without_bom(text, true), separator).first() else []
 }
 
-// Any other column may have been meant to narrow a rule.
-fn check_header(names: [Text], line: Size, comments: [Str]) fails RecordError {
+// The column is given by its number, since its name would be the text that was swallowed.
+fn check_header_for_swallowed_rows(header: Header, separator: Separator) fails RecordError {
+  at = find_swallowing_cell(header.names, header.names.size, separator) else return
+  fail swallowed_row_error(column_number(at), header.line)
+}
+
+// Any other column may have been meant to narrow a rule. So may a second one with a field's name.
+fn check_for_extra_columns(header: Header, comments: [Str]) fails RecordError {
   claim if succeeds {
-    every name in names { columns.has(name) or comments.has(name) }
+    every name in header.names { columns.has(name) or comments.has(name) }
   }
 
-  for at, name in names {
-    is_extra = if columns.has(name) { names[..at].has(name) } else { not comments.has(name) }
+  for at, name in header.names {
+    is_extra = if columns.has(name) { header.names[..at].has(name) } else { not comments.has(name) }
     if is_extra {
       fail RecordError {
-        column: column_name(names, at),
-        line,
+        column: header.column_name(at),
+        line: header.line,
         message: "is beyond a rule's nine columns, and isn't a comment",
       }
     }
   }
 }
 
-fn column_name(names: [Text], at: Size) -> Text {
-  if names.get(at) is some(name) and not name.is_blank() { name } else { "column {at + 1}" }
+// The csv library refuses a sheet of lines in the same way.
+fn check_for_repeated_headings(header: Header) fails ParseError {
+  named = header.names.filter(name => not name.is_empty())
+  if Set.of(named).size < named.size {
+    fail ParseError { line: header.line, kind: :duplicate_column }
+  }
 }
 
-fn check_for_swallowed_rows(reader: Reader, names: [Text], separator: Separator) fails RecordError {
-  at = find_swallowing_cell(reader.row, names.size, separator) else return
-  fail RecordError {
-    column: column_name(names, at),
-    line: reader.line,
+fn check_for_missing_columns(header: Header) fails RecordError {
+  column = columns.first_where(each => not header.names.has(each)) else return
+
+  // One of the comments may have been meant as this column, so the first few are shown.
+  comments =
+    header.names.filter(name => not columns.has(name)).map(name => "'{name.first_bytes(40)}'")
+  var hint = ""
+  if comments.size > 0 {
+    hint = "no field matches {comments.first_items(3).join(" or ")}"
+  }
+
+  if comments.size > 3 { hint += " or some more" }
+  fail RecordError { column, line: header.line, message: "there's no column with this name", hint }
+}
+
+fn check_row_for_swallowed_rows(reader: Reader, header: Header, separator: Separator)
+    fails RecordError {
+  at = find_swallowing_cell(reader.row, header.names.size, separator) else return
+  fail swallowed_row_error(header.column_name(at), reader.line)
+}
+
+fn swallowed_row_error(column: Text, line: Size) -> RecordError {
+  RecordError {
+    column,
+    line,
     message: "has a line break and many separators, so a stray quote may have swallowed a row",
   }
 }
@@ -103,19 +141,11 @@ fn parts_in(text: Str, separator: Separator) -> Int {
   text.bytes.count(byte => byte == separator) + 1
 }
 
-fn check_for_missing_columns(names: [Text], line: Size) fails RecordError {
-  column = columns.first_where(each => not names.has(each)) else return
-
-  // One of the comments may have been meant as this column, so the first few are shown.
-  comments = names.filter(name => not columns.has(name)).map(name => "'{name.first_bytes(40)}'")
-  var hint = ""
-  if comments.size > 0 {
-    hint = "no field matches {comments.first_items(3).join(" or ")}"
-  }
-
-  if comments.size > 3 { hint += " or some more" }
-  fail RecordError { column, line, message: "there's no column with this name", hint }
+fn Header.column_name(self, at: Size) -> Text {
+  if @names.get(at) is some(name) and not name.is_blank() { name } else { column_number(at) }
 }
+
+fn column_number(at: Size) -> Text { "column {at + 1}" }
 
 // The layout has each cell's column, or none for a comment. It has all nine, so every field is set.
 fn read_rule(reader: Reader, layout: [Field?], mark: DecimalMark?) -> Rule fails RecordError {
