@@ -5,7 +5,7 @@ import csv { DecimalMark }
 import decimal
 import error
 import time { Date }
-import ./product { Prefix }
+import ./product { Prefix, prefix_misfit }
 import ./rule { CustomerType, Rate, State }
 
 pub data BadCell { message: error.Sentence, hint: Text = "" }
@@ -92,9 +92,7 @@ pub fn customer(cell: Str, mark: DecimalMark?) -> CustomerType fails BadCell {
 }
 
 pub fn prefix(cell: Str) -> Prefix fails BadCell {
-  Prefix.read(cell) else fail BadCell {
-    message: "must be an NCM level, such as 0401 or 8471.4, and a spreadsheet may have changed the code",
-  }
+  Prefix.read(cell) else fail BadCell { message: prefix_misfit }
 }
 
 pub fn date(cell: Str) -> Date fails BadCell {

@@ -95,9 +95,12 @@ pub Product is FromText {
   }
 }
 
+// A sheet of rules refuses a prefix in the same words as any format does.
+pub const prefix_misfit =
+  "must be an NCM level, such as 0401 or 8471.4, and a spreadsheet may have changed the code"
+
 pub Prefix is FromText {
-  misfit =
-    "must be an NCM level, such as 0401 or 8471.4, and a spreadsheet may have changed the code"
+  misfit = prefix_misfit
 
   // Reads two, four, six or eight digits, or five or seven in the forms 8471.4 and 8471.30.1. A dot
   // may only stand between pairs of digits, since 101.21 is what a spreadsheet makes of 0101.21.
