@@ -35,10 +35,10 @@ pub fn Filter.new(patterns: [Pattern], periods: [Period]) -> Filter {
   // Of two tables with equal strengths, the later is probed first. Lookups are some 5% faster if
   // that's the one with the shorter prefix.
   var rows = List<Row>()
-  for size, product_mask in reverse prefix_masks {
-    invariant rows.size <= max_rows - size and (patterns.size > 0 or rows.is_empty())
+  for level, product_mask in reverse prefix_masks {
+    invariant rows.size <= max_rows - level and (patterns.size > 0 or rows.is_empty())
     invariant every pattern in patterns {
-      if prefix_masks[size..].has(product_in(pattern.mask)) {
+      if prefix_masks[level..].has(product_in(pattern.mask)) {
         rows.any(row => row.product_mask == product_in(pattern.mask))
       }
     }

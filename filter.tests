@@ -2,9 +2,10 @@ import random { Rng }
 
 const any_day = Period { first: 0, last: u32.max_value() }
 
-// One of the 72 masks that a rule can have.
+// One of the 56 masks that a rule can have.
 fn mask_numbered(number: TableNumber) -> u64 {
-  var mask = u64(0xffff_ffff) ^ (u64(0xffff_ffff) >> (4 * (number / 8)))
+  digit_count = [0, 2, 4, 5, 6, 7, 8][number / 8]
+  var mask = u64(0xffff_ffff) ^ (u64(0xffff_ffff) >> (4 * digit_count))
   for bit, field in [u64(0x1f) << 53, u64(0x1f) << 48, u64(0xffff) << 32] {
     if ((number >> bit) & 1) != 0 { mask |= field }
   }
@@ -60,7 +61,7 @@ test "no table with a match is ruled out, named twice, or skipped while it could
 }
 
 test "a full filter names only the rows that there are" {
-  rows = each(0, 1, 8, 9)
+  rows = each(0..=7)
   var filter = Filter(List.filled_by(rows, n => Pattern { mask: mask_numbered(8 * n), key: 0 }), [])
   for at in 0..rows { filter.rows[at].cells.fill(u32.max_value()) }
 

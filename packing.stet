@@ -4,18 +4,18 @@
 //             unused   origin   destination   customer   product
 
 import time { Date }
-import ./meaning { has_fields, is_in_force }
-import ./product { Prefix, code_size }
+import ./meaning { has_fields, is_in_force, starts_with }
+import ./product { Prefix, PrefixSize, Product }
 import ./rule { Condition, CustomerType, Line, Rule, State }
 
 const origin_shift = 53
 const destination_shift = 48
 const customer_shift = 32
 
-// The bits of the product that a prefix examines, for each of its sizes.
-pub const prefix_masks: [u32; code_size + 1] = [
-  0, 0xf000_0000, 0xff00_0000, 0xfff0_0000, 0xffff_0000, 0xffff_f000, 0xffff_ff00, 0xffff_fff0,
-  0xffff_ffff,
+// The bits of the product that a rule examines: none if it's open, or else those of a prefix of
+// two, four, five, six, seven or eight digits.
+pub const prefix_masks: [u32; 7] = [
+  0, 0xff00_0000, 0xffff_0000, 0xffff_f000, 0xffff_ff00, 0xffff_fff0, 0xffff_ffff,
 ]
 
 // The bits that a rule examines: a prefix of the product, and all or none of each other field.
@@ -34,6 +34,12 @@ pub data Pattern { mask: Mask, key: u64 }
 
 // The same for one field, before it's shifted into place.
 data FieldPattern { mask: u64, key: u64 }
+
+spec fn FieldPattern.accepts(self, value: u64) -> Bool {
+  opaque
+
+  (value & @mask) == @key
+}
 
 // A packed date. The highest u32 is kept for a day that never comes.
 pub type Day = u32 where it < u32.max_value()
@@ -60,10 +66,21 @@ pub fn pattern_of(rule: Rule) -> Pattern {
   destination = state_pattern(rule.destination)
   customer = customer_pattern(rule.customer)
   product = prefix_pattern(rule.product)
-  Pattern {
+  pattern = Pattern {
     mask: pack(origin.mask, destination.mask, customer.mask, product.mask),
     key: pack(origin.key, destination.key, customer.key, product.key),
   }
+
+  // The fields don't overlap, so comparing them all at once is comparing each.
+  prove every line: Line {
+    ((key_of(line) & pattern.mask) == pattern.key)
+      == (origin.accepts(u64(Int(line.origin)))
+        and destination.accepts(u64(Int(line.destination)))
+        and customer.accepts(line.customer)
+        and product.accepts(line.product.digits))
+  }
+
+  pattern
 }
 
 // The key as a table stores it, with ones in the bits that it ignores.
@@ -86,9 +103,21 @@ fn customer_pattern(wanted: Condition<CustomerType>) -> FieldPattern {
 }
 
 fn prefix_pattern(wanted: Condition<Prefix>) -> FieldPattern {
+  claim result.mask <= u32.max_value() and result.key <= u32.max_value()
+  claim every code: Product {
+    result.accepts(code.digits)
+      == if wanted is :given(given) { starts_with(code, given) } else { true }
+  }
+
   prefix = wanted.value() else return open
-  mask = u64(prefix_masks[prefix.size])
+  mask = u64(prefix_masks[level_of(prefix.size)])
   FieldPattern { mask, key: u64(prefix.digits) & mask }
+}
+
+// A prefix's place in `prefix_masks`. The first two levels each add two digits, and the rest add
+// one.
+fn level_of(size: PrefixSize) -> Int {
+  if size <= 4 { size / 2 } else { size - 2 }
 }
 
 inline fn pack(origin: u64, destination: u64, customer: u64, product: u64) -> u64 {

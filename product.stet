@@ -17,6 +17,7 @@ pub type Product { internal readonly digits: u32 }
 // The first digits of a code, such as 8471. The places after them hold zeros.
 pub type Prefix { internal readonly digits: u32, pub readonly size: PrefixSize }
   claim is_decimal(@digits, @size)
+  claim @size is 2 | 4..=8  // These are the NCM's levels.
 
 pub spec fn digit(digits: u32, place: Int) -> u32 {
   require 0 <= place < 8

@@ -1,11 +1,11 @@
 // The tables that are still to be probed for a line, with a bit for each.
 
 import masks
-import ./product { code_size }
+import ./packing { prefix_masks }
 
 // The eight tables that examine the same bits of the product make a row, and each has a lane in it.
 pub const lanes = 8
-pub const max_rows = code_size + 1
+pub const max_rows = prefix_masks.size
 pub const max_tables = max_rows * lanes
 
 pub type Lane = Int where 0 <= it < lanes
@@ -13,42 +13,43 @@ pub type Lane = Int where 0 <= it < lanes
 // A table's row times `lanes`, plus its lane.
 pub type TableNumber = Int where 0 <= it < max_tables
 
-// Only a book with prefixes of every size has one more row than the first word holds.
-pub type TableSet { first_rows: u64 = 0, last_row: u8 = 0 }
+pub type TableSet { bits: TableBits = 0 }
+
+type TableBits = u64 where it < 1 << max_tables
 
 pub spec fn TableSet.has(self, table: Int) -> Bool {
   opaque
 
-  has_bit(@first_rows, table) or has_bit(@last_row, table - 64)
+  has_bit(@bits, table)
 }
 
 // Gets smaller with each `pop`.
-pub fn TableSet.weight(self) -> i128 { i128(@first_rows) + i128(@last_row) }
+pub fn TableSet.weight(self) -> u64 { @bits }
 
 // `choose` returns a bit for each lane of a row. They're collected before any table is probed,
 // since each loop over bits costs a mispredicted branch.
 pub inline fn TableSet.new(row_count: Size, choose: fn(Size) -> u8) -> TableSet {
-  proved require row_count <= max_rows
+  require row_count <= max_rows
   claim every table in 0..max_tables {
     result.has(table)
       == (table / lanes < row_count and has_bit(choose(table / lanes), table % lanes))
   }
 
-  var first_rows: u64 = 0
-  for row in 0..min(row_count, max_rows - 1) {
+  var bits: u64 = 0
+  for row in 0..row_count {
     invariant every table in 0..64 {
-      has_bit(first_rows, table)
+      has_bit(bits, table)
         == (table / lanes < row and has_bit(choose(table / lanes), table % lanes))
     }
 
-    first_rows = with_row(first_rows, row, choose(row))
+    bits = with_row(bits, row, choose(row))
   }
 
-  TableSet { first_rows, last_row: if row_count == max_rows { choose(max_rows - 1) } else { 0 } }
+  TableSet { bits }
 }
 
 inline fn with_row(word: u64, row: Int, bits: u8) -> u64 {
-  require 0 <= row < max_rows - 1
+  require 0 <= row < max_rows
   claim every k in 0..64 {
     has_bit(result, k) == (has_bit(word, k) or (k / lanes == row and has_bit(bits, k % lanes)))
   }
@@ -67,14 +68,8 @@ pub inline fn TableSet.pop(edit self) -> TableNumber? {
 
   claim every table in 0..max_tables { @has(table) == ((old self).has(table) and result != table) }
 
-  if @first_rows != 0 {
-    table = masks.first_set_bit(@first_rows)
-    @first_rows = masks.clear_first_set_bit(@first_rows)
-    return table
-  }
-
-  if @last_row == 0 { return none }
-  lane = @last_row.trailing_zeros()
-  @last_row &= @last_row - 1
-  64 + lane
+  if @bits == 0 { return none }
+  table = masks.first_set_bit(@bits)
+  @bits = masks.clear_first_set_bit(@bits)
+  table
 }

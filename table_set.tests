@@ -1,5 +1,5 @@
 test "each chosen table comes out once, in order" (rows: [u8; max_rows]) {
-  row_count = each(0, 1, 8, 9)
+  row_count = each(0..=7)
   var tables = TableSet(row_count, row => rows[row]), popped = List<Int>()
   while tables.pop() is some(table) { popped.push(table) }
 

@@ -12,7 +12,7 @@ import csv
 import ./audit
 import ./findings
 import ./meaning {
-  applies, are_valid_allowing_repeats, are_the_repeated_ids, are_valid_and_distinct, first_listings,
+  applies, are_the_repeated_ids, are_valid_allowing_repeats, are_valid_and_distinct, first_listings,
   has_days, has_id, is_ambiguous, is_listed_before, is_overridden, is_repeated, leads,
 }
 import ./packing { Day }
@@ -89,10 +89,7 @@ pub fn RuleBook.new(take rules: List<Rule>) -> RuleBook fails InvalidRule {
   proof only_repeats_are_passed_over(rules)
   if not repeated_ids.is_empty() { rules = rule_list.without_repeats(rules) }
   rules.sort_with((a, b) => comes_before(a, b))
-
-  // Each rule that's left was validated, which `entry_for` relies on.
-  prove every rule in rules { not packing.ends_before_it_starts(rule) }
-  space = TupleSpace(rules.map(rule => entry_for(rule)))
+  space = space_for(rules)
   RuleBook { rules, space, repeated_ids }
 }
 
@@ -160,6 +157,18 @@ pub fn Explanation.overridden(self) -> [read Rule] { @rules()[@leader_count..] }
 // With equal priorities in order of rate, tied rules all agree if the first and the last do.
 fn comes_before(a: Rule, b: Rule) -> Bool {
   a.priority > b.priority or (a.priority == b.priority and a.rate < b.rate)
+}
+
+// This is apart from `RuleBook.new`, among whose many facts `stet add` can't prove these calls
+// safe.
+fn space_for(rules: [Rule]) -> TupleSpace {
+  proved require rules.size <= max_rules, rules.sorted((a, b) => is_listed_before(a, b))
+  proved require every rule in rules { not packing.ends_before_it_starts(rule) }
+  claim result.size() == rules.size
+  claim result.entries.size == rules.size
+    and every rank, rule in rules { stands_for(result.entries[rank], rule) }
+
+  TupleSpace(rules.map(rule => entry_for(rule)))
 }
 
 fn entry_for(rule: Rule) -> Entry {

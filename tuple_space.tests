@@ -58,9 +58,9 @@ test "a key that gets through the filter by chance finds nothing" {
 }
 
 test "a tie is found in the last row of tables" {
-  space = TupleSpace(List.filled_by(9, n => entry(u64(packing.prefix_masks[n]), 0, 5)))
-  expect space.leaders(0, 0) == Leaders { first: 0, last: 8 }
-  expect space.matches(0, 0).size == 9
+  space = TupleSpace(List.filled_by(7, n => entry(u64(packing.prefix_masks[n]), 0, 5)))
+  expect space.leaders(0, 0) == Leaders { first: 0, last: 6 }
+  expect space.matches(0, 0).size == 7
 }
 
 test "a key with more versions than a timeline holds has each of them" {
