@@ -118,7 +118,7 @@ A rule *leads* a line if it matches, is in force, and no such rule has a higher 
 
 An example is an ordinary line, so you can pass it to `explain`. Lines are ordered by date, origin, destination, customer type and code, and states go by their two letters, with abroad last. Each list is in the order of its examples, and then of its rules' ids. A rule is only dead within the scope, so audit every line that you may invoice before you delete one.
 
-An ordinary book has dated rules by product, by customer type and by route. One of up to 10,000 rules and 100 customer types should be audited over five years within ten seconds and 200 MB, whichever lists you give, unless it has millions of conflicts (see below). bench/ordinary.stet checks that, and bench/audit.stet times a manufacturer's books. These are rough figures for five years, in an optimized build on one core. The memory is the whole program's peak.
+An ordinary book has dated rules by product, by customer type and by route. One of up to 10,000 rules and 100 customer types should be audited over five years within ten seconds and 200 MB, whichever lists you give, unless it has millions of conflicts (see below). bench/check_audit_limits.stet checks that, and bench/time_audits.stet times a manufacturer's books. These are rough figures for five years, in an optimized build on one core. The memory is the whole program's peak.
 
 | Rules | Findings | Time | Memory |
 |-|-:|-:|-:|
@@ -146,7 +146,7 @@ A line packs into one 64-bit key, and a rule into a mask and a key (packing.stet
 - The tables are hashed perfectly, so a probe reads one slot (perfect_hash.stet). The slot holds its key's dated versions (slots.stet, timeline.stet). If 32 attempts find no perfect hash, the rules whose keys collide go in a list that every lookup reads. The answers stay the same.
 - `explain` keeps its matches in order as it finds them (shortlist.stet), and only allocates for a line that matches more than 16 rules.
 
-bench/recheck.stet times a manufacturer's recheck of five million lines, and bench/main.stet times random lines against other books. These are rough times for a line, on one core of a Xeon server.
+bench/time_recheck.stet times a manufacturer's recheck of five million lines, and bench/time_lookups.stet times random lines against other books. These are rough times for a line, on one core of a Xeon server.
 
 | Rules | `decide` | `explain` | A plain scan |
 |-|-:|-:|-:|
@@ -159,7 +159,7 @@ bench/recheck.stet times a manufacturer's recheck of five million lines, and ben
 
 Lookups slow down when many rules share one key. A slot has room for five versions that follow each other, and the rest are read a few at a time, or one at a time if their dates overlap. If all the rules in the last row overlapped, `decide` would take up to three or four times as long, and `explain` about six.
 
-The recheck's book takes about 3 ms to build and 1.8 MB to hold, most of it for the rules themselves. Listing each rule three times makes it two or three times as slow to build (bench/repeats.stet), and lookups and audits never see the repeats.
+The recheck's book takes about 3 ms to build and 1.8 MB to hold, most of it for the rules themselves. Listing each rule three times makes it two or three times as slow to build (bench/time_repeats.stet), and lookups and audits never see the repeats.
 
 ## What's proved, and what's tested
 These are proved of the code that runs, for every line and every list of up to `max_rules` rules. A rule *applies* to a line if it matches the line and is in force on its date.
@@ -198,7 +198,7 @@ Only tested:
 - That the proofs define "applies" and an audit's findings as the spec means them. Tests compare random books with a scan that was written separately, and random audits with one that explains every line in the scope.
 - That a program doesn't compile if it puts a failed read into a rule, or decodes rules from CSV, JSON or bytes (test/misuse.sh).
 - That adding the package warns of no unproved guard or loop (slow/add.sh, which the gate doesn't run).
-- That an ordinary book is audited within ten seconds and 200 MB (bench/ordinary.stet).
+- That an ordinary book is audited within ten seconds and 200 MB (bench/check_audit_limits.stet).
 - What makes lookups fast: that a perfect hash is found, that the filter rules tables out, that weak tables are skipped, and that `explain` doesn't allocate for up to 16 matches.
 
 To read the claims, start with proved.stet, which states rules 1 to 6 and 10 to 13 of NOTES.md. meaning.stet defines when a rule applies, and findings.stet what an audit has to find.

@@ -3,7 +3,7 @@
 import random { Rng }
 import taxrules { Line, Prefix, Product, Rate, Rule, RuleBook, State }
 import time { Date }
-import ./scan { Scanner, digest }
+import ./parts/scan { Scanner, digest }
 
 const line_count = 2_000_000
 const sample_size = 2_000

@@ -3,8 +3,8 @@
 
 import random
 import taxrules { Rule, RuleBook }
-import ./manufacturer { five_years }
-import ./scan { WrongAnswer }
+import ./parts/manufacturer { five_years }
+import ./parts/scan { WrongAnswer }
 
 const rule_count = 10_000
 const line_count = 400_000

@@ -3,8 +3,8 @@
 
 import random
 import taxrules { Line, RuleBook }
-import ./manufacturer
-import ./scan { Scanner, digest }
+import ./parts/manufacturer
+import ./parts/scan { Scanner, digest }
 
 const rule_count = 10_000
 const line_count = 5_000_000

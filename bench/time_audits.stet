@@ -4,28 +4,12 @@
 
 import random
 import taxrules { Audit, Line, Product, Rule, RuleBook, Scope }
-import ./manufacturer { five_years }
-import ./scan { WrongAnswer }
+import ./parts/audit_examples { check_examples }
+import ./parts/manufacturer { five_years }
+import ./parts/scan { WrongAnswer }
 
 const rule_count = 10_000
 const line_count = 400_000
-
-pub fn check_examples(book: RuleBook, audit: Audit) {
-  for pair in audit.conflicts {
-    explanation = book.explain(pair.example)
-    both_lead = explanation.leaders().has(pair.low) and explanation.leaders().has(pair.high)
-    if not both_lead or pair.low.rate >= pair.high.rate { fail WrongAnswer { line: pair.example } }
-  }
-
-  for dead in audit.dead_rules {
-    explanation = book.explain(dead.example)
-    if not explanation.overridden().has(dead.rule) { fail WrongAnswer { line: dead.example } }
-  }
-
-  for gap in audit.gaps {
-    if book.decide(gap.example) is not :no_rule { fail WrongAnswer { line: gap.example } }
-  }
-}
 
 fn check_lines(book: RuleBook, audit: Audit, lines: [Line]) {
   pairs = Set.of(audit.conflicts.map(pair => (pair.low.id, pair.high.id)))

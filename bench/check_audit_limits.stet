@@ -4,12 +4,12 @@
 import random
 import taxrules { Audit, Line, Prefix, Product, Rule, RuleBook, Scope }
 import unix
-import ./audit { check_examples }
-import ./layers {
+import ./parts/audit_examples { check_examples }
+import ./parts/layered_books {
   code, codes, end_of, for_customer, for_product, for_route, general, listing, route, route_count,
   start_of,
 }
-import ./manufacturer { day, five_years }
+import ./parts/manufacturer { day, five_years }
 
 const time_limit = 10s
 const memory_limit = 200_000_000
@@ -165,7 +165,7 @@ fn for_prefix(digits: Str) -> Rule {
 fn check_drawn_books() {
   for seed in 0..drawn_count {
     var rng = random.new(u64(seed))
-    (rules, scope) = layers.draw(edit rng)
+    (rules, scope) = layered_books.draw(edit rng)
     book = RuleBook(rules)
     check_examples(book, audit_within_limits("{rules.size} rules, from seed {seed}", book, scope))
   }
