@@ -2,12 +2,12 @@
 // over ten seconds or 200 MB.
 
 import random
-import taxrules { Audit, Line, Prefix, Product, Rule, RuleBook, Scope }
+import taxrules { Audit, Line, Product, Rule, RuleBook, Scope }
 import unix
 import ./parts/audit_examples { check_examples }
 import ./parts/layered_books {
-  code, codes, end_of, for_customer, for_product, for_route, general, listing, route, route_count,
-  start_of,
+  code, codes, ending, exemptions, first_line, for_customer, for_prefix, for_product, for_route,
+  general, listing, route_count, start_of, starting,
 }
 import ./parts/manufacturer { day, five_years }
 
@@ -56,16 +56,6 @@ fn check(name: Str, rules: [Rule], scope: Scope, expected: Findings = Findings {
   if found != expected { fail WrongFindings { name } }
 }
 
-// The first line for a route in a month.
-fn first_line(route_number: Int, month: Int) -> Line {
-  (origin, destination) = route(route_number)
-  Line { origin, destination, customer: 0, product: code(0), date: start_of(month) }
-}
-
-fn starting(rule: Rule, month: Int) -> Rule { Rule { ..rule, first_day: :given(start_of(month)) } }
-
-fn ending(rule: Rule, month: Int) -> Rule { Rule { ..rule, last_day: :given(end_of(month)) } }
-
 fn check_products_under_customers() {
   var rules = List.filled_by(3_000, i => starting(for_product(i, 20, 4), i % 24))
     + List.filled_by(100, k => ending(for_customer(k, 30, 7), 35 + k % 24))
@@ -103,12 +93,6 @@ fn check_tied_customers_and_routes() {
   check("customer types that tie with routes", rules, listing(3_000, 100), Findings { conflicts })
 }
 
-fn exemptions(code_count: Size, customer_count: Size) -> List<Rule> {
-  List.filled_by(code_count, i => starting(for_product(i, 20, 0), i % 24))
-    + List.filled_by(customer_count, k => ending(for_customer(k, 20, 0), 23 + k % 12))
-    + List.filled_by(route_count, n => ending(for_route(n, 20, 0), 35 + n % 24))
-}
-
 fn check_exemptions() {
   for (code_count, customer_count) in [(9_000, 6), (3_000, 100)] {
     check(
@@ -135,31 +119,26 @@ fn check_split_subheadings() {
     subheading = "{840_000 + i}"
     last = 10 + i * 7 % 1_800
     if i != 1_500 {
-      rules.push(Rule { ..for_prefix(subheading), last_day: :given(day(last)) })
+      rules.push(Rule { ..for_prefix(subheading, 20, 4), last_day: :given(day(last)) })
     }
 
     for (ending_digits, first) in [("00", last + 1), ("01", last - 9)] {
       digits = "{subheading}{ending_digits}"
       products.push(Product.read(digits) else panic("that's a code"))
       if i != 1_500 {
-        rules.push(Rule { ..for_prefix(digits), first_day: :given(day(first)) })
+        rules.push(Rule { ..for_prefix(digits, 20, 4), first_day: :given(day(first)) })
       }
     }
   }
 
   for n in 0..route_count {
-    wide = for_prefix(if (n + n / 28) % 2 == 0 { "8415" } else { "841500" })
+    wide = for_prefix(if (n + n / 28) % 2 == 0 { "8415" } else { "841500" }, 20, 4)
     rules.push(Rule { ..for_route(n, 20, 4), product: wide.product })
   }
 
   scope = Scope { ..five_years, products: :given(products) }
   dead_rules: List<(Text, Line)> = [("general", first_line(0, 0))]
   check("subheadings that are split on many days", rules, scope, Findings { dead_rules })
-}
-
-fn for_prefix(digits: Str) -> Rule {
-  product = Prefix.read(digits) else panic("that's a level")
-  Rule { id: digits, priority: 20, rate: 4, product: :given(product) }
 }
 
 fn check_drawn_books() {

@@ -2,7 +2,7 @@
 // route.
 
 import random { Rng }
-import taxrules { Condition, CustomerType, Prefix, Product, Rate, Rule, Scope, State }
+import taxrules { Condition, CustomerType, Line, Prefix, Product, Rate, Rule, Scope, State }
 import time { Date }
 import ./manufacturer { day, day_count, five_years }
 
@@ -13,9 +13,13 @@ fn digits(number: Int) -> Text { "{84_000_000 + 100 * number}" }
 
 pub fn code(number: Int) -> Product { Product.read(digits(number)) else panic("that's a code") }
 
+pub fn for_prefix(text: Str, priority: Int, rate: Rate) -> Rule {
+  product = Prefix.read(text) else panic("that's a level")
+  Rule { id: text, priority, rate, product: :given(product) }
+}
+
 pub fn for_product(number: Int, priority: Int, rate: Rate) -> Rule {
-  product = Prefix.read(digits(number)) else panic("that's a level")
-  Rule { id: "p{number}", priority, rate, product: :given(product) }
+  Rule { ..for_prefix(digits(number), priority, rate), id: "p{number}" }
 }
 
 pub fn for_customer(number: Int, priority: Int, rate: Rate) -> Rule {
@@ -23,7 +27,7 @@ pub fn for_customer(number: Int, priority: Int, rate: Rate) -> Rule {
 }
 
 // Routes are numbered in an audit's order.
-pub fn route(number: Int) -> (State, State) {
+fn route(number: Int) -> (State, State) {
   (State.all[number / State.all.size], State.all[number % State.all.size])
 }
 
@@ -38,8 +42,20 @@ pub fn start_of(month: Int) -> Date {
   five_years.first_day.plus_months(month) else panic("that's within a few years")
 }
 
-pub fn end_of(month: Int) -> Date {
+fn end_of(month: Int) -> Date {
   start_of(month + 1).plus_days(-1) else panic("that's within a few years")
+}
+
+pub fn starting(rule: Rule, month: Int) -> Rule {
+  Rule { ..rule, first_day: :given(start_of(month)) }
+}
+
+pub fn ending(rule: Rule, month: Int) -> Rule { Rule { ..rule, last_day: :given(end_of(month)) } }
+
+// The first line for a route in a month.
+pub fn first_line(route_number: Int, month: Int) -> Line {
+  (origin, destination) = route(route_number)
+  Line { origin, destination, customer: 0, product: code(0), date: start_of(month) }
 }
 
 pub fn codes(count: Size) -> Condition<List<Product>> { :given(List.filled_by(count, code)) }
@@ -47,6 +63,13 @@ pub fn codes(count: Size) -> Condition<List<Product>> { :given(List.filled_by(co
 pub fn listing(code_count: Size, customer_count: Size) -> Scope {
   customers = List.filled_by(customer_count, number => CustomerType(number))
   Scope { ..five_years, products: codes(code_count), customers: :given(customers) }
+}
+
+// Three layers of dated exemptions, which share a priority and a rate, so none conflict.
+pub fn exemptions(code_count: Size, customer_count: Size) -> List<Rule> {
+  List.filled_by(code_count, i => starting(for_product(i, 20, 0), i % 24))
+    + List.filled_by(customer_count, k => ending(for_customer(k, 20, 0), 23 + k % 12))
+    + List.filled_by(route_count, n => ending(for_route(n, 20, 0), 35 + n % 24))
 }
 
 type Dating = undated | starting | ending | starting_and_ending | versions | versions_with_lapses
