@@ -123,7 +123,9 @@ fn swallowed_row_error(column: Text, line: Size) -> RecordError {
 
 // Bare quotes in the same column of two rows make one cell of all that's between them, which is
 // well-formed CSV. That cell has the end of one row and the start of the other.
-fn find_swallowing_cell(row: [Text], column_count: Size, separator: Separator) -> Int? {
+//
+// It's inline because it runs for every row.
+inline fn find_swallowing_cell(row: [Text], column_count: Size, separator: Separator) -> Int? {
   first = try row.find_where(text => has_line_break(text))
   whole = row.find_where(text => has_line_break(text) and parts_in(text, separator) >= column_count)
   if whole is not none { return whole }
