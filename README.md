@@ -62,7 +62,7 @@ Any other column is refused, even an empty or unnamed one, unless you list its e
 
 A note may have several lines, up to a limit. No cell, even a comment or an id, may hold both a line break and at least as many separators as stand between the header's columns, which is nine if there are ten columns. That's what a bare `"` in each of two rows makes of all that's between them, so the refusal says that a stray quote may have swallowed a row. A row of several lines is also refused if, ignoring its quotes, each line has exactly the header's number of separators. A swallowed row that was itself short of cells can look like any other note.
 
-A sheet is the only way to load rules. A program that decodes a `Rule` from JSON or any other format, alone or inside its own data, doesn't compile, since a format would skip a misspelled field and leave it open. Nor can a format write one. Have your settings hold a sheet's text, or the name of its file.
+A sheet is the only way to load rules. A program that decodes a `Rule` from JSON or any other format, alone or inside its own data, doesn't compile, since a format would skip a misspelled field and leave it open. Nor can a format write one. The error is an `unmet-trait`, which says something like ``the part `rules.As` is a `tax/taxrules.…` ``. Have your settings hold a sheet's text, or the name of its file.
 
 A sheet of invoice lines is loaded by `csv.decode<Line>(text, ',')`, and may have other columns. demo/ loads both kinds, and explains each line of an invoice: `stet build demo/main.stet -o tmp/demo && tmp/demo`.
 

@@ -99,7 +99,10 @@ internal fn Rule.first_difference(self, other: Rule) -> Field? {
 
 // A format skips any field that it doesn't know, so a misspelled one would leave a rule open. Every
 // format has to go through this stand-in, and none can, since its field is private and it has no
-// line for one. So a program that decodes rules doesn't compile, and its error names this type.
+// line for one. So a program that decodes rules doesn't compile.
+//
+// Only an error inside this package names this type. A program that has added the package gets an
+// unmet-trait error for a part called `As`, whose type is shown as `tax/taxrules.…`.
 pub type OnlyReadByLoadRules { rule: Rule }
 
 pub Rule is StandIn {
