@@ -30,7 +30,6 @@ Building a book:
 - A list with several faults is refused for the first rule that's at fault. A rule that differs from an earlier one with its id is refused for that, whatever its days.
 
 Loading a sheet:
-- A sheet writes states in capitals, and dates as 2027-01-08.
 - A heading can't be repeated, even a comment's, unless it's empty. Listing "" as a comment allows every column whose heading is empty.
 - An extra column is reported before a missing one, so a misspelled heading is named as it was written.
 - A row that a stray quote may have swallowed is reported before the other faults of the row that holds it, even the wrong number of cells. A lone CR in a cell counts as a line break.

@@ -79,6 +79,22 @@ test "a cell may be spelled as other programs write it" {
     == "first_day: must be a date, such as 2026-01-02, on line 2"
 }
 
+test "the odd spellings that README.md accepts mean what the plain ones do" {
+  priority = each(" 5\t", "+5", "005", "5.0")
+  (rate, plain) = each(("+4", "4"), (".5", "0.5"), ("4.", "4"), ("4.000000", "4"), ("1e-2", "0.01"))
+  day = "2027-01-08{each("T00:00:00", " 00:00:00.000", "Z", "-03:00")}"
+  expect rules_in(["a,{priority},{rate},,,,,{day},"]) == rules_in(["a,5,{plain},,,,,2027-01-08,"])
+}
+
+test "those that it refuses are refused" {
+  row = each(
+    "a,{each("5.000", "1e5", "1E+05", "1.23456e+06", "1e+15")},4,,,,,,",
+    "a,5,{each("18%", "7.00001", "1.5E+2")},,,,,,",
+    "a,5,4,,,,,{each("2027-01-08T00:00:00Z", "2027-01-08T10:00:00", "08/01/2027")},",
+  )
+  expect rules_in([row]) fails csv.RecordError { line: 2, .. }
+}
+
 test "a row of empty cells is skipped, but not one that has only a note" {
   expect load_rules(sheet_of(",,,,,,,,,\ngeneral,10,18,,,,,,,", ["note"]), ',', ["note"])
     == rules_in(["general,10,18,,,,,,"])
