@@ -85,6 +85,8 @@ pub fn RuleBook.new(take rules: List<Rule>) -> RuleBook fails InvalidRule {
   claim terminates
 
   repeated_ids = rule_list.validate_and_find_repeated_ids(rules)
+
+  // Whether or not repeats have to be removed, what's left is the first listing of each id.
   proof the_first_listings_are_valid(rules)
   proof only_repeats_are_passed_over(rules)
   if not repeated_ids.is_empty() { rules = rule_list.without_repeats(rules) }

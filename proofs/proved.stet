@@ -106,6 +106,7 @@ proof fn an_audit_fits_any_order(found: Audit, rules: [Rule], reordered: [Rule],
     }
   }
 
+  // So each list is right for either order.
   prove are_the_conflicts(found.conflicts, reordered, scope)
   prove are_the_dead_rules(found.dead_rules, reordered, scope)
 }
